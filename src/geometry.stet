@@ -1,0 +1,63 @@
+// Points, and the frames that carry a motif's own coordinates onto the page.
+
+pub data Point { x: F64, y: F64 }
+
+// An affine map: where the origin lands, and where one step along each axis leads from there.
+// Each method returns a frame inside this one, so a move after a turn follows the turned axes.
+pub data Frame {
+  origin: Point = Point { x: 0.0, y: 0.0 },
+  across: Point = Point { x: 1.0, y: 0.0 },
+  up: Point = Point { x: 0.0, y: 1.0 },
+}
+
+// What a frame makes of a circle with a radius of 1. The long axis is at `degrees` from the x axis.
+pub data Ellipse { long: F64, short: F64, degrees: F64 }
+
+fn Frame.direction(self, x: F64, y: F64) -> Point {
+  Point { x: @across.x * x + @up.x * y, y: @across.y * x + @up.y * y }
+}
+
+pub fn Frame.place(self, point: Point) -> Point {
+  offset = @direction(point.x, point.y)
+  Point { x: @origin.x + offset.x, y: @origin.y + offset.y }
+}
+
+pub fn Frame.moved(self, x: F64, y: F64) -> Frame {
+  Frame { ..self, origin: @place(Point { x, y }) }
+}
+
+pub fn Frame.turned(self, degrees: F64) -> Frame {
+  angle = degrees.floor_mod(360.0).to_radians()
+  (sin, cos) = (angle.sin(), angle.cos())
+  Frame { ..self, across: @direction(cos, sin), up: @direction(-sin, cos) }
+}
+
+pub fn Frame.stretched(self, x: F64, y: F64) -> Frame {
+  Frame { ..self, across: @direction(x, 0.0), up: @direction(0.0, y) }
+}
+
+// Every linear map is the sum of a scaled turn and a scaled reflection. A circle is stretched most
+// where the two agree, and least where they're opposed.
+fn Frame.turn_and_reflection(self) -> (Point, Point) {
+  turn = Point { x: (@across.x + @up.y) / 2.0, y: (@across.y - @up.x) / 2.0 }
+  reflection = Point { x: (@across.x - @up.y) / 2.0, y: (@across.y + @up.x) / 2.0 }
+  (turn, reflection)
+}
+
+fn Point.length(self) -> F64 { @x.hypot(@y) }
+fn Point.degrees(self) -> F64 { @y.atan2(@x).to_degrees() }
+
+// The most that the frame lengthens a line in any direction.
+pub fn Frame.magnification(self) -> F64 {
+  (turn, reflection) = @turn_and_reflection()
+  turn.length() + reflection.length()
+}
+
+pub fn Frame.ellipse(self) -> Ellipse {
+  (turn, reflection) = @turn_and_reflection()
+  Ellipse {
+    long: @magnification(),
+    short: (turn.length() - reflection.length()).abs(),
+    degrees: (turn.degrees() + reflection.degrees()) / 2.0,
+  }
+}
