@@ -1,0 +1,126 @@
+// Reads the notation that README.md describes.
+import ./geometry { Point }
+import ./sketch { Adjustment, Branch, Canvas, Content, Form, Pixels, Shape, Sketch }
+import ./tokens { Tokens }
+
+type Parser { tokens: Tokens, settings_seen: Set<Text> = Set() }
+
+// Fails with a Mistake.
+pub fn parse(text: Str) -> Sketch {
+  var parser = Parser { tokens: Tokens(text) }
+  parser.sketch()
+}
+
+fn Parser.sketch(edit self) -> Sketch {
+  var canvas = Canvas {}, page = List<Branch>()
+  @tokens.skip_line_ends()
+  while @tokens.peek() != "" {
+    if @eat_setting("canvas") {
+      canvas.width = @pixels()
+      canvas.height = @pixels()
+    } else {
+      page.push(@branch())
+    }
+
+    @end_line()
+  }
+
+  Sketch { canvas, page }
+}
+
+fn Parser.end_line(edit self) {
+  if not @tokens.is_at_line_end() { fail @tokens.expected("the end of the line") }
+  @tokens.skip_line_ends()
+}
+
+fn Parser.eat_setting(edit self, name: Str) -> Bool {
+  if @tokens.peek() != name { return false }
+  if @settings_seen.has(name) { fail @tokens.mistake("the {name} is already set") }
+  @settings_seen.add(name)
+  @tokens.eat(name)
+}
+
+fn Parser.pixels(edit self) -> Pixels {
+  what = "a whole number of pixels, 1 or more"
+  size = @tokens.peek().to_int() else fail @tokens.expected(what)
+  pixels = Pixels.of(size) else fail @tokens.expected(what)
+  _ = @tokens.number(what)
+  pixels
+}
+
+fn Parser.branch(edit self) -> Branch {
+  var content = @content(), adjustments = List<Adjustment>()
+  while not @tokens.is_at_line_end() {
+    if @tokens.peek() == "pen" { @pen(edit content) } else { adjustments.push(@adjustment()) }
+  }
+
+  Branch { content, adjustments }
+}
+
+fn Parser.content(edit self) -> Content { :shape(@shape() else fail @tokens.expected("a shape")) }
+
+const square: List<Point> = [
+  Point { x: -0.5, y: -0.5 },
+  Point { x: 0.5, y: -0.5 },
+  Point { x: 0.5, y: 0.5 },
+  Point { x: -0.5, y: 0.5 },
+]
+
+// It's centered on its centroid, so that a third of a turn leaves it as it was.
+const triangle: List<Point> = [
+  Point { x: -0.5, y: -0.5 / 3.0.sqrt() },
+  Point { x: 0.5, y: -0.5 / 3.0.sqrt() },
+  Point { x: 0.0, y: 1.0 / 3.0.sqrt() },
+]
+
+fn Parser.shape(edit self) -> Shape? {
+  if @tokens.eat("circle") { return Shape { form: :circle } }
+  if @tokens.eat("square") { return Shape { form: :polygon(square) } }
+  if @tokens.eat("triangle") { return Shape { form: :polygon(triangle) } }
+  if @tokens.eat("polygon") { return Shape { form: :polygon(@points(3)) } }
+  if not @tokens.eat("line") { return none }
+  form = Form.line(@points(2))
+  Shape { form, pen: form.extent() / 20.0 }
+}
+
+fn Parser.points(edit self, at_least: Int) -> List<Point> {
+  var points = List<Point>()
+  while points.size < at_least or @tokens.is_at_number() {
+    x = @tokens.number("the x of point {points.size + 1}")
+    y = @tokens.number("the y of point {points.size + 1}")
+    points.push(Point { x, y })
+  }
+
+  points
+}
+
+fn Parser.pen(edit self, edit content: Content) {
+  :shape(shape) = edit content
+  _ = @tokens.next()
+  start = @tokens.offset()
+  width = @tokens.number("the pen's width")
+  if width <= 0.0 {
+    fail @tokens.mistake_at(start, "a pen's width has to be more than 0")
+  }
+
+  shape.pen = width
+}
+
+fn Parser.adjustment(edit self) -> Adjustment {
+  if @tokens.eat("move") {
+    return :move(@tokens.number("how far across"), @tokens.number("how far up"))
+  }
+
+  if @tokens.eat("turn") { return :turn(@tokens.number("an angle in degrees")) }
+  if @tokens.eat("scale") { return :scale(@tokens.number("a factor")) }
+  if @tokens.eat("stretch") {
+    return :stretch(
+      @tokens.number("a factor for the width"),
+      @tokens.number("a factor for the height"),
+    )
+  }
+
+  if @tokens.eat("mirror") { return :mirror }
+  if @tokens.eat("flip") { return :flip }
+  fail @tokens.expected("an adjustment, such as move, turn or scale")
+}

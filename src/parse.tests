@@ -1,0 +1,37 @@
+import ./tokens { Mistake }
+
+// What's wrong with the text, as "line:column: message".
+fn mistake_in(text: Str) -> Text {
+  _ = parse(text) catch Mistake(e) { return "{e.line}:{e.column}: {e.message}" }
+  "no mistake"
+}
+
+test "a branch is a shape and its adjustments, in order" {
+  sketch = parse("canvas 30 20\ncircle turn 360/8 pen 0.5 move -1 .5 mirror")
+  expect sketch.canvas == Canvas { width: 30, height: 20 }
+  expect sketch.page[0].content == :shape(Shape { form: :circle, pen: 0.5 })
+  expect sketch.page[0].adjustments == [:turn(45.0), :move(-1.0, 0.5), :mirror]
+}
+
+test "comments, commas, semicolons and a Windows editor's marks are only layout" {
+  plain = parse("line 0 0 1 2 scale 1/3\ncircle")
+  expect parse("\u{feff}// two\r\n\r\n line 0,0  1,2 scale 1/3// a third\r\ncircle // end") == plain
+  expect parse("line 0 0 1 2 scale 1/3;circle;") == plain
+}
+
+test "a mistake in a shape, a number or a setting is pointed out" {
+  expect mistake_in("circle\n  polygon 0 0 1 1")
+    == "2:18: expected the x of point 3, but found the end of the file"
+  expect mistake_in("line 0 0 1 1 2\n")
+    == "1:15: expected the y of point 3, but found the end of the line"
+  expect mistake_in("circle trun 5")
+    == "1:8: expected an adjustment, such as move, turn or scale, but found `trun`"
+  expect mistake_in("circle scale nan") == "1:14: expected a factor, but found `nan`"
+  expect mistake_in("circle scale 1/0") == "1:14: a fraction can't divide by 0"
+  expect mistake_in("circle scale -2e9") == "1:14: a number can't be beyond a billion"
+  expect mistake_in("circle pen 0") == "1:12: a pen's width has to be more than 0"
+  expect mistake_in("canvas 0 5")
+    == "1:8: expected a whole number of pixels, 1 or more, but found `0`"
+  expect mistake_in("canvas 5 5 5") == "1:12: expected the end of the line, but found `5`"
+  expect mistake_in("canvas 5 5; canvas 6 6") == "1:13: the canvas is already set"
+}

@@ -1,0 +1,44 @@
+// A sketch as it was written, before anything is expanded.
+import ./geometry { Point }
+
+pub data Sketch { canvas: Canvas, page: List<Branch> }
+
+pub type Pixels = Int where it >= 1
+pub data Canvas { width: Pixels = 800, height: Pixels = 800 }
+
+// One line of a sketch: something to draw, and how it's placed.
+pub data Branch { content: Content, adjustments: List<Adjustment> }
+
+pub type Content = shape(Shape)
+
+// A shape with a pen is drawn as an outline of that width. One without is filled.
+pub data Shape { form: Form, pen: F64? = none }
+
+// A circle is 1 across, and is centered on the origin.
+pub type Form = circle | polygon(List<Point>) | line(List<Point>)
+
+pub type Adjustment =
+  | move(F64, F64)
+  | turn(F64)
+  | scale(F64)
+  | stretch(F64, F64)
+  | mirror
+  | flip
+
+// The longer side of the box around the form, in its own units.
+pub fn Form.extent(self) -> F64 {
+  match self {
+    :circle => 1.0
+    :polygon(points) | :line(points) => max(spread(points, p => p.x), spread(points, p => p.y))
+  }
+}
+
+fn spread(points: [Point], coordinate: fn(Point) -> F64) -> F64 {
+  var low = F64.infinity(), high = -F64.infinity()
+  for point in points {
+    low = min(low, coordinate(point))
+    high = max(high, coordinate(point))
+  }
+
+  high - low
+}
