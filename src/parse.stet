@@ -57,7 +57,9 @@ fn Parser.branch(edit self) -> Branch {
   Branch { content, adjustments }
 }
 
-fn Parser.content(edit self) -> Content { :shape(@shape() else fail @tokens.expected("a shape")) }
+fn Parser.content(edit self) -> Content {
+  :shape(Frozen.of(@shape() else fail @tokens.expected("a shape")))
+}
 
 const square: List<Point> = [
   Point { x: -0.5, y: -0.5 },
@@ -103,7 +105,7 @@ fn Parser.pen(edit self, edit content: Content) {
     fail @tokens.mistake_at(start, "a pen's width has to be more than 0")
   }
 
-  shape.pen = width
+  shape.edit_value(value => value.pen = width)
 }
 
 fn Parser.adjustment(edit self) -> Adjustment {

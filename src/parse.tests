@@ -9,7 +9,7 @@ fn mistake_in(text: Str) -> Text {
 test "a branch is a shape and its adjustments, in order" {
   sketch = parse("canvas 30 20\ncircle turn 360/8 pen 0.5 move -1 .5 mirror")
   expect sketch.canvas == Canvas { width: 30, height: 20 }
-  expect sketch.page[0].content == :shape(Shape { form: :circle, pen: 0.5 })
+  expect sketch.page[0].content == :shape(Frozen.of(Shape { form: :circle, pen: 0.5 }))
   expect sketch.page[0].adjustments == [:turn(45.0), :move(-1.0, 0.5), :mirror]
 }
 

@@ -9,7 +9,8 @@ pub data Canvas { width: Pixels = 800, height: Pixels = 800 }
 // One line of a sketch: something to draw, and how it's placed.
 pub data Branch { content: Content, adjustments: List<Adjustment> }
 
-pub type Content = shape(Shape)
+// A shape is shared by all the marks that are made from it.
+pub type Content = shape(Frozen<Shape>)
 
 // A shape with a pen is drawn as an outline of that width. One without is filled.
 pub data Shape { form: Form, pen: F64? = none }
@@ -17,13 +18,7 @@ pub data Shape { form: Form, pen: F64? = none }
 // A circle is 1 across, and is centered on the origin.
 pub type Form = circle | polygon(List<Point>) | line(List<Point>)
 
-pub type Adjustment =
-  | move(F64, F64)
-  | turn(F64)
-  | scale(F64)
-  | stretch(F64, F64)
-  | mirror
-  | flip
+pub type Adjustment = move(F64, F64) | turn(F64) | scale(F64) | stretch(F64, F64) | mirror | flip
 
 // The longer side of the box around the form, in its own units.
 pub fn Form.extent(self) -> F64 {

@@ -78,7 +78,9 @@ pub fn Tokens.expected(self, what: Str) -> Mistake {
   @mistake("expected {what}, but found {found}")
 }
 
-pub fn Tokens.is_at_number(self) -> Bool { @scanner.peek_byte() is some('0'..='9' | '-' | '+' | '.') }
+pub fn Tokens.is_at_number(self) -> Bool {
+  @scanner.peek_byte() is some('0'..='9' | '-' | '+' | '.')
+}
 
 // Reads a decimal such as -0.5, or a fraction such as 360/7.
 pub fn Tokens.number(edit self, what: Str) -> F64 {
