@@ -36,6 +36,11 @@ pub fn Frame.stretched(self, x: F64, y: F64) -> Frame {
   Frame { ..self, across: @direction(x, 0.0), up: @direction(0.0, y) }
 }
 
+// False once a frame has grown past what an SVG viewer can hold, or is no longer a number.
+pub fn Frame.is_drawable(self) -> Bool {
+  [@origin, @across, @up].all(point => point.x.abs() <= 1e15 and point.y.abs() <= 1e15)
+}
+
 // Every linear map is the sum of a scaled turn and a scaled reflection. A circle is stretched most
 // where the two agree, and least where they're opposed.
 fn Frame.turn_and_reflection(self) -> (Point, Point) {

@@ -5,6 +5,7 @@ import cli
 import io
 import system
 import ./expand
+import ./limits
 import ./parse
 import ./svg
 import ./tokens { Mistake }
@@ -23,7 +24,7 @@ fn run(options: Options) {
   (source, out) = (options.sketch.path(), options.out.path())
   sketch = parse.parse(io.read_text(source))
   if io.is_same_file(source, out) { fail OverwritesSketch {} }
-  drawing = expand.expand(sketch)
+  drawing = expand.expand(sketch, limits.Limits())
   io.save_with(out, add => svg.write(sketch.canvas, drawing.marks, add))
 }
 

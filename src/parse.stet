@@ -1,9 +1,26 @@
 // Reads the notation that README.md describes.
 import ./geometry { Point }
-import ./sketch { Adjustment, Branch, Canvas, Content, Form, Pixels, Shape, Sketch }
+import ./sketch {
+  Adjustment, Branch, Canvas, Content, Form, Motif, MotifId, Pixels, Shape, Sketch, page,
+}
 import ./tokens { Tokens }
 
-type Parser { tokens: Tokens, settings_seen: Set<Text> = Set() }
+const reserved_words: List<Text> = """
+  canvas motif page
+  circle square triangle polygon line pen
+  move turn scale stretch mirror flip
+  """.words()
+  .map(word => "{word}")
+
+// A motif can be used before it's defined, so it gets its id where it's first mentioned.
+data Mention { id: MotifId, offset: Size }
+
+type Parser {
+  tokens: Tokens,
+  settings_seen: Set<Text> = Set(),
+  mentions: Map<Text, Mention> = Map.of_pairs([("page", Mention { id: page, offset: 0 })]),
+  definitions: Map<Text, List<Branch>> = Map(),
+}
 
 // Fails with a Mistake.
 pub fn parse(text: Str) -> Sketch {
@@ -12,20 +29,67 @@ pub fn parse(text: Str) -> Sketch {
 }
 
 fn Parser.sketch(edit self) -> Sketch {
-  var canvas = Canvas {}, page = List<Branch>()
+  var canvas = Canvas {}, branches = List<Branch>()
   @tokens.skip_line_ends()
   while @tokens.peek() != "" {
     if @eat_setting("canvas") {
       canvas.width = @pixels()
       canvas.height = @pixels()
+    } else if @tokens.eat("motif") {
+      @definition()
     } else {
-      page.push(@branch())
+      branches.push(@branch())
     }
 
     @end_line()
   }
 
-  Sketch { canvas, page }
+  @definitions["page"] = branches
+  Sketch { canvas, motifs: @motifs() }
+}
+
+fn Parser.motifs(self) -> List<Motif> {
+  @mentions.map((name, mention) => {
+    branches = @definitions.get(name)
+      else fail @tokens.mistake_at(mention.offset, "there's no shape or motif named `{name}`")
+    Motif { name, branches }
+  })
+}
+
+fn Parser.definition(edit self) {
+  name = @tokens.peek()
+  if @definitions.has(name) {
+    fail @tokens.mistake("there's already a motif named `{name}`")
+  }
+
+  if reserved_words.has(name) {
+    fail @tokens.mistake("`{name}` is a word of the notation, so it can't name a motif")
+  }
+
+  _ = @mention("a name for the motif")
+  branches = @block()
+  @definitions[name] = branches
+}
+
+fn Parser.mention(edit self, what: Str) -> MotifId {
+  if not @tokens.is_at_name() or reserved_words.has(@tokens.peek()) { fail @tokens.expected(what) }
+  first = Mention { id: @mentions.size, offset: @tokens.offset() }
+  name = @tokens.next()
+  @mentions.get_or_insert(name, first).id
+}
+
+fn Parser.block(edit self) -> List<Branch> {
+  start = @tokens.offset()
+  @tokens.demand(`{`)
+  @tokens.skip_line_ends()
+  var branches = List<Branch>()
+  while not @tokens.eat("}") {
+    if @tokens.peek() is "" | "motif" { fail @tokens.mistake_at(start, "this `\{` isn't closed") }
+    branches.push(@branch())
+    @end_line()
+  }
+
+  branches
 }
 
 fn Parser.end_line(edit self) {
@@ -58,7 +122,8 @@ fn Parser.branch(edit self) -> Branch {
 }
 
 fn Parser.content(edit self) -> Content {
-  :shape(Frozen.of(@shape() else fail @tokens.expected("a shape")))
+  if @shape() is some(shape) { return :shape(Frozen.of(shape)) }
+  :motif(@mention("a shape or a motif"))
 }
 
 const square: List<Point> = [
@@ -97,7 +162,7 @@ fn Parser.points(edit self, at_least: Int) -> List<Point> {
 }
 
 fn Parser.pen(edit self, edit content: Content) {
-  :shape(shape) = edit content
+  :shape(shape) = edit content else fail @tokens.mistake("only a shape can have a pen")
   _ = @tokens.next()
   start = @tokens.offset()
   width = @tokens.number("the pen's width")

@@ -9,8 +9,9 @@ fn mistake_in(text: Str) -> Text {
 test "a branch is a shape and its adjustments, in order" {
   sketch = parse("canvas 30 20\ncircle turn 360/8 pen 0.5 move -1 .5 mirror")
   expect sketch.canvas == Canvas { width: 30, height: 20 }
-  expect sketch.page[0].content == :shape(Frozen.of(Shape { form: :circle, pen: 0.5 }))
-  expect sketch.page[0].adjustments == [:turn(45.0), :move(-1.0, 0.5), :mirror]
+  expect sketch.motifs[page].branches[0].content
+    == :shape(Frozen.of(Shape { form: :circle, pen: 0.5 }))
+  expect sketch.motifs[page].branches[0].adjustments == [:turn(45.0), :move(-1.0, 0.5), :mirror]
 }
 
 test "comments, commas, semicolons and a Windows editor's marks are only layout" {
@@ -34,4 +35,22 @@ test "a mistake in a shape, a number or a setting is pointed out" {
     == "1:8: expected a whole number of pixels, 1 or more, but found `0`"
   expect mistake_in("canvas 5 5 5") == "1:12: expected the end of the line, but found `5`"
   expect mistake_in("canvas 5 5; canvas 6 6") == "1:13: the canvas is already set"
+}
+
+test "a motif can be used before it's defined, and inside itself" {
+  sketch = parse("blüte\nmotif dot \{ circle }\nmotif blüte \{\n  dot\n  blüte scale 0.5\n}")
+  expect sketch.motifs.map(motif => motif.name) == ["page", "blüte", "dot"]
+  expect sketch.motifs[1].branches.map(branch => branch.content) == [:motif(2), :motif(1)]
+}
+
+test "a mistake in a motif is pointed out" {
+  expect mistake_in("circle\ncirle\ncirle") == "2:1: there's no shape or motif named `cirle`"
+  expect mistake_in(`motif a {}; motif a {}`) == "1:19: there's already a motif named `a`"
+  expect mistake_in(`motif line {}`)
+    == "1:7: `line` is a word of the notation, so it can't name a motif"
+  expect mistake_in(`motif a<b {}`) == "1:7: expected a name for the motif, but found `a<b`"
+  expect mistake_in(`motif a { circle; motif b {}`) == "1:9: this `\{` isn't closed"
+  expect mistake_in("circle }") == "1:8: expected a shape or a motif, but found `}`"
+  expect mistake_in("page") == "1:1: expected a shape or a motif, but found `page`"
+  expect mistake_in(`a pen 1; motif a {}`) == "1:3: only a shape can have a pen"
 }

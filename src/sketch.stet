@@ -1,7 +1,15 @@
 // A sketch as it was written, before anything is expanded.
 import ./geometry { Point }
 
-pub data Sketch { canvas: Canvas, page: List<Branch> }
+pub data Sketch { canvas: Canvas, motifs: List<Motif> }
+
+// A position in `Sketch.motifs`.
+pub type MotifId = Size
+
+// The branches outside any motif make up the first one.
+pub const page: MotifId = 0
+
+pub data Motif { name: Text, branches: List<Branch> }
 
 pub type Pixels = Int where it >= 1
 pub data Canvas { width: Pixels = 800, height: Pixels = 800 }
@@ -9,8 +17,9 @@ pub data Canvas { width: Pixels = 800, height: Pixels = 800 }
 // One line of a sketch: something to draw, and how it's placed.
 pub data Branch { content: Content, adjustments: List<Adjustment> }
 
-// A shape is shared by all the marks that are made from it.
-pub type Content = shape(Frozen<Shape>)
+pub type Content =
+  | shape(Frozen<Shape>)  // It's shared by all the marks that are made from it.
+  | motif(MotifId)
 
 // A shape with a pen is drawn as an outline of that width. One without is filled.
 pub data Shape { form: Form, pen: F64? = none }

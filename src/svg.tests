@@ -1,11 +1,12 @@
 import ./expand
+import ./limits { Limits }
 import ./parse
 
 // The elements for a sketch's shapes, on a canvas whose middle is at (50, 50).
 fn elements(text: Str) -> List<Text> {
   sketch = parse.parse("canvas 100 100\n{text}")
   var document = List<u8>()
-  write(sketch.canvas, expand.expand(sketch).marks, line => document.extend(line))
+  write(sketch.canvas, expand.expand(sketch, Limits()).marks, line => document.extend(line))
   lines = document.utf8_lossy().lines().map(line => "{line}")
   copy lines[2..lines.size - 1]
 }

@@ -1,5 +1,6 @@
 // Splits a sketch's text into words and punctuation, and reads the numbers among them.
 import scan
+import unicode
 
 // What's wrong with a sketch, and where.
 pub data Mistake { line: Int, column: Int, message: Text }
@@ -49,6 +50,22 @@ pub fn Tokens.eat(edit self, token: Str) -> Bool {
   is_next = @peek() == token
   if is_next { _ = @next() }
   is_next
+}
+
+pub fn Tokens.demand(edit self, token: Str) {
+  if not @eat(token) { fail @expected("`{token}`") }
+}
+
+// A name is a letter of any script, and then letters, digits, `_` and `-`.
+pub fn Tokens.is_at_name(self) -> Bool {
+  chars = @peek().char_list()
+  first = chars.first() else return false
+  unicode.is_letter(first) and chars.all(continues_name)
+}
+
+fn continues_name(c: Char) -> Bool {
+  is_mark = unicode.category(c) is :nonspacing_mark | :spacing_mark
+  unicode.is_letter(c) or is_mark or c is '0'..='9' | '_' | '-'
 }
 
 pub fn Tokens.is_at_line_end(self) -> Bool { @peek() is "" | "\n" | ";" | "}" }

@@ -1,0 +1,54 @@
+import ./parse { parse }
+
+// How far across each mark is, from the bottom mark to the top one.
+fn xs(text: Str, limits: Limits = Limits()) -> List<F64> {
+  expand(parse(text), limits).marks.map(mark => mark.placement.frame.origin.x.round_to(6))
+}
+
+fn limits_reached(text: Str, limits: Limits = Limits()) -> List<(Limit, Text)> {
+  sketch = parse(text)
+  expand(sketch, limits).reached.map(each => (each.limit, sketch.motifs[each.motif].name))
+}
+
+test "marks are in source order, though larger motifs are expanded first" {
+  text = """
+    dot move 1 0
+    circle move 2 0
+    pair move 3 0 scale 100
+    motif dot \{ circle }
+    motif pair \{ dot; circle move 0.01 0 }
+    """
+  expect xs(text) == [1.0, 2.0, 3.0, 4.0]
+}
+
+test "a motif is drawn under or over its own copies, as it's written" {
+  expect xs(`a; motif a { circle; a move 1 0 }`, Limits(depth: 3)) == [0.0, 1.0, 2.0]
+  expect xs(`a; motif a { a move 1 0; circle }`, Limits(depth: 3)) == [2.0, 1.0, 0.0]
+}
+
+test "the depth limit cuts only the branches that reach it, and names each motif" {
+  text = `a; b; circle move 9 0; motif a { circle; a }; motif b { circle move 5 0; b }`
+  expect xs(text, Limits(depth: 2)) == [0.0, 0.0, 5.0, 5.0, 9.0]
+  expect limits_reached(text, Limits(depth: 2)) == [(:depth, "a"), (:depth, "b")]
+  expect xs(text, Limits(depth: 0)) == [9.0]
+}
+
+test "the shape limit keeps the largest copies on both sides" {
+  text = `a scale 64; motif a { a move -1 0 scale 0.5; circle; a move 1 0 scale 0.5 }`
+  expect xs(text, Limits(shapes: 7)) == [-96.0, -64.0, -32.0, 0.0, 32.0, 64.0, 96.0]
+  expect limits_reached(text, Limits(shapes: 7)) == [(:shapes, "a")]
+}
+
+test "a drawing that just fits reaches no limit" {
+  text = `a; motif a { circle; circle }`
+  expect limits_reached(text, Limits { shapes: 2, depth: 1, steps: 3 }) == []
+  expect limits_reached(text, Limits { shapes: 1, depth: 1, steps: 3 }) == [(:shapes, "a")]
+  expect limits_reached(text, Limits { shapes: 2, depth: 0, steps: 3 }) == [(:depth, "a")]
+  expect limits_reached(text, Limits { shapes: 2, depth: 1, steps: 2 }) == [(:steps, "a")]
+}
+
+test "a motif that grows without end stops before its numbers overflow" {
+  text = `a; motif a { circle; a scale 1000 }`
+  expect xs(text).size == 6
+  expect limits_reached(text) == [(:range, "a")]
+}
