@@ -1,7 +1,7 @@
 // The limits that make every expansion stop.
 import ./sketch { MotifId }
 
-pub type ShapeCount = Size where it >= 1
+pub type ShapeCount = Int where it >= 1
 
 pub const default_shapes: ShapeCount = 50_000
 pub const default_depth: Size = 1000
@@ -13,7 +13,8 @@ pub data Limits { shapes: ShapeCount, depth: Size, steps: Int } where steps >= 0
 // A sketch can branch for years within the depth limit and draw nothing, so the shape limit brings
 // an allowance of steps. An ordinary sketch takes about five for each shape.
 pub fn Limits.new(shapes: ShapeCount = default_shapes, depth: Size = default_depth) -> Limits {
-  Limits { shapes, depth, steps: 1_000_000 + 20 * shapes }
+  steps = shapes.saturating_mul(20).saturating_add(1_000_000)  // No run could use up an Int.
+  Limits { shapes, depth, steps }
 }
 
 // `range` is the range of coordinates that an SVG viewer can hold.

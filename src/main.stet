@@ -5,15 +5,18 @@ import cli
 import io
 import system
 import ./expand
-import ./limits
+import ./limits { Limits }
 import ./parse
 import ./svg
 import ./tokens { Mistake }
+import ./warnings
 
 // Expands a sketch of shapes and motifs into an SVG drawing.
 data Options {
   sketch: cli.File,
-  out: cli.File,  // where to write the SVG drawing
+  out: cli.File,                                          // where to write the SVG drawing
+  max_shapes: limits.ShapeCount = limits.default_shapes,  // stop at this many shapes
+  max_depth: Size = limits.default_depth,                 // nest motifs no deeper than this
 }
 
 Options is cli.Cli { sketch as "SKETCH", out as "-o --out DRAWING" }
@@ -24,8 +27,10 @@ fn run(options: Options) {
   (source, out) = (options.sketch.path(), options.out.path())
   sketch = parse.parse(io.read_text(source))
   if io.is_same_file(source, out) { fail OverwritesSketch {} }
-  drawing = expand.expand(sketch, limits.Limits())
+  bounds = Limits(options.max_shapes, options.max_depth)
+  drawing = expand.expand(sketch, bounds)
   io.save_with(out, add => svg.write(sketch.canvas, drawing.marks, add))
+  for warning in warnings.warnings(sketch, bounds, drawing) { io.print_error("warning: {warning}") }
 }
 
 // Prints the message on standard error, with any control characters escaped, and returns the code.

@@ -21,6 +21,28 @@ test "a sketch becomes an SVG file" with scenarios {
   })
 }
 
+test "each limit that's reached is a warning that names the motif" with scenarios {
+  with_sketch(`a; b; motif a { circle; a }; motif b { circle; b scale 1000 }`, () => {
+    expect run_command("in -o out.svg --max-shapes 3").stderr
+      == "warning: motif b reached the shape limit of 3 (--max-shapes)\n"
+
+    run = run_command("in -o out.svg")
+    expect run.exit_code == 0
+    expect run.stderr == """
+      warning: motif b has parts that are too large or too far away to draw
+      warning: motif a reached the depth limit of 1,000 (--max-depth)
+
+      """
+    expect read_file("out.svg")?.count("<circle") == 1006
+  })
+}
+
+test "a limit that's out of range is refused" with scenarios {
+  with_sketch("circle", () => {
+    expect run_command("in -o out.svg {each("--max-shapes 0", "--max-depth -1")}").exit_code == 2
+  })
+}
+
 test "a mistake is shown with its place, and the earlier drawing is kept" with scenarios {
   with_sketch("circle\nsquare turn left\n", () => {
     expect run_command("in -o out.svg") == CommandResult {

@@ -29,6 +29,11 @@ pub type Form = circle | polygon(List<Point>) | line(List<Point>)
 
 pub type Adjustment = move(F64, F64) | turn(F64) | scale(F64) | stretch(F64, F64) | mirror | flip
 
+// How a motif is named in a message.
+pub fn Sketch.title(self, motif: MotifId) -> Text {
+  if motif == page { "the page" } else { "motif {@motifs[motif].name}" }
+}
+
 // The longer side of the box around the form, in its own units.
 pub fn Form.extent(self) -> F64 {
   match self {
