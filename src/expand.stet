@@ -5,6 +5,7 @@
 import ./layers { Node }
 import ./limits { Limit, Limits, Reached }
 import ./placement { Placement }
+import ./sizes
 import ./sketch { Branch, MotifId, Shape, Sketch, page }
 
 // One shape on the page. It's `depth` motif copies down, and the innermost is a copy of `motif`.
@@ -21,6 +22,7 @@ data Waiting { instance: Instance, placement: Placement, size: F64 }
 
 type Expansion {
   limits: Limits,
+  largest_shapes: List<F64>,  // for each motif
   steps_left: Int,
   nodes: List<Node> = [Node { parent: 0, is_shape: false }],
   marks: List<(Size, Mark)> = [],  // with their nodes
@@ -32,7 +34,8 @@ type Expansion {
 type Exhausted {}
 
 pub fn expand(sketch: Sketch, limits: Limits) -> Drawing {
-  var expansion = Expansion { limits, steps_left: limits.steps }
+  largest_shapes = sizes.largest_shapes(sketch)
+  var expansion = Expansion { limits, largest_shapes, steps_left: limits.steps }
   expansion.run(sketch) catch Exhausted(_) {}
   spans = layers.spans(expansion.nodes)
   expansion.marks.sort_by_int(((node, _)) => spans[node].start)
@@ -66,16 +69,19 @@ fn Expansion.place(edit self, branch: Branch, owner: Instance, around: Placement
 }
 
 fn Expansion.draw(edit self, shape: Frozen<Shape>, owner: Instance, placement: Placement) {
+  if not @limits.is_visible(shape.size() * placement.frame.magnification()) { return }
   if @marks.size == @limits.shapes { @stop(:shapes, owner) }
   @marks.push((@nodes.size, Mark { shape, placement, motif: owner.motif, depth: owner.depth }))
   @nodes.push(Node { parent: owner.node, is_shape: true })
 }
 
 fn Expansion.enqueue(edit self, motif: MotifId, owner: Instance, placement: Placement) {
+  size = @largest_shapes[motif] * placement.frame.magnification()
+  if not @limits.is_visible(size) { return }
   if owner.depth >= @limits.depth { return @report(:depth, motif) }
   instance = Instance { motif, depth: owner.depth + 1, node: @nodes.size }
   @nodes.push(Node { parent: owner.node, is_shape: false })
-  @waiting.push(Waiting { instance, placement, size: placement.frame.magnification() }, goes_first)
+  @waiting.push(Waiting { instance, placement, size }, goes_first)
 }
 
 fn Expansion.take_step(edit self, owner: Instance) {

@@ -52,3 +52,22 @@ test "a motif that grows without end stops before its numbers overflow" {
   expect xs(text).size == 6
   expect limits_reached(text) == [(:range, "a")]
 }
+
+test "a motif that shrinks ends by itself, whatever its units" {
+  text = each(
+    `a scale 4; motif a { circle; a scale 0.5 }`,
+    `a; motif a { circle scale 4; a scale 0.5 }`,
+    `a scale 0.001; motif a { b; a scale 0.5 }; motif b { circle scale 4000 }`,
+  )
+
+  expect xs(text).size == 4 and limits_reached(text) == []
+  expect xs(text, Limits(min_size: 2.0)).size == 2
+}
+
+test "a copy that's too small doesn't count as reaching the depth limit" {
+  expect limits_reached(`a; motif a { circle; a scale 0.5 }`, Limits(depth: 2)) == []
+}
+
+test "details of exactly the smallest size are kept at every angle" {
+  expect xs("circle turn {each(0..360)} scale 0.5").size == 1
+}

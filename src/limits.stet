@@ -3,19 +3,34 @@ import ./sketch { MotifId }
 
 pub type ShapeCount = Int where it >= 1
 
+// SVG's numbers are written to a thousandth of a pixel, so a smaller shape would lose its form.
+pub type MinSize = F64 where it >= 0.01
+
 pub const default_shapes: ShapeCount = 50_000
 pub const default_depth: Size = 1000
+pub const default_min_size: MinSize = 0.5
 
-// The page is at depth 0, and a motif copy is one deeper than whatever holds it. A step is one
-// visit to a branch, whether or not that draws anything.
-pub data Limits { shapes: ShapeCount, depth: Size, steps: Int } where steps >= 0
+pub data Limits {
+  shapes: ShapeCount,
+  depth: Size,  // The page is at depth 0, and a motif copy is one deeper than whatever holds it.
+  steps: Int,  // A step is one visit to a branch, whether or not that draws anything.
+  min_size: MinSize = default_min_size,  // in pixels
+} where steps >= 0
 
 // A sketch can branch for years within the depth limit and draw nothing, so the shape limit brings
 // an allowance of steps. An ordinary sketch takes about five for each shape.
-pub fn Limits.new(shapes: ShapeCount = default_shapes, depth: Size = default_depth) -> Limits {
+pub fn Limits.new(
+  shapes: ShapeCount = default_shapes,
+  depth: Size = default_depth,
+  min_size: MinSize = default_min_size,
+) -> Limits {
   steps = shapes.saturating_mul(20).saturating_add(1_000_000)  // No run could use up an Int.
-  Limits { shapes, depth, steps }
+  Limits { shapes, depth, steps, min_size }
 }
+
+// Turning a shape changes the last digits of its size. Without the margin, a symmetric pattern with
+// details of exactly the smallest size would keep some of them and lose others.
+pub fn Limits.is_visible(self, size: F64) -> Bool { size >= @min_size * (1.0 - 1e-9) }
 
 // `range` is the range of coordinates that an SVG viewer can hold.
 pub type Limit = shapes | depth | steps | range

@@ -14,9 +14,10 @@ import ./warnings
 // Expands a sketch of shapes and motifs into an SVG drawing.
 data Options {
   sketch: cli.File,
-  out: cli.File,                                          // where to write the SVG drawing
+  out: cli.File,  // where to write the SVG drawing
+  min_size: limits.MinSize = limits.default_min_size,  // leave out details under this many pixels
   max_shapes: limits.ShapeCount = limits.default_shapes,  // stop at this many shapes
-  max_depth: Size = limits.default_depth,                 // nest motifs no deeper than this
+  max_depth: Size = limits.default_depth,  // nest motifs no deeper than this
 }
 
 Options is cli.Cli { sketch as "SKETCH", out as "-o --out DRAWING" }
@@ -27,7 +28,7 @@ fn run(options: Options) {
   (source, out) = (options.sketch.path(), options.out.path())
   sketch = parse.parse(io.read_text(source))
   if io.is_same_file(source, out) { fail OverwritesSketch {} }
-  bounds = Limits(options.max_shapes, options.max_depth)
+  bounds = Limits(options.max_shapes, options.max_depth, options.min_size)
   drawing = expand.expand(sketch, bounds)
   io.save_with(out, add => svg.write(sketch.canvas, drawing.marks, add))
   for warning in warnings.warnings(sketch, bounds, drawing) { io.print_error("warning: {warning}") }

@@ -37,9 +37,20 @@ test "each limit that's reached is a warning that names the motif" with scenario
   })
 }
 
+test "an empty drawing comes with a warning" with scenarios {
+  with_sketch(
+    each("", "circle scale 5", `motif a { circle scale 50 }`, `a; motif a { a; a }`),
+    () => {
+      expect run_command("in -o out.svg --min-size 6").stderr
+        == "warning: the drawing is empty: nothing on the page has a shape that's large enough to see\n"
+    },
+  )
+}
+
 test "a limit that's out of range is refused" with scenarios {
   with_sketch("circle", () => {
-    expect run_command("in -o out.svg {each("--max-shapes 0", "--max-depth -1")}").exit_code == 2
+    option = each("--max-shapes 0", "--max-depth -1", "--min-size 0", "--min-size nan")
+    expect run_command("in -o out.svg {option}").exit_code == 2
   })
 }
 

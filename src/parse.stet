@@ -122,7 +122,7 @@ fn Parser.branch(edit self) -> Branch {
 }
 
 fn Parser.content(edit self) -> Content {
-  if @shape() is some(shape) { return :shape(Frozen.of(shape)) }
+  if @form() is some(form) { return :shape(Frozen.of(Shape(form))) }
   :motif(@mention("a shape or a motif"))
 }
 
@@ -140,14 +140,13 @@ const triangle: List<Point> = [
   Point { x: 0.0, y: 1.0 / 3.0.sqrt() },
 ]
 
-fn Parser.shape(edit self) -> Shape? {
-  if @tokens.eat("circle") { return Shape { form: :circle } }
-  if @tokens.eat("square") { return Shape { form: :polygon(square) } }
-  if @tokens.eat("triangle") { return Shape { form: :polygon(triangle) } }
-  if @tokens.eat("polygon") { return Shape { form: :polygon(@points(3)) } }
-  if not @tokens.eat("line") { return none }
-  form = Form.line(@points(2))
-  Shape { form, pen: form.extent() / 20.0 }
+fn Parser.form(edit self) -> Form? {
+  if @tokens.eat("circle") { return :circle }
+  if @tokens.eat("square") { return :polygon(square) }
+  if @tokens.eat("triangle") { return :polygon(triangle) }
+  if @tokens.eat("polygon") { return :polygon(@points(3)) }
+  if @tokens.eat("line") { return :line(@points(2)) }
+  none
 }
 
 fn Parser.points(edit self, at_least: Int) -> List<Point> {

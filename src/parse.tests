@@ -9,9 +9,9 @@ fn mistake_in(text: Str) -> Text {
 test "a branch is a shape and its adjustments, in order" {
   sketch = parse("canvas 30 20\ncircle turn 360/8 pen 0.5 move -1 .5 mirror")
   expect sketch.canvas == Canvas { width: 30, height: 20 }
-  expect sketch.motifs[page].branches[0].content
-    == :shape(Frozen.of(Shape { form: :circle, pen: 0.5 }))
-  expect sketch.motifs[page].branches[0].adjustments == [:turn(45.0), :move(-1.0, 0.5), :mirror]
+  branch = sketch.motifs[page].branches[0]
+  expect branch.content is :shape(shape) and shape.form == :circle and shape.pen == 0.5
+  expect branch.adjustments == [:turn(45.0), :move(-1.0, 0.5), :mirror]
 }
 
 test "comments, commas, semicolons and a Windows editor's marks are only layout" {

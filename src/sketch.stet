@@ -22,7 +22,16 @@ pub type Content =
   | motif(MotifId)
 
 // A shape with a pen is drawn as an outline of that width. One without is filled.
-pub data Shape { form: Form, pen: F64? = none }
+pub type Shape { pub readonly form: Form, extent: F64, pub pen: F64? }
+
+// A line can't be filled, so it starts with a pen that suits its length.
+pub fn Shape.new(form: Form) -> Shape {
+  extent = form.extent()
+  Shape { form, extent, pen: if form is :line(_) { extent / 20.0 } else { none } }
+}
+
+// How far across the shape is in its own units, with its outline.
+pub fn Shape.size(self) -> F64 { @extent + (@pen else 0.0) }
 
 // A circle is 1 across, and is centered on the origin.
 pub type Form = circle | polygon(List<Point>) | line(List<Point>)
@@ -35,7 +44,7 @@ pub fn Sketch.title(self, motif: MotifId) -> Text {
 }
 
 // The longer side of the box around the form, in its own units.
-pub fn Form.extent(self) -> F64 {
+fn Form.extent(self) -> F64 {
   match self {
     :circle => 1.0
     :polygon(points) | :line(points) => max(spread(points, p => p.x), spread(points, p => p.y))

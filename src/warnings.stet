@@ -5,6 +5,10 @@ import ./sketch { Sketch }
 
 // Returns one line for each.
 pub fn warnings(sketch: Sketch, limits: Limits, drawing: Drawing) -> List<Text> {
+  if drawing.marks.is_empty() and drawing.reached.is_empty() {
+    return ["the drawing is empty: nothing on the page has a shape that's large enough to see"]
+  }
+
   drawing.reached.map(reached => "{sketch.title(reached.motif)} {what_happened(reached, limits)}")
 }
 

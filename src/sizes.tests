@@ -1,0 +1,20 @@
+import ./parse { parse }
+
+// The sizes of the page, and then of each motif in the order that they're first mentioned.
+fn sizes(text: Str) -> List<F64> { largest_shapes(parse(text)) }
+
+test "a size is found through any number of motifs" {
+  expect sizes(`a scale 2; motif a { circle; b stretch 1 -3 }; motif b { line 0 0 4 1 pen 1 }`)
+    == [30.0, 15.0, 5.0]
+}
+
+test "motifs that contain each other share their shapes" {
+  expect sizes(`a; motif a { b scale 8 }; motif b { circle; a scale 1/16 }`) == [8.0, 8.0, 1.0]
+}
+
+test "a motif that grows still has a finite size" {
+  expect sizes(`a; motif a { circle; a scale 2 }`) == [1.0, 1.0]
+  expect sizes(`a; motif a { b scale 2 }; motif b { circle; a scale 2 }`) == [2.0, 2.0, 1.0]
+}
+
+test "a motif with no shapes has no size" { expect sizes(`a; motif a { a; a }`) == [0.0, 0.0] }
