@@ -6,7 +6,7 @@ import ./layers { Node }
 import ./limits { Limit, Limits, Reached }
 import ./placement { Placement }
 import ./sizes
-import ./sketch { Branch, MotifId, Shape, Sketch, page }
+import ./sketch { Branch, MotifId, Repeat, Shape, Sketch, page }
 
 // One shape on the page. It's `depth` motif copies down, and the innermost is a copy of `motif`.
 pub data Mark { shape: Frozen<Shape>, placement: Placement, motif: MotifId, depth: Size }
@@ -65,6 +65,17 @@ fn Expansion.place(edit self, branch: Branch, owner: Instance, around: Placement
   match branch.content {
     :shape(shape) => @draw(shape, owner, placement)
     :motif(motif) => @enqueue(motif, owner, placement)
+    :group(branches) => @place_all(branches, owner, placement)
+    :repeat(repeat) => @repeat(repeat, owner, placement)
+  }
+}
+
+fn Expansion.repeat(edit self, repeat: Repeat, owner: Instance, first: Placement) {
+  var placement = first
+  for _ in 0..repeat.count {
+    @take_step(owner)
+    @place_all(repeat.branches, owner, placement)
+    placement = placement.adjusted(repeat.step)
   }
 }
 

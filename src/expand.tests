@@ -71,3 +71,18 @@ test "a copy that's too small doesn't count as reaching the depth limit" {
 test "details of exactly the smallest size are kept at every angle" {
   expect xs("circle turn {each(0..360)} scale 0.5").size == 1
 }
+
+test "a repeat's steps add up, and what follows its braces places it as a whole" {
+  expect xs(`repeat 3 move 10 0 { circle; circle move 1 0 } move 100 0`)
+    == [100.0, 101.0, 110.0, 111.0, 120.0, 121.0]
+  expect xs(`repeat 4 turn 90 { circle move 5 0 }`) == [5.0, 0.0, -5.0, 0.0]
+  expect xs(`repeat 2 mirror { { circle move 5 0 } scale 2 }`) == [10.0, -10.0]
+  expect xs(`repeat 0 { circle }`) == []
+}
+
+test "work that draws nothing still stops" {
+  limits = Limits { shapes: 10, depth: 100, steps: 5000 }
+  expect limits_reached(`repeat 1e9 { repeat 1e9 {} }`, limits) == [(:steps, "page")]
+  expect limits_reached(`a; motif a { repeat 1e9 { circle scale 0.1 }; circle }`, limits)
+    == [(:steps, "a")]
+}

@@ -13,7 +13,7 @@ pub const default_min_size: MinSize = 0.5
 pub data Limits {
   shapes: ShapeCount,
   depth: Size,  // The page is at depth 0, and a motif copy is one deeper than whatever holds it.
-  steps: Int,  // A step is one visit to a branch, whether or not that draws anything.
+  steps: Int,  // Each visit to a branch, and each copy of a repeat, is a step.
   min_size: MinSize = default_min_size,  // in pixels
 } where steps >= 0
 

@@ -1,12 +1,12 @@
 // Reads the notation that README.md describes.
 import ./geometry { Point }
 import ./sketch {
-  Adjustment, Branch, Canvas, Content, Form, Motif, MotifId, Pixels, Shape, Sketch, page,
+  Adjustment, Branch, Canvas, Content, Form, Motif, MotifId, Pixels, Repeat, Shape, Sketch, page,
 }
 import ./tokens { Tokens }
 
 const reserved_words: List<Text> = """
-  canvas motif page
+  canvas motif page repeat
   circle square triangle polygon line pen
   move turn scale stretch mirror flip
   """.words()
@@ -25,7 +25,9 @@ type Parser {
 // Fails with a Mistake.
 pub fn parse(text: Str) -> Sketch {
   var parser = Parser { tokens: Tokens(text) }
-  parser.sketch()
+  parser.sketch() catch TooDeep(_) {
+    fail parser.tokens.mistake("braces can't nest more than 100 deep")
+  }
 }
 
 fn Parser.sketch(edit self) -> Sketch {
@@ -79,6 +81,8 @@ fn Parser.mention(edit self, what: Str) -> MotifId {
 }
 
 fn Parser.block(edit self) -> List<Branch> {
+  max_depth 100  // Everything that walks a sketch recurses as deep as its braces do.
+
   start = @tokens.offset()
   @tokens.demand(`{`)
   @tokens.skip_line_ends()
@@ -104,13 +108,7 @@ fn Parser.eat_setting(edit self, name: Str) -> Bool {
   @tokens.eat(name)
 }
 
-fn Parser.pixels(edit self) -> Pixels {
-  what = "a whole number of pixels, 1 or more"
-  size = @tokens.peek().to_int() else fail @tokens.expected(what)
-  pixels = Pixels.of(size) else fail @tokens.expected(what)
-  _ = @tokens.number(what)
-  pixels
-}
+fn Parser.pixels(edit self) -> Pixels { @tokens.whole_number("a size in pixels", at_least: 1) }
 
 fn Parser.branch(edit self) -> Branch {
   var content = @content(), adjustments = List<Adjustment>()
@@ -123,7 +121,16 @@ fn Parser.branch(edit self) -> Branch {
 
 fn Parser.content(edit self) -> Content {
   if @form() is some(form) { return :shape(Frozen.of(Shape(form))) }
+  if @tokens.peek() == `{` { return :group(@block()) }
+  if @tokens.eat("repeat") { return :repeat(@repeat()) }
   :motif(@mention("a shape or a motif"))
+}
+
+fn Parser.repeat(edit self) -> Repeat {
+  count = @tokens.whole_number("how many copies to draw", at_least: 0)
+  var step = List<Adjustment>()
+  while @tokens.peek() != `{` and not @tokens.is_at_line_end() { step.push(@adjustment()) }
+  Repeat { count, step, branches: @block() }
 }
 
 const square: List<Point> = [

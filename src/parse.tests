@@ -31,8 +31,7 @@ test "a mistake in a shape, a number or a setting is pointed out" {
   expect mistake_in("circle scale 1/0") == "1:14: a fraction can't divide by 0"
   expect mistake_in("circle scale -2e9") == "1:14: a number can't be beyond a billion"
   expect mistake_in("circle pen 0") == "1:12: a pen's width has to be more than 0"
-  expect mistake_in("canvas 0 5")
-    == "1:8: expected a whole number of pixels, 1 or more, but found `0`"
+  expect mistake_in("canvas 0 5") == "1:8: expected a whole number, 1 or more, but found `0`"
   expect mistake_in("canvas 5 5 5") == "1:12: expected the end of the line, but found `5`"
   expect mistake_in("canvas 5 5; canvas 6 6") == "1:13: the canvas is already set"
 }
@@ -53,4 +52,17 @@ test "a mistake in a motif is pointed out" {
   expect mistake_in("circle }") == "1:8: expected a shape or a motif, but found `}`"
   expect mistake_in("page") == "1:1: expected a shape or a motif, but found `page`"
   expect mistake_in(`a pen 1; motif a {}`) == "1:3: only a shape can have a pen"
+}
+
+test "a mistake in a repeat is pointed out" {
+  expect mistake_in(`repeat { circle }`) == "1:8: expected how many copies to draw, but found `\{`"
+  expect mistake_in(`repeat 2.5 {}`) == "1:8: expected a whole number, 0 or more, but found `2.5`"
+  expect mistake_in(`repeat -1 {}`) == "1:8: expected a whole number, 0 or more, but found `-1`"
+  expect mistake_in("repeat 2 turn 5\ncircle")
+    == "1:16: expected `\{`, but found the end of the line"
+}
+
+test "braces nest 100 deep" {
+  expect mistake_in(`{`.repeat(100) + "}".repeat(100)) == "no mistake"
+  expect mistake_in(`{`.repeat(100_000)) == "1:101: braces can't nest more than 100 deep"
 }

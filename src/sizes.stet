@@ -56,6 +56,11 @@ fn Contents.add(edit self, branches: [Branch], around: F64) {
     match branch.content {
       :shape(shape) => @largest_shape = @largest_shape.max_ignoring_nan(factor * shape.size())
       :motif(motif) => @motifs.push((motif, factor))
+      :group(inner) => @add(inner, factor)
+      :repeat(repeat) => if repeat.count > 0 {
+        last = most_enlarged(repeat.step).powi(repeat.count - 1)
+        @add(repeat.branches, factor * last.max_ignoring_nan(1.0))
+      }
     }
   }
 }

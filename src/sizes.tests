@@ -18,3 +18,9 @@ test "a motif that grows still has a finite size" {
 }
 
 test "a motif with no shapes has no size" { expect sizes(`a; motif a { a; a }`) == [0.0, 0.0] }
+
+test "a repeat is as large as its largest copy" {
+  expect sizes(`repeat 4 scale 2 { { circle } scale 3 }`) == [24.0]
+  expect sizes(`repeat 4 scale 0.5 { circle }`) == [1.0]
+  expect sizes(`repeat 0 { circle }`) == [0.0]
+}

@@ -20,6 +20,11 @@ pub data Branch { content: Content, adjustments: List<Adjustment> }
 pub type Content =
   | shape(Frozen<Shape>)  // It's shared by all the marks that are made from it.
   | motif(MotifId)
+  | group(List<Branch>)
+  | repeat(Repeat)
+
+// The first copy is drawn as it is, and each later one is a `step` on from the one before.
+pub data Repeat { count: Size, step: List<Adjustment>, branches: List<Branch> }
 
 // A shape with a pen is drawn as an outline of that width. One without is filled.
 pub type Shape { pub readonly form: Form, extent: F64, pub pen: F64? }

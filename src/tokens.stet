@@ -106,6 +106,20 @@ pub fn Tokens.number(edit self, what: Str) -> F64 {
   value
 }
 
+pub fn Tokens.whole_number(edit self, what: Str, at_least: Int) -> Int {
+  value = @whole(@number_in(@peek(), what), at_least)
+  _ = @next()
+  value
+}
+
+fn Tokens.whole(self, value: F64, at_least: Int) -> Int {
+  if value != value.floor() or value < F64(at_least) {
+    fail @expected("a whole number, {at_least} or more")
+  }
+
+  value.to_int() else panic("a number is within a billion")
+}
+
 fn Tokens.number_in(self, text: Str, what: Str) -> F64 {
   (numerator, denominator) = text.cut('/')
   top = numerator.to_float() else fail @expected(what)
