@@ -1,14 +1,16 @@
 // Reads the notation that README.md describes.
+import colors { Color }
 import ./geometry { Point }
+import ./ink { Ink }
 import ./sketch {
   Adjustment, Branch, Canvas, Content, Form, Motif, MotifId, Pixels, Repeat, Shape, Sketch, page,
 }
 import ./tokens { Tokens }
 
 const reserved_words: List<Text> = """
-  canvas motif page repeat
+  canvas background motif page repeat
   circle square triangle polygon line pen
-  move turn scale stretch mirror flip
+  move turn scale stretch mirror flip color blend opacity
   """.words()
   .map(word => "{word}")
 
@@ -37,6 +39,8 @@ fn Parser.sketch(edit self) -> Sketch {
     if @eat_setting("canvas") {
       canvas.width = @pixels()
       canvas.height = @pixels()
+    } else if @eat_setting("background") {
+      canvas.background = if @tokens.eat("none") { none } else { @color() }
     } else if @tokens.eat("motif") {
       @definition()
     } else {
@@ -195,5 +199,26 @@ fn Parser.adjustment(edit self) -> Adjustment {
 
   if @tokens.eat("mirror") { return :mirror }
   if @tokens.eat("flip") { return :flip }
+  if @tokens.eat("color") { return :color(Ink(@color())) }
+  if @tokens.eat("blend") { return :blend(Ink(@color()), @share()) }
+  if @tokens.eat("opacity") { return :opacity(@share()) }
   fail @tokens.expected("an adjustment, such as move, turn or scale")
+}
+
+fn Parser.color(edit self) -> Color {
+  color =
+    colors.parse(@tokens.peek()) else fail @tokens.expected("a color, such as teal or #d94f30")
+  if color.alpha() != 255 {
+    fail @tokens.mistake("a color has to be solid; use opacity to see through it")
+  }
+
+  _ = @tokens.next()
+  color
+}
+
+fn Parser.share(edit self) -> F64 {
+  start = @tokens.offset()
+  share = @tokens.number("a number from 0 to 1")
+  if not 0.0 <= share <= 1.0 { fail @tokens.mistake_at(start, "this has to be from 0 to 1") }
+  share
 }

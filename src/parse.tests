@@ -66,3 +66,12 @@ test "braces nest 100 deep" {
   expect mistake_in(`{`.repeat(100) + "}".repeat(100)) == "no mistake"
   expect mistake_in(`{`.repeat(100_000)) == "1:101: braces can't nest more than 100 deep"
 }
+
+test "a mistake in a color is pointed out" {
+  expect mistake_in("circle color bleu")
+    == "1:14: expected a color, such as teal or #d94f30, but found `bleu`"
+  expect mistake_in("background #0008")
+    == "1:12: a color has to be solid; use opacity to see through it"
+  expect mistake_in("circle opacity 50") == "1:16: this has to be from 0 to 1"
+  expect mistake_in("circle blend red -0.1") == "1:18: this has to be from 0 to 1"
+}

@@ -71,7 +71,7 @@ fn most_enlarged(adjustments: [Adjustment]) -> F64 {
     product *= match adjustment {
       :scale(factor) => factor.abs()
       :stretch(x, y) => max(x.abs(), y.abs())
-      :move(_, _) | :turn(_) | :mirror | :flip => 1.0
+      :move(_, _) | :turn(_) | :mirror | :flip | :color(_) | :blend(_, _) | :opacity(_) => 1.0
     }
   }
 

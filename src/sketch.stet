@@ -1,5 +1,7 @@
 // A sketch as it was written, before anything is expanded.
+import colors { Color }
 import ./geometry { Point }
+import ./ink { Ink }
 
 pub data Sketch { canvas: Canvas, motifs: List<Motif> }
 
@@ -12,7 +14,12 @@ pub const page: MotifId = 0
 pub data Motif { name: Text, branches: List<Branch> }
 
 pub type Pixels = Int where it >= 1
-pub data Canvas { width: Pixels = 800, height: Pixels = 800 }
+
+pub data Canvas {
+  width: Pixels = 800,
+  height: Pixels = 800,
+  background: Color? = colors.rgb(255, 255, 255),
+}
 
 // One line of a sketch: something to draw, and how it's placed.
 pub data Branch { content: Content, adjustments: List<Adjustment> }
@@ -41,7 +48,16 @@ pub fn Shape.size(self) -> F64 { @extent + (@pen else 0.0) }
 // A circle is 1 across, and is centered on the origin.
 pub type Form = circle | polygon(List<Point>) | line(List<Point>)
 
-pub type Adjustment = move(F64, F64) | turn(F64) | scale(F64) | stretch(F64, F64) | mirror | flip
+pub type Adjustment =
+  | move(F64, F64)
+  | turn(F64)
+  | scale(F64)
+  | stretch(F64, F64)
+  | mirror
+  | flip
+  | color(Ink)
+  | blend(Ink, F64)
+  | opacity(F64)
 
 // How a motif is named in a message.
 pub fn Sketch.title(self, motif: MotifId) -> Text {

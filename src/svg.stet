@@ -1,5 +1,6 @@
 // Writes marks as SVG. Each is a plain element in the canvas's pixels, with no matrix, so that a
-// vector editor shows it as an ordinary shape.
+// vector editor shows it as an ordinary shape. Only numbers and colors are written, never a
+// sketch's own text, so nothing needs escaping.
 import ./expand { Mark }
 import ./geometry { Frame, Point }
 import ./sketch { Canvas }
@@ -9,9 +10,12 @@ pub fn write<E>(canvas: Canvas, marks: [Mark], add: fn([u8]) fails E) {
   (width, height) = (canvas.width, canvas.height)
   add("""
     <svg xmlns="http://www.w3.org/2000/svg" width="{width}" height="{height}" viewBox="0 0 {width} {height}" stroke-linecap="round" stroke-linejoin="round">
-    <rect width="{width}" height="{height}" fill="#ffffff"/>
 
     """)
+
+  if canvas.background is some(color) {
+    add("<rect width=\"{width}\" height=\"{height}\" fill=\"{color}\"/>\n")
+  }
 
   // A sketch's origin is the middle of the canvas, and its y axis points up. SVG's points down.
   view = Frame {}.moved(F64(width) / 2.0, F64(height) / 2.0).stretched(1.0, -1.0)
@@ -27,7 +31,9 @@ fn element(mark: Mark, view: Frame) -> Text {
     :line(points) => "polyline points=\"{point_list(points, frame, view)}\""
   }
 
-  "<{outline} {paint(mark)}/>\n"
+  opacity = mark.placement.opacity
+  fade = if opacity < 1.0 { " opacity=\"{number(opacity)}\"" } else { "" }
+  "<{outline} {paint(mark)}{fade}/>\n"
 }
 
 fn circle(frame: Frame, view: Frame) -> Text {
@@ -50,11 +56,12 @@ fn point_list(points: [Point], frame: Frame, view: Frame) -> Text {
 }
 
 fn paint(mark: Mark) -> Text {
-  pen = mark.shape.pen else return "fill=\"#000000\""
+  color = mark.placement.ink.color()
+  pen = mark.shape.pen else return "fill=\"{color}\""
 
   // The pen stays round in a stretched frame, and follows its narrower direction.
   width = pen * mark.placement.frame.ellipse().short
-  "fill=\"none\" stroke=\"#000000\" stroke-width=\"{number(width)}\""
+  "fill=\"none\" stroke=\"{color}\" stroke-width=\"{number(width)}\""
 }
 
 // Rounds to a thousandth.

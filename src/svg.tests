@@ -2,14 +2,16 @@ import ./expand
 import ./limits { Limits }
 import ./parse
 
-// The elements for a sketch's shapes, on a canvas whose middle is at (50, 50).
-fn elements(text: Str) -> List<Text> {
+// The lines between the opening and closing tags, on a canvas whose middle is at (50, 50).
+fn body(text: Str) -> List<Text> {
   sketch = parse.parse("canvas 100 100\n{text}")
   var document = List<u8>()
   write(sketch.canvas, expand.expand(sketch, Limits()).marks, line => document.extend(line))
   lines = document.utf8_lossy().lines().map(line => "{line}")
-  copy lines[2..lines.size - 1]
+  copy lines[1..lines.size - 1]
 }
+
+fn elements(text: Str) -> List<Text> { body("background none\n{text}") }
 
 test "y points up, and a turn is counterclockwise" {
   expect elements("circle move 10 20 scale 5")
@@ -37,6 +39,22 @@ test "a square's and a triangle's sides are 1 long" {
 test "a pen outlines a shape, and follows the narrower side of a stretch" {
   expect elements("square pen 0.1 stretch 40 20")
     == [`<polygon points="30,60 70,60 70,40 30,40" fill="none" stroke="#000000" stroke-width="2"/>`]
+}
+
+test "color and opacity pass down to what's inside" {
+  expect elements(`{ circle; circle color #08f opacity 0.5 pen 1 } color teal opacity 0.5`) == [
+    `<circle cx="50" cy="50" r="0.5" fill="#008080" opacity="0.5"/>`,
+    `<circle cx="50" cy="50" r="0.5" fill="none" stroke="#0088ff" stroke-width="1" opacity="0.25"/>`,
+  ]
+}
+
+test "each blend goes part of the way that's left" {
+  expect body(`background ivory; repeat 3 blend white 0.5 { circle }`) == [
+    `<rect width="100" height="100" fill="#fffff0"/>`,
+    `<circle cx="50" cy="50" r="0.5" fill="#000000"/>`,
+    `<circle cx="50" cy="50" r="0.5" fill="#636363"/>`,
+    `<circle cx="50" cy="50" r="0.5" fill="#aeaeae"/>`,
+  ]
 }
 
 expect number(-0.0001) == "0"
