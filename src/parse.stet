@@ -1,4 +1,6 @@
 // Reads the notation that README.md describes.
+part parse_shapes, parse_adjustments
+
 import colors { Color }
 import ./geometry { Point }
 import ./ink { Ink }
@@ -135,90 +137,4 @@ fn Parser.repeat(edit self) -> Repeat {
   var step = List<Adjustment>()
   while @tokens.peek() != `{` and not @tokens.is_at_line_end() { step.push(@adjustment()) }
   Repeat { count, step, branches: @block() }
-}
-
-const square: List<Point> = [
-  Point { x: -0.5, y: -0.5 },
-  Point { x: 0.5, y: -0.5 },
-  Point { x: 0.5, y: 0.5 },
-  Point { x: -0.5, y: 0.5 },
-]
-
-// It's centered on its centroid, so that a third of a turn leaves it as it was.
-const triangle: List<Point> = [
-  Point { x: -0.5, y: -0.5 / 3.0.sqrt() },
-  Point { x: 0.5, y: -0.5 / 3.0.sqrt() },
-  Point { x: 0.0, y: 1.0 / 3.0.sqrt() },
-]
-
-fn Parser.form(edit self) -> Form? {
-  if @tokens.eat("circle") { return :circle }
-  if @tokens.eat("square") { return :polygon(square) }
-  if @tokens.eat("triangle") { return :polygon(triangle) }
-  if @tokens.eat("polygon") { return :polygon(@points(3)) }
-  if @tokens.eat("line") { return :line(@points(2)) }
-  none
-}
-
-fn Parser.points(edit self, at_least: Int) -> List<Point> {
-  var points = List<Point>()
-  while points.size < at_least or @tokens.is_at_number() {
-    x = @tokens.number("the x of point {points.size + 1}")
-    y = @tokens.number("the y of point {points.size + 1}")
-    points.push(Point { x, y })
-  }
-
-  points
-}
-
-fn Parser.pen(edit self, edit content: Content) {
-  :shape(shape) = edit content else fail @tokens.mistake("only a shape can have a pen")
-  _ = @tokens.next()
-  start = @tokens.offset()
-  width = @tokens.number("the pen's width")
-  if width <= 0.0 {
-    fail @tokens.mistake_at(start, "a pen's width has to be more than 0")
-  }
-
-  shape.edit_value(value => value.pen = width)
-}
-
-fn Parser.adjustment(edit self) -> Adjustment {
-  if @tokens.eat("move") {
-    return :move(@tokens.number("how far across"), @tokens.number("how far up"))
-  }
-
-  if @tokens.eat("turn") { return :turn(@tokens.number("an angle in degrees")) }
-  if @tokens.eat("scale") { return :scale(@tokens.number("a factor")) }
-  if @tokens.eat("stretch") {
-    return :stretch(
-      @tokens.number("a factor for the width"),
-      @tokens.number("a factor for the height"),
-    )
-  }
-
-  if @tokens.eat("mirror") { return :mirror }
-  if @tokens.eat("flip") { return :flip }
-  if @tokens.eat("color") { return :color(Ink(@color())) }
-  if @tokens.eat("blend") { return :blend(Ink(@color()), @share()) }
-  if @tokens.eat("opacity") { return :opacity(@share()) }
-  fail @tokens.expected("an adjustment, such as move, turn or scale")
-}
-
-fn Parser.color(edit self) -> Color {
-  color =
-    colors.parse(@tokens.peek()) else fail @tokens.expected("a color, such as teal or #d94f30")
-  if color.alpha() != 255 {
-    fail @tokens.mistake("a color has to be solid; use opacity to see through it")
-  }
-
-  _ = @tokens.next()
-  color
-}
-
-fn Parser.share(edit self) -> F64 {
-  start = @tokens.offset()
-  share = @tokens.number("a number from 0 to 1")
-  if not 0.0 <= share <= 1.0 { fail @tokens.mistake_at(start, "this has to be from 0 to 1") }
-  share
 }
