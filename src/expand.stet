@@ -2,6 +2,7 @@
 //
 // The largest motif copy is always expanded next, so that a drawing which runs into the shape limit
 // loses its finest details, and not its last branches. The marks are put in source order afterward.
+import ./chance { Dice }
 import ./layers { Node }
 import ./limits { Limit, Limits, Reached }
 import ./placement { Placement }
@@ -18,7 +19,12 @@ pub data Drawing {
 
 // One copy of a motif, and its node in the tree of what has been made.
 data Instance { motif: MotifId, depth: Size, node: Size }
-data Waiting { instance: Instance, placement: Placement, size: F64 }
+
+// Where a list of branches is drawn, and the dice of the scope that they're in.
+data Site { owner: Instance, placement: Placement, dice: Dice }
+
+// A motif copy that's still to be expanded, and the size of the largest shape that it could draw.
+data Waiting { site: Site, size: F64 }
 
 type Expansion {
   limits: Limits,
@@ -33,66 +39,74 @@ type Expansion {
 // The shapes or the steps have run out, which ends the whole expansion.
 type Exhausted {}
 
-pub fn expand(sketch: Sketch, limits: Limits) -> Drawing {
+pub fn expand(sketch: Sketch, seed: Int, limits: Limits) -> Drawing {
   largest_shapes = sizes.largest_shapes(sketch)
   var expansion = Expansion { limits, largest_shapes, steps_left: limits.steps }
-  expansion.run(sketch) catch Exhausted(_) {}
+  expansion.run(sketch, Dice(seed)) catch Exhausted(_) {}
   spans = layers.spans(expansion.nodes)
   expansion.marks.sort_by_int(((node, _)) => spans[node].start)
   Drawing { marks: expansion.marks.map(((_, mark)) => mark), reached: expansion.reached }
 }
 
 fn goes_first(a: Waiting, b: Waiting) -> Bool {
-  if a.size != b.size { a.size > b.size } else { a.instance.node < b.instance.node }
+  if a.size != b.size { a.size > b.size } else { a.site.owner.node < b.site.owner.node }
 }
 
-fn Expansion.run(edit self, sketch: Sketch) {
+fn Expansion.run(edit self, sketch: Sketch, dice: Dice) {
   root = Instance { motif: page, depth: 0, node: 0 }
-  @place_all(sketch.motifs[page].branches, root, Placement {})
+  @place_all(sketch.motifs[page].branches, Site { owner: root, placement: Placement {}, dice })
   while @waiting.pop(goes_first) is some(next) {
-    @place_all(sketch.motifs[next.instance.motif].branches, next.instance, next.placement)
+    @place_all(sketch.motifs[next.site.owner.motif].branches, next.site)
   }
 }
 
-fn Expansion.place_all(edit self, branches: [Branch], owner: Instance, around: Placement) {
-  for branch in branches { @place(branch, owner, around) }
+fn Expansion.place_all(edit self, branches: [Branch], site: Site) {
+  for branch in branches { @place(branch, site) }
 }
 
-fn Expansion.place(edit self, branch: Branch, owner: Instance, around: Placement) {
-  @take_step(owner)
-  placement = around.adjusted(branch.adjustments)
-  if not placement.frame.is_drawable() { return @report(:range, owner.motif) }
+fn Expansion.place(edit self, branch: Branch, around: Site) {
+  @take_step(around.owner)
+  dice = around.dice.for_tag(branch.tag)
+  placement = around.placement.adjusted(branch.adjustments, dice)
+  if not placement.frame.is_drawable() { return @report(:range, around.owner.motif) }
+
+  // Branches in braces with no name stay in the scope around them, as they do for the parser.
+  site = Site { ..around, placement, dice }
+  inside = if branch.name is none { Site { ..site, dice: around.dice } } else { site }
   match branch.content {
-    :shape(shape) => @draw(shape, owner, placement)
-    :motif(motif) => @enqueue(motif, owner, placement)
-    :group(branches) => @place_all(branches, owner, placement)
-    :repeat(repeat) => @repeat(repeat, owner, placement)
+    :shape(shape) => @draw(shape, site)
+    :motif(motif) => @enqueue(motif, site)
+    :group(branches) => @place_all(branches, inside)
+    :repeat(repeat) => @repeat(repeat, inside, dice)
   }
 }
 
-fn Expansion.repeat(edit self, repeat: Repeat, owner: Instance, first: Placement) {
-  var placement = first
-  for _ in 0..repeat.count {
-    @take_step(owner)
-    @place_all(repeat.branches, owner, placement)
-    placement = placement.adjusted(repeat.step)
+// `dice` are the repeat's own, for its count and its steps.
+fn Expansion.repeat(edit self, repeat: Repeat, first: Site, dice: Dice) {
+  var placement = first.placement
+  for index in 0..repeat.count.pick(dice) {
+    @take_step(first.owner)
+    number = if repeat.is_alike { 0 } else { index }
+    @place_all(repeat.branches, Site { ..first, placement, dice: first.dice.for_copy(number) })
+    placement = placement.adjusted(repeat.step, dice.for_copy(number))
   }
 }
 
-fn Expansion.draw(edit self, shape: Frozen<Shape>, owner: Instance, placement: Placement) {
+fn Expansion.draw(edit self, shape: Frozen<Shape>, site: Site) {
+  (owner, placement) = (site.owner, site.placement)
   if not @limits.is_visible(shape.size() * placement.frame.magnification()) { return }
   if @marks.size == @limits.shapes { @stop(:shapes, owner) }
   @marks.push((@nodes.size, Mark { shape, placement, motif: owner.motif, depth: owner.depth }))
   @nodes.push(Node { parent: owner.node, is_shape: true })
 }
 
-fn Expansion.enqueue(edit self, motif: MotifId, owner: Instance, placement: Placement) {
-  size = @largest_shapes[motif] * placement.frame.magnification()
+fn Expansion.enqueue(edit self, motif: MotifId, site: Site) {
+  size = @largest_shapes[motif] * site.placement.frame.magnification()
   if not @limits.is_visible(size) { return }
-  if owner.depth >= @limits.depth { return @report(:depth, motif) }
-  instance = Instance { motif, depth: owner.depth + 1, node: @nodes.size }
-  @nodes.push(Node { parent: owner.node, is_shape: false })
-  @waiting.push(Waiting { instance, placement, size }, goes_first)
+  if site.owner.depth >= @limits.depth { return @report(:depth, motif) }
+  instance = Instance { motif, depth: site.owner.depth + 1, node: @nodes.size }
+  @nodes.push(Node { parent: site.owner.node, is_shape: false })
+  @waiting.push(Waiting { site: Site { ..site, owner: instance }, size }, goes_first)
 }
 
 fn Expansion.take_step(edit self, owner: Instance) {

@@ -1,13 +1,13 @@
 import ./parse { parse }
 
 // How far across each mark is, from the bottom mark to the top one.
-fn xs(text: Str, limits: Limits = Limits()) -> List<F64> {
-  expand(parse(text), limits).marks.map(mark => mark.placement.frame.origin.x.round_to(6))
+fn xs(text: Str, limits: Limits = Limits(), seed: Int = 1) -> List<F64> {
+  expand(parse(text), seed, limits).marks.map(mark => mark.placement.frame.origin.x.round_to(6))
 }
 
 fn limits_reached(text: Str, limits: Limits = Limits()) -> List<(Limit, Text)> {
   sketch = parse(text)
-  expand(sketch, limits).reached.map(each => (each.limit, sketch.motifs[each.motif].name))
+  expand(sketch, 1, limits).reached.map(each => (each.limit, sketch.motifs[each.motif].name))
 }
 
 test "marks are in source order, though larger motifs are expanded first" {
@@ -85,4 +85,32 @@ test "work that draws nothing still stops" {
   expect limits_reached(`repeat 1e9 { repeat 1e9 {} }`, limits) == [(:steps, "page")]
   expect limits_reached(`a; motif a { repeat 1e9 { circle scale 0.1 }; circle }`, limits)
     == [(:steps, "a")]
+}
+
+test "each copy, each branch and each seed makes its own choices" {
+  dot = "circle move 0..1 0"
+  all = xs(
+    "{dot}; {dot}; a: {dot}; b: {dot}; repeat 2 \{ repeat 2 \{ {dot} } }; m; m; motif m \{ {dot} }"
+  )
+  expect all.size == 10 and all.all(x => all.count(other => other == x) == 1)
+  expect xs(dot, seed: 1) != xs(dot, seed: 2)
+}
+
+test "copies that are alike make the same choices" (seed: Int) {
+  expect xs(`repeat 2 alike mirror { m }; motif m { circle move 1..9 0 }`, seed: seed) is [a, b]
+    and a == -b
+  expect xs(`repeat 3 alike move 1..9 0 { circle }`, seed: seed) is [_, b, c]
+    and (c - 2.0 * b).abs() < 1e-5
+}
+
+test "a named branch keeps its choices when it's moved, grouped or given neighbors" (seed: Int) {
+  [x] = xs("a: circle move 0..99 0", seed: seed) else panic("there's one circle")
+  expect xs("circle move 0..99 0; b: square turn 0..9; a: circle move 0..99 0", seed: seed)[2] == x
+  expect xs(`{ square }; { a: circle move 0..99 0 }`, seed: seed)[1] == x
+  expect xs("a: square opacity 0..1 move 0..99 0 turn 0..9", seed: seed) == [x]
+}
+
+test "a longer repeat keeps its earlier copies" (seed: Int) {
+  rest = ` move 0..9 0 { circle move 0..9 0 }`
+  expect xs("repeat 5{rest}", seed: seed)[..3] == xs("repeat 3{rest}", seed: seed)
 }

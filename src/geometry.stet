@@ -36,6 +36,8 @@ pub fn Frame.stretched(self, x: F64, y: F64) -> Frame {
   Frame { ..self, across: @direction(x, 0.0), up: @direction(0.0, y) }
 }
 
+pub fn Frame.scaled(self, factor: F64) -> Frame { @stretched(factor, factor) }
+
 // False once a frame has grown past what an SVG viewer can hold, or is no longer a number.
 pub fn Frame.is_drawable(self) -> Bool {
   [@origin, @across, @up].all(point => point.x.abs() <= 1e15 and point.y.abs() <= 1e15)

@@ -15,12 +15,15 @@ import ./warnings
 data Options {
   sketch: cli.File,
   out: cli.File,  // where to write the SVG drawing
+  seed: Int = 1,  // which variation to draw
   min_size: limits.MinSize = limits.default_min_size,  // leave out details under this many pixels
   max_shapes: limits.ShapeCount = limits.default_shapes,  // stop at this many shapes
   max_depth: Size = limits.default_depth,  // nest motifs no deeper than this
 }
 
-Options is cli.Cli { sketch as "SKETCH", out as "-o --out DRAWING" }
+Options is cli.Cli {
+  sketch as "SKETCH", out as "-o --out DRAWING", seed as "-s --seed"
+}
 
 type OverwritesSketch {}
 
@@ -29,7 +32,7 @@ fn run(options: Options) {
   sketch = parse.parse(io.read_text(source))
   if io.is_same_file(source, out) { fail OverwritesSketch {} }
   bounds = Limits(options.max_shapes, options.max_depth, options.min_size)
-  drawing = expand.expand(sketch, bounds)
+  drawing = expand.expand(sketch, options.seed, bounds)
   io.save_with(out, add => svg.write(sketch.canvas, drawing.marks, add))
   for warning in warnings.warnings(sketch, bounds, drawing) { io.print_error("warning: {warning}") }
 }

@@ -54,6 +54,17 @@ test "a limit that's out of range is refused" with scenarios {
   })
 }
 
+test "the seed picks the variation, and always the same one" with scenarios {
+  with_sketch("circle move 0..99 0", () => {
+    drawings = ["", "--seed 1", "-s -2"].map(seed => {
+      expect run_command("in -o out.svg {seed}").exit_code == 0
+      read_file("out.svg")
+    })
+
+    expect drawings[0] == drawings[1] and drawings[1] != drawings[2]
+  })
+}
+
 test "a mistake is shown with its place, and the earlier drawing is kept" with scenarios {
   with_sketch("circle\nsquare turn left\n", () => {
     expect run_command("in -o out.svg") == CommandResult {

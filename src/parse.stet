@@ -2,6 +2,7 @@
 part parse_shapes, parse_adjustments
 
 import colors { Color }
+import ./chance { Amount, Count, Tag, Tagger }
 import ./geometry { Point }
 import ./ink { Ink }
 import ./sketch {
@@ -10,7 +11,7 @@ import ./sketch {
 import ./tokens { Tokens }
 
 const reserved_words: List<Text> = """
-  canvas background motif page repeat
+  canvas background motif page repeat alike
   circle square triangle polygon line pen
   move turn scale stretch mirror flip color blend opacity
   """.words()
@@ -19,8 +20,13 @@ const reserved_words: List<Text> = """
 // A motif can be used before it's defined, so it gets its id where it's first mentioned.
 data Mention { id: MotifId, offset: Size }
 
+// The branches of a motif, or of a named branch. Braces with no name don't start a scope, so a name
+// keeps its choices wherever it's moved among them.
+type Scope { names: Set<Text> = Set(), unnamed: Tagger = Tagger() }
+
 type Parser {
   tokens: Tokens,
+  scope: Scope = Scope {},
   settings_seen: Set<Text> = Set(),
   mentions: Map<Text, Mention> = Map.of_pairs([("page", Mention { id: page, offset: 0 })]),
   definitions: Map<Text, List<Branch>> = Map(),
@@ -38,7 +44,9 @@ fn Parser.sketch(edit self) -> Sketch {
   var canvas = Canvas {}, branches = List<Branch>()
   @tokens.skip_line_ends()
   while @tokens.peek() != "" {
-    if @eat_setting("canvas") {
+    if @tokens.is_at_label() {
+      branches.push(@branch())
+    } else if @eat_setting("canvas") {
       canvas.width = @pixels()
       canvas.height = @pixels()
     } else if @eat_setting("background") {
@@ -75,7 +83,9 @@ fn Parser.definition(edit self) {
   }
 
   _ = @mention("a name for the motif")
+  page_scope = replace(edit @scope, Scope {})
   branches = @block()
+  @scope = page_scope
   @definitions[name] = branches
 }
 
@@ -94,7 +104,10 @@ fn Parser.block(edit self) -> List<Branch> {
   @tokens.skip_line_ends()
   var branches = List<Branch>()
   while not @tokens.eat("}") {
-    if @tokens.peek() is "" | "motif" { fail @tokens.mistake_at(start, "this `\{` isn't closed") }
+    if @tokens.peek() is "" | "motif" and not @tokens.is_at_label() {
+      fail @tokens.mistake_at(start, "this `\{` isn't closed")
+    }
+
     branches.push(@branch())
     @end_line()
   }
@@ -117,12 +130,40 @@ fn Parser.eat_setting(edit self, name: Str) -> Bool {
 fn Parser.pixels(edit self) -> Pixels { @tokens.whole_number("a size in pixels", at_least: 1) }
 
 fn Parser.branch(edit self) -> Branch {
-  var content = @content(), adjustments = List<Adjustment>()
+  name = @branch_name()
+  tag = if name is some(text) { Tag(text) } else { @scope.unnamed.next(@tokens.peek()) }
+  var content = if name is none { @content() } else { @content_in_own_scope() }
+  var adjustments = List<Adjustment>(), tagger = Tagger()
   while not @tokens.is_at_line_end() {
-    if @tokens.peek() == "pen" { @pen(edit content) } else { adjustments.push(@adjustment()) }
+    if @tokens.peek() == "pen" {
+      @pen(edit content)
+    } else {
+      adjustments.push(@adjustment(edit tagger))
+    }
   }
 
-  Branch { content, adjustments }
+  Branch { name, tag, content, adjustments }
+}
+
+fn Parser.branch_name(edit self) -> Text? {
+  if not @tokens.is_at_label() { return none }
+  if not @tokens.is_at_name() { fail @tokens.expected("a name for the branch") }
+  name = @tokens.peek()
+  if @scope.names.has(name) {
+    fail @tokens.mistake("there's already a branch named `{name}` in this motif or named branch")
+  }
+
+  @scope.names.add(name)
+  @tokens.demand(name)
+  @tokens.demand(":")
+  name
+}
+
+fn Parser.content_in_own_scope(edit self) -> Content {
+  outer = replace(edit @scope, Scope {})
+  content = @content()
+  @scope = outer
+  content
 }
 
 fn Parser.content(edit self) -> Content {
@@ -133,8 +174,11 @@ fn Parser.content(edit self) -> Content {
 }
 
 fn Parser.repeat(edit self) -> Repeat {
-  count = @tokens.whole_number("how many copies to draw", at_least: 0)
-  var step = List<Adjustment>()
-  while @tokens.peek() != `{` and not @tokens.is_at_line_end() { step.push(@adjustment()) }
-  Repeat { count, step, branches: @block() }
+  (low, high) = @tokens.whole_range("how many copies to draw")
+  var is_alike = false, step = List<Adjustment>(), tagger = Tagger()
+  while @tokens.peek() != `{` and not @tokens.is_at_line_end() {
+    if @tokens.eat("alike") { is_alike = true } else { step.push(@adjustment(edit tagger)) }
+  }
+
+  Repeat { count: Count { low, high }, is_alike, step, branches: @block() }
 }

@@ -7,11 +7,13 @@ fn mistake_in(text: Str) -> Text {
 }
 
 test "a branch is a shape and its adjustments, in order" {
-  sketch = parse("canvas 30 20\ncircle turn 360/8 pen 0.5 move -1 .5 mirror")
+  sketch = parse("canvas 30 20\ncircle turn 360/8 pen 0.5 move -1 -1/4..0.5 mirror")
   expect sketch.canvas == Canvas { width: 30, height: 20 }
   branch = sketch.motifs[page].branches[0]
   expect branch.content is :shape(shape) and shape.form == :circle and shape.pen == 0.5
-  expect branch.adjustments == [:turn(45.0), :move(-1.0, 0.5), :mirror]
+  expect branch.adjustments is [:turn(angle), :move(x, y), :mirror]
+    and [angle, x, y].map(each => (each.low, each.high))
+      == [(45.0, 45.0), (-1.0, -1.0), (-0.25, 0.5)]
 }
 
 test "comments, commas, semicolons and a Windows editor's marks are only layout" {
@@ -74,4 +76,19 @@ test "a mistake in a color is pointed out" {
     == "1:12: a color has to be solid; use opacity to see through it"
   expect mistake_in("circle opacity 50") == "1:16: this has to be from 0 to 1"
   expect mistake_in("circle blend red -0.1") == "1:18: this has to be from 0 to 1"
+}
+
+test "a mistake in a range or a branch's name is pointed out" {
+  expect mistake_in("circle turn 9..1")
+    == "1:13: a range goes from its lower number to its higher one"
+  expect mistake_in("circle turn 1..") == "1:13: expected an angle in degrees, but found `1..`"
+  expect mistake_in("circle opacity 0..2") == "1:16: this has to be from 0 to 1"
+  expect mistake_in("2b: circle") == "1:1: expected a name for the branch, but found `2b`"
+  expect mistake_in(`a: circle; repeat 2 { a: square }`)
+    == "1:23: there's already a branch named `a` in this motif or named branch"
+}
+
+test "any word can name a branch, and each scope has its own names" {
+  expect mistake_in(`canvas: m; motif m { motif: { motif: circle }; canvas: circle }`)
+    == "no mistake"
 }

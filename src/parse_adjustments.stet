@@ -1,26 +1,34 @@
 // Reads adjustments.
 part of parse
 
-fn Parser.adjustment(edit self) -> Adjustment {
-  if @tokens.eat("move") {
-    return :move(@tokens.number("how far across"), @tokens.number("how far up"))
-  }
-
-  if @tokens.eat("turn") { return :turn(@tokens.number("an angle in degrees")) }
-  if @tokens.eat("scale") { return :scale(@tokens.number("a factor")) }
-  if @tokens.eat("stretch") {
-    return :stretch(
-      @tokens.number("a factor for the width"),
-      @tokens.number("a factor for the height"),
+// Each number is tagged by its adjustment's word, so adding a `scale` doesn't change a `turn`.
+fn Parser.adjustment(edit self, edit tagger: Tagger) -> Adjustment {
+  start = @tokens.offset()
+  word = @tokens.next()
+  match word {
+    "move" =>
+      :move(@amount("how far across", tagger.next(word)), @amount("how far up", tagger.next(word)))
+    "turn" => :turn(@amount("an angle in degrees", tagger.next(word)))
+    "scale" => :scale(@amount("a factor", tagger.next(word)))
+    "stretch" => :stretch(
+      @amount("a factor for the width", tagger.next(word)),
+      @amount("a factor for the height", tagger.next(word)),
+    )
+    "mirror" => :mirror
+    "flip" => :flip
+    "color" => :color(Ink(@color()))
+    "blend" => :blend(Ink(@color()), @share(tagger.next(word)))
+    "opacity" => :opacity(@share(tagger.next(word)))
+    else => fail @tokens.mistake_at(
+      start,
+      "expected an adjustment, such as move, turn or scale, but found `{word}`",
     )
   }
+}
 
-  if @tokens.eat("mirror") { return :mirror }
-  if @tokens.eat("flip") { return :flip }
-  if @tokens.eat("color") { return :color(Ink(@color())) }
-  if @tokens.eat("blend") { return :blend(Ink(@color()), @share()) }
-  if @tokens.eat("opacity") { return :opacity(@share()) }
-  fail @tokens.expected("an adjustment, such as move, turn or scale")
+fn Parser.amount(edit self, what: Str, tag: Tag) -> Amount {
+  (low, high) = @tokens.range(what)
+  Amount { low, high, tag }
 }
 
 fn Parser.color(edit self) -> Color {
@@ -34,9 +42,12 @@ fn Parser.color(edit self) -> Color {
   color
 }
 
-fn Parser.share(edit self) -> F64 {
+fn Parser.share(edit self, tag: Tag) -> Amount {
   start = @tokens.offset()
-  share = @tokens.number("a number from 0 to 1")
-  if not 0.0 <= share <= 1.0 { fail @tokens.mistake_at(start, "this has to be from 0 to 1") }
+  share = @amount("a number from 0 to 1", tag)
+  if share.low < 0.0 or share.high > 1.0 {
+    fail @tokens.mistake_at(start, "this has to be from 0 to 1")
+  }
+
   share
 }

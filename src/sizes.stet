@@ -57,8 +57,8 @@ fn Contents.add(edit self, branches: [Branch], around: F64) {
       :shape(shape) => @largest_shape = @largest_shape.max_ignoring_nan(factor * shape.size())
       :motif(motif) => @motifs.push((motif, factor))
       :group(inner) => @add(inner, factor)
-      :repeat(repeat) => if repeat.count > 0 {
-        last = most_enlarged(repeat.step).powi(repeat.count - 1)
+      :repeat(repeat) => if repeat.count.high > 0 {
+        last = most_enlarged(repeat.step).powi(repeat.count.high - 1)
         @add(repeat.branches, factor * last.max_ignoring_nan(1.0))
       }
     }
@@ -69,8 +69,8 @@ fn most_enlarged(adjustments: [Adjustment]) -> F64 {
   var product = 1.0
   for adjustment in adjustments {
     product *= match adjustment {
-      :scale(factor) => factor.abs()
-      :stretch(x, y) => max(x.abs(), y.abs())
+      :scale(factor) => factor.largest_magnitude()
+      :stretch(x, y) => max(x.largest_magnitude(), y.largest_magnitude())
       :move(_, _) | :turn(_) | :mirror | :flip | :color(_) | :blend(_, _) | :opacity(_) => 1.0
     }
   }

@@ -1,5 +1,6 @@
 // A sketch as it was written, before anything is expanded.
 import colors { Color }
+import ./chance { Amount, Count, Tag }
 import ./geometry { Point }
 import ./ink { Ink }
 
@@ -22,7 +23,12 @@ pub data Canvas {
 }
 
 // One line of a sketch: something to draw, and how it's placed.
-pub data Branch { content: Content, adjustments: List<Adjustment> }
+pub data Branch {
+  name: Text?,
+  tag: Tag,  // from its name if it has one
+  content: Content,
+  adjustments: List<Adjustment>,
+}
 
 pub type Content =
   | shape(Frozen<Shape>)  // It's shared by all the marks that are made from it.
@@ -31,7 +37,8 @@ pub type Content =
   | repeat(Repeat)
 
 // The first copy is drawn as it is, and each later one is a `step` on from the one before.
-pub data Repeat { count: Size, step: List<Adjustment>, branches: List<Branch> }
+// Copies that are alike all make the same random choices.
+pub data Repeat { count: Count, is_alike: Bool, step: List<Adjustment>, branches: List<Branch> }
 
 // A shape with a pen is drawn as an outline of that width. One without is filled.
 pub type Shape { pub readonly form: Form, extent: F64, pub pen: F64? }
@@ -49,15 +56,15 @@ pub fn Shape.size(self) -> F64 { @extent + (@pen else 0.0) }
 pub type Form = circle | polygon(List<Point>) | line(List<Point>)
 
 pub type Adjustment =
-  | move(F64, F64)
-  | turn(F64)
-  | scale(F64)
-  | stretch(F64, F64)
+  | move(Amount, Amount)
+  | turn(Amount)
+  | scale(Amount)
+  | stretch(Amount, Amount)
   | mirror
   | flip
   | color(Ink)
-  | blend(Ink, F64)
-  | opacity(F64)
+  | blend(Ink, Amount)
+  | opacity(Amount)
 
 // How a motif is named in a message.
 pub fn Sketch.title(self, motif: MotifId) -> Text {

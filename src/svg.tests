@@ -6,7 +6,7 @@ import ./parse
 fn body(text: Str) -> List<Text> {
   sketch = parse.parse("canvas 100 100\n{text}")
   var document = List<u8>()
-  write(sketch.canvas, expand.expand(sketch, Limits()).marks, line => document.extend(line))
+  write(sketch.canvas, expand.expand(sketch, 1, Limits()).marks, line => document.extend(line))
   lines = document.utf8_lossy().lines().map(line => "{line}")
   copy lines[1..lines.size - 1]
 }

@@ -63,6 +63,12 @@ pub fn Tokens.is_at_name(self) -> Bool {
   unicode.is_letter(first) and chars.all(continues_name)
 }
 
+// Whether the next token has a colon after it.
+pub fn Tokens.is_at_label(self) -> Bool {
+  var ahead = copy self
+  not ahead.is_at_line_end() and ahead.next() != `{` and ahead.peek() == ":"
+}
+
 fn continues_name(c: Char) -> Bool {
   is_mark = unicode.category(c) is :nonspacing_mark | :spacing_mark
   unicode.is_letter(c) or is_mark or c is '0'..='9' | '_' | '-'
@@ -110,6 +116,31 @@ pub fn Tokens.whole_number(edit self, what: Str, at_least: Int) -> Int {
   value = @whole(@number_in(@peek(), what), at_least)
   _ = @next()
   value
+}
+
+// Reads a range such as 20..30, or a number, which is both ends of its range.
+pub fn Tokens.range(edit self, what: Str) -> (F64, F64) {
+  ends = @range_ahead(what)
+  _ = @next()
+  ends
+}
+
+pub fn Tokens.whole_range(edit self, what: Str) -> (Int, Int) {
+  (low, high) = @range_ahead(what)
+  ends = (@whole(low, 0), @whole(high, 0))
+  _ = @next()
+  ends
+}
+
+fn Tokens.range_ahead(self, what: Str) -> (F64, F64) {
+  token = @peek()
+  (first, second) = token.cut_text("..")
+  (low, high) = (@number_in(first, what), @number_in(second else first, what))
+  if low > high {
+    fail @mistake("a range goes from its lower number to its higher one")
+  }
+
+  (low, high)
 }
 
 fn Tokens.whole(self, value: F64, at_least: Int) -> Int {
