@@ -57,3 +57,43 @@ pub fn Count.pick(self, dice: Dice) -> Size {
 }
 
 const count_tag = Tag("#count")
+
+// One of a choice's alternatives. With a weight of 0 it's switched off.
+pub data Odds { tag: Tag, weight: F64 }
+
+// Returns the position of the alternative that's chosen.
+//
+// Sharing one roll out among the weights would shift every boundary whenever one weight changed.
+// So each alternative runs a race on its own dice, and the earliest finish wins.
+pub fn choose(alternatives: [Odds], dice: Dice) -> Size {
+  require alternatives.size > 0
+
+  claim result < alternatives.size
+  claim if alternatives.any(odds => odds.weight > 0.0) { alternatives[result].weight > 0.0 }
+
+  alternatives.find_min_by(odds => finish(odds, dice)) else panic("there's an alternative")
+}
+
+// The times are exponential, which makes each chance of winning proportional to its weight. Those
+// that are switched off come after all the others.
+fn finish(odds: Odds, dice: Dice) -> (Bool, u64) {
+  time = -dice.for_tag(odds.tag).for_tag(race_tag).roll().ln() / odds.weight
+  (not odds.weight > 0.0, time.ordered_bits())
+}
+
+const race_tag = Tag("#race")
+
+// Editing one alternative can move a choice to it or away from it, but never between two others.
+pub proof fn an_edit_leaves_other_alternatives_alone(
+  before: [Odds],
+  after: [Odds],
+  edited: Int,
+  dice: Dice,
+) {
+  require before.size == after.size, before.size > 0
+  require every i in 0..before.size { i == edited or identical(before[i], after[i]) }
+
+  claim choose(before, dice) == choose(after, dice)
+    or choose(before, dice) == edited
+    or choose(after, dice) == edited
+}

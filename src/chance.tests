@@ -32,3 +32,14 @@ test "a count can be either end of its range" {
   picks = List.filled_by(50, seed => Count { low: 3, high: 5 }.pick(Dice(seed)))
   expect Set.of(picks) == Set.of([3, 4, 5])
 }
+
+test "alternatives are chosen in proportion to their weights" {
+  weights = [1.0, 0.0, 6.0, 0.5, 2.5]
+  alternatives = weights.map(weight => Odds { tag: Tag("{weight}"), weight })
+  var wins = List.filled(weights.size, 0.0)
+  for seed in 0..20_000 { wins[choose(alternatives, Dice(seed))] += 1.0 }
+  for at, weight in weights {
+    expected = weight * 2000.0
+    expect (wins[at] - expected).abs() <= 4.0 * expected.sqrt()
+  }
+}

@@ -78,6 +78,7 @@ fn Expansion.place(edit self, branch: Branch, around: Site) {
     :motif(motif) => @enqueue(motif, site)
     :group(branches) => @place_all(branches, inside)
     :repeat(repeat) => @repeat(repeat, inside, dice)
+    :choice(choice) => @place(choice.branches[chance.choose(choice.odds, inside.dice)], inside)
   }
 }
 

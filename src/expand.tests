@@ -114,3 +114,18 @@ test "a longer repeat keeps its earlier copies" (seed: Int) {
   rest = ` move 0..9 0 { circle move 0..9 0 }`
   expect xs("repeat 5{rest}", seed: seed)[..3] == xs("repeat 3{rest}", seed: seed)
 }
+
+test "removing an alternative only changes the copies that had chosen it" (seed: Int) {
+  (a, b, c) = ("a: circle move 1..2 0", "2 b: circle move 3..4 0", "c: circle move 5..6 0")
+  before = xs("repeat 20 \{ choose \{ {a}; {b}; {c} } }", seed: seed)
+  after = xs("repeat 20 \{ choose \{ {c}; {b} } }", seed: seed)
+  expect before.size == 20 and after.size == 20
+  for at, x in before {
+    expect if x < 2.5 { after[at] > 2.5 } else { after[at] == x }
+  }
+}
+
+test "a motif that keeps branching and hardly ever draws still stops" {
+  text = `a; motif a { a; a; choose { 1e9 nothing; 1e-9 circle } }`
+  expect limits_reached(text, Limits { shapes: 10, depth: 100, steps: 5000 }) == [(:steps, "a")]
+}

@@ -2,16 +2,17 @@
 part parse_shapes, parse_adjustments
 
 import colors { Color }
-import ./chance { Amount, Count, Tag, Tagger }
+import ./chance { Amount, Count, Odds, Tag, Tagger }
 import ./geometry { Point }
 import ./ink { Ink }
 import ./sketch {
-  Adjustment, Branch, Canvas, Content, Form, Motif, MotifId, Pixels, Repeat, Shape, Sketch, page,
+  Adjustment, Branch, Canvas, Choice, Content, Form, Motif, MotifId, Pixels, Repeat, Shape, Sketch,
+  page,
 }
 import ./tokens { Tokens }
 
 const reserved_words: List<Text> = """
-  canvas background motif page repeat alike
+  canvas background motif page repeat alike choose nothing
   circle square triangle polygon line pen
   move turn scale stretch mirror flip color blend opacity
   """.words()
@@ -36,7 +37,7 @@ type Parser {
 pub fn parse(text: Str) -> Sketch {
   var parser = Parser { tokens: Tokens(text) }
   parser.sketch() catch TooDeep(_) {
-    fail parser.tokens.mistake("braces can't nest more than 100 deep")
+    fail parser.tokens.mistake("branches can't nest more than 100 deep")
   }
 }
 
@@ -97,22 +98,31 @@ fn Parser.mention(edit self, what: Str) -> MotifId {
 }
 
 fn Parser.block(edit self) -> List<Branch> {
-  max_depth 100  // Everything that walks a sketch recurses as deep as its braces do.
-
-  start = @tokens.offset()
-  @tokens.demand(`{`)
-  @tokens.skip_line_ends()
   var branches = List<Branch>()
-  while not @tokens.eat("}") {
-    if @tokens.peek() is "" | "motif" and not @tokens.is_at_label() {
-      fail @tokens.mistake_at(start, "this `\{` isn't closed")
-    }
-
+  start = @open_block()
+  while not @close_block(start) {
     branches.push(@branch())
     @end_line()
   }
 
   branches
+}
+
+// Returns where the brace is.
+fn Parser.open_block(edit self) -> Size {
+  start = @tokens.offset()
+  @tokens.demand(`{`)
+  @tokens.skip_line_ends()
+  start
+}
+
+// Returns false if there's more in the block.
+fn Parser.close_block(edit self, start: Size) -> Bool {
+  if @tokens.peek() is "" | "motif" and not @tokens.is_at_label() {
+    fail @tokens.mistake_at(start, "this `\{` isn't closed")
+  }
+
+  @tokens.eat("}")
 }
 
 fn Parser.end_line(edit self) {
@@ -130,6 +140,8 @@ fn Parser.eat_setting(edit self, name: Str) -> Bool {
 fn Parser.pixels(edit self) -> Pixels { @tokens.whole_number("a size in pixels", at_least: 1) }
 
 fn Parser.branch(edit self) -> Branch {
+  max_depth 100  // Everything that walks a sketch recurses as deep as its branches nest.
+
   name = @branch_name()
   tag = if name is some(text) { Tag(text) } else { @scope.unnamed.next(@tokens.peek()) }
   var content = if name is none { @content() } else { @content_in_own_scope() }
@@ -170,6 +182,8 @@ fn Parser.content(edit self) -> Content {
   if @form() is some(form) { return :shape(Frozen.of(Shape(form))) }
   if @tokens.peek() == `{` { return :group(@block()) }
   if @tokens.eat("repeat") { return :repeat(@repeat()) }
+  if @tokens.eat("choose") { return :choice(@choice()) }
+  if @tokens.eat("nothing") { return :group([]) }
   :motif(@mention("a shape or a motif"))
 }
 
@@ -181,4 +195,30 @@ fn Parser.repeat(edit self) -> Repeat {
   }
 
   Repeat { count: Count { low, high }, is_alike, step, branches: @block() }
+}
+
+fn Parser.choice(edit self) -> Choice {
+  var odds = List<Odds>(), branches = List<Branch>()
+  start = @open_block()
+  while not @close_block(start) {
+    weight = @weight()
+    branch = @branch()
+    odds.push(Odds { tag: branch.tag, weight })
+    branches.push(branch)
+    @end_line()
+  }
+
+  if not odds.any(each => each.weight > 0.0) {
+    fail @tokens.mistake_at(start, "a choice needs an alternative with a weight above 0")
+  }
+
+  Choice { odds, branches }
+}
+
+fn Parser.weight(edit self) -> F64 {
+  if not @tokens.is_at_number() { return 1.0 }
+  start = @tokens.offset()
+  weight = @tokens.number("a weight")
+  if weight < 0.0 { fail @tokens.mistake_at(start, "a weight can't be negative") }
+  weight
 }

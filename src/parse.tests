@@ -64,9 +64,10 @@ test "a mistake in a repeat is pointed out" {
     == "1:16: expected `\{`, but found the end of the line"
 }
 
-test "braces nest 100 deep" {
+test "branches nest 100 deep" {
   expect mistake_in(`{`.repeat(100) + "}".repeat(100)) == "no mistake"
-  expect mistake_in(`{`.repeat(100_000)) == "1:101: braces can't nest more than 100 deep"
+  expect mistake_in(`{`.repeat(100_000)) == "1:101: branches can't nest more than 100 deep"
+  expect mistake_in(`choose{`.repeat(100_000)) == "1:701: branches can't nest more than 100 deep"
 }
 
 test "a mistake in a color is pointed out" {
@@ -91,4 +92,18 @@ test "a mistake in a range or a branch's name is pointed out" {
 test "any word can name a branch, and each scope has its own names" {
   expect mistake_in(`canvas: m; motif m { motif: { motif: circle }; canvas: circle }`)
     == "no mistake"
+}
+
+test "an alternative's weight is 1 unless it's given" {
+  sketch = parse(`choose { 3 leaf: circle; square; 1/2 nothing; 0 { circle } } scale 2`)
+  expect sketch.motifs[page].branches[0].content is :choice(choice)
+    and choice.odds.map(odds => odds.weight) == [3.0, 1.0, 0.5, 0.0]
+}
+
+test "a mistake in a choice is pointed out" {
+  expect mistake_in(each(`choose {}`, `choose { 0 circle }`))
+    == "1:8: a choice needs an alternative with a weight above 0"
+  expect mistake_in(`choose { -1 circle }`) == "1:10: a weight can't be negative"
+  expect mistake_in(`choose { 1..2 circle }`) == "1:10: expected a weight, but found `1..2`"
+  expect mistake_in(`choose { 2 }`) == "1:12: expected a shape or a motif, but found `}`"
 }

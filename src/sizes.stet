@@ -57,6 +57,9 @@ fn Contents.add(edit self, branches: [Branch], around: F64) {
       :shape(shape) => @largest_shape = @largest_shape.max_ignoring_nan(factor * shape.size())
       :motif(motif) => @motifs.push((motif, factor))
       :group(inner) => @add(inner, factor)
+      :choice(choice) => for at, odds in choice.odds {
+        if odds.weight > 0.0 { @add(choice.branches[at..at + 1], factor) }
+      }
       :repeat(repeat) => if repeat.count.high > 0 {
         last = most_enlarged(repeat.step).powi(repeat.count.high - 1)
         @add(repeat.branches, factor * last.max_ignoring_nan(1.0))

@@ -24,3 +24,9 @@ test "a repeat is as large as its largest copy" {
   expect sizes(`repeat 4 scale 0.5 { circle }`) == [1.0]
   expect sizes(`repeat 0 { circle }`) == [0.0]
 }
+
+test "a range or a choice is as large as it can turn out" {
+  expect sizes(`circle scale -5..2`) == [5.0]
+  expect sizes(`repeat 0..3 scale 1..2 { circle }`) == [4.0]
+  expect sizes(`choose { circle scale 2; 0.1 circle scale 3; 0 circle scale 9 }`) == [3.0]
+}

@@ -1,6 +1,6 @@
 // A sketch as it was written, before anything is expanded.
 import colors { Color }
-import ./chance { Amount, Count, Tag }
+import ./chance { Amount, Count, Odds, Tag }
 import ./geometry { Point }
 import ./ink { Ink }
 
@@ -35,6 +35,10 @@ pub type Content =
   | motif(MotifId)
   | group(List<Branch>)
   | repeat(Repeat)
+  | choice(Choice)
+
+// One of the branches is drawn, by the odds at the same position.
+pub data Choice { odds: List<Odds>, branches: List<Branch> } where odds.size == branches.size > 0
 
 // The first copy is drawn as it is, and each later one is a `step` on from the one before.
 // Copies that are alike all make the same random choices.
