@@ -3,7 +3,7 @@
 // The largest motif copy is always expanded next, so that a drawing which runs into the shape limit
 // loses its finest details, and not its last branches. The marks are put in source order afterward.
 import ./chance { Dice }
-import ./layers { Node }
+import ./layers { Node, Span }
 import ./limits { Limit, Limits, Reached }
 import ./placement { Placement }
 import ./sizes
@@ -13,25 +13,35 @@ import ./sketch { Branch, MotifId, Repeat, Shape, Sketch, page }
 pub data Mark { shape: Frozen<Shape>, placement: Placement, motif: MotifId, depth: Size }
 
 pub data Drawing {
-  marks: List<Mark>,  // from the bottom to the top
+  marks: List<Mark>,               // from the bottom to the top
+  copies: List<(Instance, Span)>,  // each copy that was expanded, and the marks inside it
+  tallies: List<Tally>,            // for each branch
   reached: Set<Reached>,
 }
 
+// How often expansion came to a branch, and what became of it.
+pub data Tally { visits: Int = 0, drawn: Int = 0, too_small: Int = 0, shapeless: Int = 0 }
+
+// The visits that a limit kept from being drawn.
+pub fn Tally.cut_off(self) -> Int { @visits - @drawn - @too_small - @shapeless }
+
 // One copy of a motif, and its node in the tree of what has been made.
-data Instance { motif: MotifId, depth: Size, node: Size }
+pub data Instance { motif: MotifId, depth: Size, node: Size }
 
 // Where a list of branches is drawn, and the dice of the scope that they're in.
 data Site { owner: Instance, placement: Placement, dice: Dice }
 
 // A motif copy that's still to be expanded, and the size of the largest shape that it could draw.
-data Waiting { site: Site, size: F64 }
+data Waiting { branch_id: Size, site: Site, size: F64 }
 
 type Expansion {
   limits: Limits,
   largest_shapes: List<F64>,  // for each motif
+  tallies: List<Tally>,
   steps_left: Int,
   nodes: List<Node> = [Node { parent: 0, is_shape: false }],
   marks: List<(Size, Mark)> = [],  // with their nodes
+  copies: List<Instance> = [],
   waiting: Heap<Waiting> = Heap(),
   reached: Set<Reached> = Set(),
 }
@@ -41,11 +51,17 @@ type Exhausted {}
 
 pub fn expand(sketch: Sketch, seed: Int, limits: Limits) -> Drawing {
   largest_shapes = sizes.largest_shapes(sketch)
-  var expansion = Expansion { limits, largest_shapes, steps_left: limits.steps }
+  tallies = List.filled(sketch.branch_count, Tally {})
+  var expansion = Expansion { limits, largest_shapes, tallies, steps_left: limits.steps }
   expansion.run(sketch, Dice(seed)) catch Exhausted(_) {}
   spans = layers.spans(expansion.nodes)
   expansion.marks.sort_by_int(((node, _)) => spans[node].start)
-  Drawing { marks: expansion.marks.map(((_, mark)) => mark), reached: expansion.reached }
+  Drawing {
+    marks: expansion.marks.map(((_, mark)) => mark),
+    copies: expansion.copies.map(instance => (instance, spans[instance.node])),
+    tallies: expansion.tallies,
+    reached: expansion.reached,
+  }
 }
 
 fn goes_first(a: Waiting, b: Waiting) -> Bool {
@@ -54,10 +70,16 @@ fn goes_first(a: Waiting, b: Waiting) -> Bool {
 
 fn Expansion.run(edit self, sketch: Sketch, dice: Dice) {
   root = Instance { motif: page, depth: 0, node: 0 }
-  @place_all(sketch.motifs[page].branches, Site { owner: root, placement: Placement {}, dice })
+  @open(sketch, Site { owner: root, placement: Placement {}, dice })
   while @waiting.pop(goes_first) is some(next) {
-    @place_all(sketch.motifs[next.site.owner.motif].branches, next.site)
+    @tallies[next.branch_id].drawn += 1
+    @open(sketch, next.site)
   }
+}
+
+fn Expansion.open(edit self, sketch: Sketch, site: Site) {
+  @copies.push(site.owner)
+  @place_all(sketch.motifs[site.owner.motif].branches, site)
 }
 
 fn Expansion.place_all(edit self, branches: [Branch], site: Site) {
@@ -65,6 +87,7 @@ fn Expansion.place_all(edit self, branches: [Branch], site: Site) {
 }
 
 fn Expansion.place(edit self, branch: Branch, around: Site) {
+  @tallies[branch.id].visits += 1
   @take_step(around.owner)
   dice = around.dice.for_tag(branch.tag)
   placement = around.placement.adjusted(branch.adjustments, dice)
@@ -73,9 +96,10 @@ fn Expansion.place(edit self, branch: Branch, around: Site) {
   // Branches in braces with no name stay in the scope around them, as they do for the parser.
   site = Site { ..around, placement, dice }
   inside = if branch.name is none { Site { ..site, dice: around.dice } } else { site }
+  if branch.content is not :shape(_) | :motif(_) { @tallies[branch.id].drawn += 1 }
   match branch.content {
-    :shape(shape) => @draw(shape, site)
-    :motif(motif) => @enqueue(motif, site)
+    :shape(shape) => @draw(branch.id, shape, site)
+    :motif(motif) => @enqueue(branch.id, motif, site)
     :group(branches) => @place_all(branches, inside)
     :repeat(repeat) => @repeat(repeat, inside, dice)
     :choice(choice) => @place(choice.branches[chance.choose(choice.odds, inside.dice)], inside)
@@ -93,21 +117,31 @@ fn Expansion.repeat(edit self, repeat: Repeat, first: Site, dice: Dice) {
   }
 }
 
-fn Expansion.draw(edit self, shape: Frozen<Shape>, site: Site) {
+fn Expansion.draw(edit self, branch_id: Size, shape: Frozen<Shape>, site: Site) {
   (owner, placement) = (site.owner, site.placement)
-  if not @limits.is_visible(shape.size() * placement.frame.magnification()) { return }
+  if not @limits.is_visible(shape.size() * placement.frame.magnification()) {
+    @tallies[branch_id].too_small += 1
+    return
+  }
+
   if @marks.size == @limits.shapes { @stop(:shapes, owner) }
+  @tallies[branch_id].drawn += 1
   @marks.push((@nodes.size, Mark { shape, placement, motif: owner.motif, depth: owner.depth }))
   @nodes.push(Node { parent: owner.node, is_shape: true })
 }
 
-fn Expansion.enqueue(edit self, motif: MotifId, site: Site) {
+fn Expansion.enqueue(edit self, branch_id: Size, motif: MotifId, site: Site) {
   size = @largest_shapes[motif] * site.placement.frame.magnification()
-  if not @limits.is_visible(size) { return }
+  if not @limits.is_visible(size) {
+    edit tally = @tallies[branch_id]
+    if @largest_shapes[motif] == 0.0 { tally.shapeless += 1 } else { tally.too_small += 1 }
+    return
+  }
+
   if site.owner.depth >= @limits.depth { return @report(:depth, motif) }
   instance = Instance { motif, depth: site.owner.depth + 1, node: @nodes.size }
   @nodes.push(Node { parent: site.owner.node, is_shape: false })
-  @waiting.push(Waiting { site: Site { ..site, owner: instance }, size }, goes_first)
+  @waiting.push(Waiting { branch_id, site: Site { ..site, owner: instance }, size }, goes_first)
 }
 
 fn Expansion.take_step(edit self, owner: Instance) {

@@ -6,12 +6,13 @@ import io
 import system
 import ./expand
 import ./limits { Limits }
+import ./outline
 import ./parse
 import ./svg
 import ./tokens { Mistake }
 import ./warnings
 
-// Expands a sketch of shapes and motifs into an SVG drawing.
+// Expands a sketch of shapes and motifs into an SVG drawing, and prints an outline of it.
 data Options {
   sketch: cli.File,
   out: cli.File,  // where to write the SVG drawing
@@ -34,6 +35,7 @@ fn run(options: Options) {
   bounds = Limits(options.max_shapes, options.max_depth, options.min_size)
   drawing = expand.expand(sketch, options.seed, bounds)
   io.save_with(out, add => svg.write(sketch.canvas, drawing.marks, add))
+  io.write_stdout(outline.outline(sketch, options.seed, bounds, drawing))
   for warning in warnings.warnings(sketch, bounds, drawing) { io.print_error("warning: {warning}") }
 }
 

@@ -8,9 +8,18 @@ fn with_sketch(text: Str, scene: fn()) {
   scenarios.run(main, autostart: false, files: [("in", text), ("out.svg", "earlier")], scene)
 }
 
-test "a sketch becomes an SVG file" with scenarios {
+test "a sketch becomes an SVG file and an outline" with scenarios {
   with_sketch("canvas 40 20\ncircle scale 10\n", () => {
-    expect run_command("in -o out.svg") == CommandResult {}
+    expect run_command("in -o out.svg") == CommandResult {
+      stdout: """
+        Seed 1: 1 shape on a canvas of 40 by 20
+
+        the page: 1 shape of its own, 1 in all
+          circle  1 drawn
+
+        """,
+    }
+
     expect read_file("out.svg") == """
       <svg xmlns="http://www.w3.org/2000/svg" width="40" height="20" viewBox="0 0 40 20" stroke-linecap="round" stroke-linejoin="round">
       <rect width="40" height="20" fill="#ffffff"/>

@@ -28,6 +28,7 @@ type Scope { names: Set<Text> = Set(), unnamed: Tagger = Tagger() }
 type Parser {
   tokens: Tokens,
   scope: Scope = Scope {},
+  branch_count: Size = 0,
   settings_seen: Set<Text> = Set(),
   mentions: Map<Text, Mention> = Map.of_pairs([("page", Mention { id: page, offset: 0 })]),
   definitions: Map<Text, List<Branch>> = Map(),
@@ -62,7 +63,7 @@ fn Parser.sketch(edit self) -> Sketch {
   }
 
   @definitions["page"] = branches
-  Sketch { canvas, motifs: @motifs() }
+  Sketch { canvas, motifs: @motifs(), branch_count: @branch_count }
 }
 
 fn Parser.motifs(self) -> List<Motif> {
@@ -142,8 +143,11 @@ fn Parser.pixels(edit self) -> Pixels { @tokens.whole_number("a size in pixels",
 fn Parser.branch(edit self) -> Branch {
   max_depth 100  // Everything that walks a sketch recurses as deep as its branches nest.
 
+  id = @branch_count
+  @branch_count += 1
   name = @branch_name()
-  tag = if name is some(text) { Tag(text) } else { @scope.unnamed.next(@tokens.peek()) }
+  word = @tokens.peek()
+  tag = if name is some(text) { Tag(text) } else { @scope.unnamed.next(word) }
   var content = if name is none { @content() } else { @content_in_own_scope() }
   var adjustments = List<Adjustment>(), tagger = Tagger()
   while not @tokens.is_at_line_end() {
@@ -154,7 +158,7 @@ fn Parser.branch(edit self) -> Branch {
     }
   }
 
-  Branch { name, tag, content, adjustments }
+  Branch { id, name, word: if word == `{` { "group" } else { word }, tag, content, adjustments }
 }
 
 fn Parser.branch_name(edit self) -> Text? {

@@ -4,7 +4,7 @@ import ./chance { Amount, Count, Odds, Tag }
 import ./geometry { Point }
 import ./ink { Ink }
 
-pub data Sketch { canvas: Canvas, motifs: List<Motif> }
+pub data Sketch { canvas: Canvas, motifs: List<Motif>, branch_count: Size }
 
 // A position in `Sketch.motifs`.
 pub type MotifId = Size
@@ -24,8 +24,10 @@ pub data Canvas {
 
 // One line of a sketch: something to draw, and how it's placed.
 pub data Branch {
+  id: Size,  // below `Sketch.branch_count`
   name: Text?,
-  tag: Tag,  // from its name if it has one
+  word: Text,  // what it draws, such as "circle", "repeat" or a motif's name
+  tag: Tag,    // from its name if it has one
   content: Content,
   adjustments: List<Adjustment>,
 }
@@ -69,6 +71,16 @@ pub type Adjustment =
   | color(Ink)
   | blend(Ink, Amount)
   | opacity(Amount)
+
+// The branches in the content's braces.
+pub fn Content.branches(self) -> [Branch] {
+  match self {
+    :shape(_) | :motif(_) => []
+    :group(branches) => branches
+    :repeat(repeat) => repeat.branches
+    :choice(choice) => choice.branches
+  }
+}
 
 // How a motif is named in a message.
 pub fn Sketch.title(self, motif: MotifId) -> Text {

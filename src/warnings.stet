@@ -12,7 +12,7 @@ pub fn warnings(sketch: Sketch, limits: Limits, drawing: Drawing) -> List<Text> 
   drawing.reached.map(reached => "{sketch.title(reached.motif)} {what_happened(reached, limits)}")
 }
 
-fn what_happened(reached: Reached, limits: Limits) -> Text {
+pub fn what_happened(reached: Reached, limits: Limits) -> Text {
   match reached.limit {
     :shapes => "reached the shape limit of {limits.shapes.with_commas()} (--max-shapes)"
     :depth => "reached the depth limit of {limits.depth.with_commas()} (--max-depth)"

@@ -1,0 +1,66 @@
+import ./expand { expand }
+import ./parse { parse }
+
+fn outline_of(text: Str, limits: Limits = Limits()) -> Text {
+  sketch = parse(text)
+  outline(sketch, 1, limits, expand(sketch, 1, limits))
+}
+
+test "an outline lists each motif, and what became of each branch" {
+  text = """
+    square scale 100
+    tree scale 4
+    motif tree \{
+      trunk: line 0 0 0 1
+      fork: repeat 2 mirror \{ tree scale 0.5 }
+      choose \{
+        leaf
+        0 bud: \{ circle }
+      }
+    }
+    motif leaf \{ circle scale 0.25; blank }
+    motif blank \{ nothing }
+    motif spare \{ circle }
+    """
+  expect outline_of(text) == """
+    Seed 1: 19 shapes on a canvas of 800 by 800
+
+    the page: 1 shape of its own, 19 in all
+      square  1 drawn
+      tree    1 drawn
+
+    motif tree: 15 copies down to depth 4, 15 shapes of its own, 18 in all
+      trunk: line   15 drawn
+      fork: repeat  15 drawn
+        tree        14 drawn, 16 too small
+      choose        15 drawn
+        leaf        3 drawn, 12 too small
+        bud: group  not reached
+          circle    not reached
+
+    motif leaf: 3 copies down to depth 3, 3 shapes of its own, 3 in all
+      circle  3 drawn
+      blank   3 with no shapes
+
+    motif blank: not drawn
+
+    motif spare: not drawn
+
+    """
+}
+
+test "an outline shows where a limit was reached" {
+  expect outline_of(`a; motif a { circle; left: a; right: a }`, Limits(shapes: 2)) == """
+    Seed 1: 2 shapes on a canvas of 800 by 800
+
+    the page: 0 shapes of its own, 2 in all
+      a  1 drawn
+
+    motif a: 3 copies down to depth 2, 2 shapes of its own, 2 in all
+      ! reached the shape limit of 2 (--max-shapes)
+      circle    2 drawn, 1 cut off by a limit
+      left: a   1 drawn, 1 cut off by a limit
+      right: a  1 drawn, 1 cut off by a limit
+
+    """
+}
