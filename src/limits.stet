@@ -6,7 +6,7 @@ pub type ShapeCount = Int where it >= 1
 // SVG's numbers are written to a thousandth of a pixel, so a smaller shape would lose its form.
 pub type MinSize = F64 where it >= 0.01
 
-pub const default_shapes: ShapeCount = 50_000
+pub const default_shapes: ShapeCount = 100_000
 pub const default_depth: Size = 1000
 pub const default_min_size: MinSize = 0.5
 
