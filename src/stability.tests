@@ -1,0 +1,115 @@
+// Editing one named branch never changes the random choices in another. These tests edit a branch
+// of a generated sketch that's full of chance, and compare all that's drawn outside that branch.
+import random { Rng }
+import ./expand { Mark, expand }
+import ./limits { Limits }
+import ./parse { parse }
+
+// Writes random branches, whose names start with `prefix`.
+type Writer { rng: Rng, names: Int = 0, prefix: Text }
+
+fn Writer.one_of(edit self, options: [Str]) -> Text { options[@rng.below(options.size)] }
+
+fn Writer.adjustments(edit self) -> Text {
+  options = [
+    "move -9..9 -9..9", "turn 0..360", "scale 0.5..1", "stretch 0.5..1 1", "blend red 0..1",
+    "mirror",
+  ]
+  "{@one_of(options)} {@one_of(options)}"
+}
+
+fn Writer.content(edit self, nesting: Int) -> Text {
+  match @rng.below(if nesting > 0 { 6 } else { 2 }) {
+    0 => @one_of(["circle", "square", "line 0 0 1 1"])
+    1 => @one_of(["a", "b", "circle"])
+    2 => @block("", nesting - 1)
+    3 => "repeat 1..2 {@one_of(["", "", "alike"])} {@adjustments()} {@block("", nesting - 1)}"
+    else => "choose {@block(@one_of(["", "2", "0.5"]), nesting - 1)}"
+  }
+}
+
+fn Writer.branch(edit self, nesting: Int) -> Text {
+  @names += 1
+  name = if @rng.chance(0.5) { "{@prefix}{@names}: " } else { "" }
+  "{name}{@content(nesting)} {@adjustments()}"
+}
+
+// A line with only `@` marks a place where the branch to edit could go.
+fn Writer.block(edit self, weight: Str, nesting: Int) -> Text {
+  lines = List.filled_by(@rng.between(1, 2), _ => "@\n{weight} {@branch(nesting)}\n")
+  "\{\n{lines.join("")}@\n}"
+}
+
+// A sketch, cut in two where the branch to edit goes.
+fn sketch_with_gap(seed: u64) -> (Text, Text) {
+  var writer = Writer { rng: random.new(seed), prefix: "n" }
+  text = """
+    {writer.block("", 2)} scale 20
+    a scale 20
+    motif a {writer.block("", 2)}
+    motif b {writer.block("", 2)}
+    """
+  pieces = text.split('@').map(piece => "{piece}")
+  gap = writer.rng.between(1, pieces.size - 1)
+  (pieces[..gap].join(""), pieces[gap..].join(""))
+}
+
+// Nothing else sets an opacity, so that tells which marks come from the edited branch.
+fn edited_branch(seed: u64) -> Text {
+  var writer = Writer { rng: random.new(seed), prefix: "e" }
+  "edited: {writer.content(2)} {writer.adjustments()} opacity 0.5".replace("@", "")
+}
+
+fn marks_outside_edit(text: Str, seed: Int) -> List<Mark> {
+  drawing = expand(parse(text), seed, Limits(depth: 3))
+  expect drawing.reached.all(each => each.limit == :depth)
+  drawing.marks.filter(mark => mark.placement.opacity == 1.0)
+}
+
+fn is_same(a: [Mark], b: [Mark]) -> Bool {
+  a.map(mark => (mark.placement, mark.shape)) == b.map(mark => (mark.placement, mark.shape))
+}
+
+test "rewriting a named branch changes nothing outside it" (
+  layout: u64,
+  first: u64,
+  second: u64,
+  seed: Int,
+) {
+  (head, tail) = sketch_with_gap(layout)
+  before = marks_outside_edit("{head}{edited_branch(first)}{tail}", seed)
+  after = marks_outside_edit("{head}{edited_branch(second)}{tail}", seed)
+  expect is_same(before, after)
+}
+
+test "adding or removing a named branch changes nothing outside it" (
+  layout: u64,
+  added: u64,
+  seed: Int,
+) {
+  (head, tail) = sketch_with_gap(layout)
+
+  // If the gap is in a choice, a new alternative has to take some copies from the others. So there
+  // it's added switched off.
+  weight = if is_in_choice(head) { "0 " } else { "" }
+  without = marks_outside_edit("{head}{tail}", seed)
+  expect is_same(without, marks_outside_edit("{head}{weight}{edited_branch(added)}{tail}", seed))
+}
+
+fn is_in_choice(head: Str) -> Bool {
+  var open = List<Bool>()
+  for at, byte in head.bytes {
+    if byte == '{' { open.push(head.bytes[..at].ends_with("choose ")) }
+    if byte == '}' { _ = open.pop() }
+  }
+
+  open.last() == true
+}
+
+// Students keep their seeds, so these mustn't change from one version to the next.
+test "a seed gives the choices that it always has" {
+  text = `repeat 3..6 { pick: choose { 2 a: circle move 0..99 0; square move -99..0 0 } }`
+  marks = expand(parse(text), 42, Limits()).marks
+  expect marks.map(mark => mark.placement.frame.origin.x.round_to(3))
+    == [-28.533, -28.479, 23.196, 14.38]
+}
