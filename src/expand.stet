@@ -45,11 +45,30 @@ type Expansion {
   waiting: Heap<Waiting> = Heap(),
   reached: Set<Reached> = Set(),
 }
+  claim @steps_left >= 0
+  claim @marks.size <= @limits.shapes
+  claim every each in @reached {
+    if each.limit == :shapes { @marks.size == @limits.shapes }
+  }
+  claim every made in @marks { made.1.depth <= @limits.depth }
+  claim every next in @waiting.items() { next.site.owner.depth <= @limits.depth }
+
+// Expansion ends because this runs down: a copy can only be queued by taking a step.
+spec fn Expansion.work_left(self) -> Int { @steps_left + @waiting.size }
 
 // The shapes or the steps have run out, which ends the whole expansion.
 type Exhausted {}
 
 pub fn expand(sketch: Sketch, seed: Int, limits: Limits) -> Drawing {
+  claim terminates
+  claim result.marks.size <= limits.shapes
+  claim every mark in result.marks { mark.depth <= limits.depth }
+
+  // The shape limit is only blamed when the drawing is full.
+  claim every each in result.reached {
+    if each.limit == :shapes { result.marks.size == limits.shapes }
+  }
+
   largest_shapes = sizes.largest_shapes(sketch)
   tallies = List.filled(sketch.branch_count, Tally {})
   var expansion = Expansion { limits, largest_shapes, tallies, steps_left: limits.steps }
@@ -72,21 +91,35 @@ fn Expansion.run(edit self, sketch: Sketch, dice: Dice) {
   root = Instance { motif: page, depth: 0, node: 0 }
   @open(sketch, Site { owner: root, placement: Placement {}, dice })
   while @waiting.pop(goes_first) is some(next) {
+    decreases @work_left()
+
     @tallies[next.branch_id].drawn += 1
     @open(sketch, next.site)
   }
 }
 
 fn Expansion.open(edit self, sketch: Sketch, site: Site) {
+  proved require site.owner.depth <= @limits.depth
+
+  claim @work_left() <= (old self).work_left()
+
   @copies.push(site.owner)
   @place_all(sketch.motifs[site.owner.motif].branches, site)
 }
 
 fn Expansion.place_all(edit self, branches: [Branch], site: Site) {
+  proved require site.owner.depth <= @limits.depth
+
+  claim @work_left() <= (old self).work_left()
+
   for branch in branches { @place(branch, site) }
 }
 
 fn Expansion.place(edit self, branch: Branch, around: Site) {
+  proved require around.owner.depth <= @limits.depth
+
+  claim @work_left() <= (old self).work_left()
+
   @tallies[branch.id].visits += 1
   @take_step(around.owner)
   dice = around.dice.for_tag(branch.tag)
@@ -108,6 +141,10 @@ fn Expansion.place(edit self, branch: Branch, around: Site) {
 
 // `dice` are the repeat's own, for its count and its steps.
 fn Expansion.repeat(edit self, repeat: Repeat, first: Site, dice: Dice) {
+  proved require first.owner.depth <= @limits.depth
+
+  claim @work_left() <= (old self).work_left()
+
   var placement = first.placement
   for index in 0..repeat.count.pick(dice) {
     @take_step(first.owner)
@@ -118,6 +155,8 @@ fn Expansion.repeat(edit self, repeat: Repeat, first: Site, dice: Dice) {
 }
 
 fn Expansion.draw(edit self, branch_id: Size, shape: Frozen<Shape>, site: Site) {
+  proved require site.owner.depth <= @limits.depth
+
   (owner, placement) = (site.owner, site.placement)
   if not @limits.is_visible(shape.size() * placement.frame.magnification()) {
     @tallies[branch_id].too_small += 1
@@ -150,10 +189,14 @@ fn Expansion.take_step(edit self, owner: Instance) {
 }
 
 fn Expansion.report(edit self, limit: Limit, motif: MotifId) {
+  proved require limit != :shapes or @marks.size == @limits.shapes
+
   @reached.add(Reached { limit, motif })
 }
 
 fn Expansion.stop(edit self, limit: Limit, owner: Instance) {
+  proved require limit != :shapes or @marks.size == @limits.shapes
+
   @report(limit, owner.motif)
   fail Exhausted {}
 }
