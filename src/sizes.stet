@@ -1,6 +1,7 @@
 // How large each motif's shapes can be, so that expansion knows when a copy is too small to see.
 //
 // A motif's scale doesn't tell: one student draws in units of 1, and another in hundreds.
+import graph { Graph }
 import ./sketch { Adjustment, Branch, MotifId, Sketch }
 
 // What a motif holds directly: its largest shape, and each motif with the most that it's enlarged.
@@ -19,12 +20,17 @@ pub fn largest_shapes(sketch: Sketch) -> List<F64> {
     contents
   })
 
+  // With inner motifs first, only those that contain each other need more than one pass.
+  holds =
+    Graph.of(all_contents, (edges, contents) => edges.add_all(contents.motifs.map(each => each.0)))
+  order = holds.postorder(List.filled_by(all_contents.size, id => id))
+
   // This is Bellman and Ford's search. A path with no loop has fewer steps than there are motifs.
   var best = all_contents.map(contents => Best { size: contents.largest_shape })
   for _ in 0..best.size {
     var has_changed = false
-    for outer, contents in all_contents {
-      for (inner, factor) in contents.motifs {
+    for outer in order {
+      for (inner, factor) in all_contents[outer].motifs {
         size = factor * best[inner].size
         if size > best[outer].size and not leads_to(best, inner, outer) {
           best[outer] = Best { size, through: inner }

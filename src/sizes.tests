@@ -30,3 +30,9 @@ test "a range or a choice is as large as it can turn out" {
   expect sizes(`repeat 0..3 scale 1..2 { circle }`) == [4.0]
   expect sizes(`choose { circle scale 2; 0.1 circle scale 3; 0 circle scale 9 }`) == [3.0]
 }
+
+test "a long chain of motifs, each larger than the last, is measured quickly" {
+  var text = `m0; motif m3000 { circle }`
+  for n in 0..3000 { text.add("\nmotif m{n} \{ circle; m{n + 1} scale 1.001 }") }
+  expect (sizes(text)[0] - 1.001.powi(3000)).abs() < 1e-6
+}
