@@ -32,7 +32,8 @@ pub data Instance { motif: MotifId, depth: Size, node: Size }
 data Site { owner: Instance, placement: Placement, dice: Dice }
 
 // A motif copy that's still to be expanded, and the size of the largest shape that it could draw.
-data Waiting { branch_id: Size, site: Site, size: F64 }
+// That's rounded to an F32, so that copies which differ only by the error in a turn take turns.
+data Waiting { branch_id: Size, site: Site, size: F32 }
 
 type Expansion {
   limits: Limits,
@@ -180,7 +181,10 @@ fn Expansion.enqueue(edit self, branch_id: Size, motif: MotifId, site: Site) {
   if site.owner.depth >= @limits.depth { return @report(:depth, motif) }
   instance = Instance { motif, depth: site.owner.depth + 1, node: @nodes.size }
   @nodes.push(Node { parent: site.owner.node, is_shape: false })
-  @waiting.push(Waiting { branch_id, site: Site { ..site, owner: instance }, size }, goes_first)
+  @waiting.push(
+    Waiting { branch_id, site: Site { ..site, owner: instance }, size: F32(size) },
+    goes_first,
+  )
 }
 
 fn Expansion.take_step(edit self, owner: Instance) {

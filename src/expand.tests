@@ -129,3 +129,8 @@ test "a motif that keeps branching and hardly ever draws still stops" {
   text = `a; motif a { a; a; choose { 1e9 nothing; 1e-9 circle } }`
   expect limits_reached(text, Limits { shapes: 10, depth: 100, steps: 5000 }) == [(:steps, "a")]
 }
+
+test "copies of one size are expanded level by level, however they're turned" {
+  text = `a scale 9; motif a { circle; a turn 1; a turn 2 }`
+  expect expand(parse(text), 1, Limits(shapes: 1023)).marks.all(mark => mark.depth <= 10)
+}
