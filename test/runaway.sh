@@ -1,0 +1,27 @@
+#!/bin/sh
+# Sketches that would never end stop at the real limits, and say which motif reached them.
+set -eu
+
+# Takes a sketch, the start of its outline, its warning, and then any options.
+expect_stop() {
+  sketch=$1 outline=$2 warning=$3
+  shift 3
+  echo "$sketch" > runaway.sketch
+  "$PROGRAM" runaway.sketch -o runaway.svg "$@" > out 2> err
+  grep -qF "Seed 1: $outline" out || { echo "$sketch: $(head -n 1 out)"; exit 1; }
+  grep -qF "warning: $warning" err || { echo "$sketch: $(cat err)"; exit 1; }
+  [ "$(tail -n 1 runaway.svg)" = '</svg>' ]
+}
+
+expect_stop 'a; motif a { circle; a turn 1; a turn 2 }' \
+  '100,000 shapes' 'motif a reached the shape limit of 100,000'
+
+expect_stop 'a; motif a { a move 0.001 0; circle }' \
+  '1,000,000 shapes' 'motif a reached the depth limit of 1,000,000' \
+  --max-depth 1000000 --max-shapes 1000000
+
+expect_stop 'a; motif a { a; a; choose { 1e9 nothing; 1e-9 circle } }' \
+  '0 shapes' 'motif a reached the 3,000,000 steps'
+
+expect_stop 'repeat 1e9 { repeat 1e9 { nothing } }' \
+  '0 shapes' 'the page reached the 3,000,000 steps'
