@@ -1,15 +1,30 @@
 # Notes
 
 ## Open questions about the spec
-- **What is kept when the shape limit is reached?** The spec doesn't say. Stopping in source order would leave one twig of a tree, so the largest motif copies are expanded first and the finest detail is lost. What is kept is still layered in source order.
-- **What stops a sketch that works without drawing?** A huge repeat of nothing, or a motif that keeps branching and hardly ever draws, would run for years inside both limits. So the shape limit comes with an allowance of steps, which is reported like the other two.
+- **What is kept when the shape limit is reached?** The spec doesn't say. Stopping in source order would leave one twig of a tree, so the largest motif copies are expanded first and the finest detail is lost. All branches share the limit, so in a drawing that reaches it, an edit to one can change how much of another is drawn, though never its choices.
+- **What stops a sketch that works without drawing?** A huge repeat of nothing, or a motif that keeps branching and hardly ever draws, would run for years inside both limits. So the shape limit comes with an allowance of steps, which is reported like the other two. A repeat that asks for millions of motif copies can use it up before any of them is drawn.
 - **Is reaching a limit an error?** It's taken as a warning: the drawing and the outline are written, and the exit code is 0.
+- **What about a motif that starts too small to see, and grows by containing itself?** It's left out, and the outline counts it as too small. Following it would also mean following every motif with a range such as `scale 0.5..1.1` down to the depth limit.
 
 ## Rules that must always hold
 1. Editing one named branch never changes the random choices in another.
 2. The same sketch, seed and options always give the same drawing.
 3. Later shapes are drawn over earlier ones, in source order.
 4. Expansion always stops, with no more shapes and no more depth than the limits allow.
-5. Nothing that's big enough to see is left out without my being told which motif reached which limit.
+5. When a limit leaves something out, I'm told which motif reached which limit.
 6. The outline's numbers are true of the drawing.
 7. A failed run never damages my last drawing, and no run overwrites the sketch that it reads.
+
+## Other rules
+- A shape's size is the longer side of its box plus its pen, times the most that it's stretched in any direction. A motif copy is too small when the largest shape that it could draw is.
+- Shapes that are off the canvas or fully transparent are still written, and count toward the shape limit.
+- A line's pen is a twentieth of the longer side of its box unless it's given. A stretched pen stays round, and follows the narrower direction.
+- Colors are CSS names or hex codes, and have to be solid. Blends are made in Oklab.
+- A name starts with a letter of any script, and goes on with letters, digits, `_` and `-`. A motif can't be named by a word of the notation, or `page`, but a branch can.
+- Two branches in one motif or named branch can't share a name, even in different unnamed braces. Moving a name into or out of a repeat, a motif or another named branch gives it new choices.
+- Adding or removing an unnamed branch, or just its name, changes the choices of later unnamed branches that draw the same thing, and so of all that's in their motif copies.
+- The page is at depth 0, and only a motif adds to the depth.
+- The depth warning names the motif that would have gone deeper. The others name the motif that was being expanded.
+- A number can't be beyond a billion, and branches nest at most 100 deep in the text. A branch that's moved or enlarged past 10^15 pixels is left out with a warning.
+- Coordinates are written to a thousandth of a pixel, and `--min-size` is at least 0.01.
+- The drawing is saved before the outline is printed, so it's there even if printing fails.
