@@ -4,7 +4,7 @@
 - **What is kept when the shape limit is reached?** The spec doesn't say. Stopping in source order would leave one twig of a tree, so the largest motif copies are expanded first and the finest detail is lost. All branches share the limit, so in a drawing that reaches it, an edit to one can change how much of another is drawn, though never its choices.
 - **What stops a sketch that works without drawing?** A huge repeat of nothing, or a motif that keeps branching and hardly ever draws, would run for years inside both limits. So the shape limit comes with an allowance of steps, which is reported like the other two. A repeat that asks for millions of motif copies can use it up before any of them is drawn.
 - **Is reaching a limit an error?** It's taken as a warning: the drawing and the outline are written, and the exit code is 0.
-- **What about a motif that starts too small to see, and grows by containing itself?** It's left out, and the outline counts it as too small. Following it would also mean following every motif with a range such as `scale 0.5..1.1` down to the depth limit.
+- **What about a motif that starts too small to see, and grows by containing itself?** It's left out, and the outline counts it as too small. Following it would also mean following every motif with a range such as `scale 0.5..1.1` down to the depth limit. A shape that it reaches without meeting any motif twice always counts. Where three or more motifs contain each other, a few rounds of their growth may count too, since ruling that out would take exponential time.
 
 ## Rules that must always hold
 1. Editing one named branch never changes the random choices in another.

@@ -64,6 +64,11 @@ test "a motif that shrinks ends by itself, whatever its units" {
   expect xs(text, Limits(min_size: 2.0)).size == 2
 }
 
+test "a copy isn't too small if a motif that contains it in turn has a visible shape" {
+  text = "a scale 10; motif a \{ circle; b scale 4 }; motif b \{ circle; a scale {each(0.2, 2.0)} }"
+  expect xs(text, Limits(depth: 2, min_size: 20.0)).size == 1
+}
+
 test "a copy that's too small doesn't count as reaching the depth limit" {
   expect limits_reached(`a; motif a { circle; a scale 0.5 }`, Limits(depth: 2)) == []
 }

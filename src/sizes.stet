@@ -7,12 +7,12 @@ import ./sketch { Adjustment, Branch, MotifId, Sketch }
 // What a motif holds directly: its largest shape, and each motif with the most that it's enlarged.
 data Contents { largest_shape: F64 = 0.0, motifs: List<(MotifId, F64)> = [] }
 
-// The largest shape that has been found for a motif, and the inner motif that leads to it.
-data Best { size: F64, through: MotifId? = none }
-
 // Returns, for each motif, the size in its own units of the largest shape that it can draw at any
-// depth. That's 0 if it has no shapes. A motif's copies of itself are left out, since they would
-// make the size infinite if they could ever be larger than it is.
+// depth. That's 0 if it has no shapes.
+//
+// A loop of motifs that enlarges would make the size infinite. Leaving out just the paths that meet
+// a motif twice takes exponential time, so among motifs that contain each other, this follows every
+// path that's no longer than one through all of them. That misses no path without a loop.
 pub fn largest_shapes(sketch: Sketch) -> List<F64> {
   all_contents = sketch.motifs.map(motif => {
     var contents = Contents {}
@@ -20,40 +20,30 @@ pub fn largest_shapes(sketch: Sketch) -> List<F64> {
     contents
   })
 
-  // With inner motifs first, only those that contain each other need more than one pass.
   holds =
     Graph.of(all_contents, (edges, contents) => edges.add_all(contents.motifs.map(each => each.0)))
-  order = holds.postorder(List.filled_by(all_contents.size, id => id))
 
-  // This is Bellman and Ford's search. A path with no loop has fewer steps than there are motifs.
-  var best = all_contents.map(contents => Best { size: contents.largest_shape })
-  for _ in 0..best.size {
-    var has_changed = false
-    for outer in order {
-      for (inner, factor) in all_contents[outer].motifs {
-        size = factor * best[inner].size
-        if size > best[outer].size and not leads_to(best, inner, outer) {
-          best[outer] = Best { size, through: inner }
-          has_changed = true
-        }
-      }
+  // Each family is a set of motifs that contain each other, and comes after all that it contains.
+  var sizes = List.filled(all_contents.size, 0.0)
+  for family in holds.strongly_connected_components().to_lists() {
+    for _ in 0..family.size {
+      one_deeper = family.map(motif => all_contents[motif].largest(sizes, except: motif))
+      if one_deeper == family.map(motif => sizes[motif]) { break }
+      for at, motif in family { sizes[motif] = one_deeper[at] }
     }
-
-    if not has_changed { break }
   }
 
-  best.map(each => each.size)
+  sizes
 }
 
-// Whether the path from `start` to its largest shape passes through `target`.
-fn leads_to(best: [Best], start: MotifId, target: MotifId) -> Bool {
-  var at = start
-  for _ in 0..best.size {
-    if at == target { return true }
-    at = best[at].through else return false
+// The largest shape, given the `sizes` of the motifs.
+fn Contents.largest(self, sizes: [F64], except: MotifId? = none) -> F64 {
+  var size = @largest_shape
+  for (motif, factor) in @motifs {
+    if motif != except { size = size.max_ignoring_nan(factor * sizes[motif]) }
   }
 
-  panic("no path has a loop")
+  size
 }
 
 fn Contents.add(edit self, branches: [Branch], around: F64) {

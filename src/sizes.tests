@@ -1,3 +1,4 @@
+import random
 import ./parse { parse }
 
 // The sizes of the page, and then of each motif in the order that they're first mentioned.
@@ -35,4 +36,52 @@ test "a long chain of motifs, each larger than the last, is measured quickly" {
   var text = `m0; motif m3000 { circle }`
   for n in 0..3000 { text.add("\nmotif m{n} \{ circle; m{n + 1} scale 1.001 }") }
   expect (sizes(text)[0] - 1.001.powi(3000)).abs() < 1e-6
+}
+
+test "motifs that enlarge each other both count the other's shapes" {
+  expect sizes(`a scale 10; motif a { circle; b scale 4 }; motif b { circle; a scale 2 }`)
+    == [40.0, 4.0, 2.0]
+}
+
+test "a long loop of motifs that enlarge each other is measured quickly" {
+  var text = `m0; motif m1000 { circle; m0 scale 1.001 }`
+  for n in 0..1000 { text.add("\nmotif m{n} \{ circle; m{n + 1} scale 1.001 }") }
+  expect sizes(text).all(size => (size - 1.001.powi(1000)).abs() < 1e-6)
+}
+
+// A motif with one circle, and with other motifs at some scales. They're powers of 2, so the
+// products are exact.
+data Holder { circle: F64, inner: List<(Int, F64)> }
+
+// Tries every path of at most `length` motifs.
+fn largest_on_paths(all: [Holder], path: List<Int>, length: Int, may_loop: Bool) -> F64 {
+  holder = all[path[path.size - 1]]
+  var size = holder.circle
+  for (next, factor) in holder.inner {
+    if path.size < length and (may_loop or not path.has(next)) {
+      size = max(size, factor * largest_on_paths(all, path + [next], length, may_loop))
+    }
+  }
+
+  size
+}
+
+test "a size covers every path with no loop, and some path reaches it" (seed: u64) {
+  var rng = random.new(seed)
+  count = rng.between(1, 5)
+  all = List.filled_by(count, _ => Holder {
+    circle: F64(rng.below(4)),
+    inner: List.filled_by(rng.below(4), _ => (rng.below(count), 2.0.powi(rng.between(-3, 3)))),
+  })
+
+  var text = List.filled_by(count, id => "m{id}").join("; ")
+  for id, holder in all {
+    inner = holder.inner.map(((next, factor)) => "m{next} scale {factor}").join("; ")
+    text.add("\nmotif m{id} \{ circle scale {holder.circle}; {inner} }")
+  }
+
+  for id, size in sizes(text)[1..] {
+    expect size >= largest_on_paths(all, [id], count, may_loop: false)
+    expect size <= largest_on_paths(all, [id], count, may_loop: true)
+  }
 }
