@@ -1,195 +1,223 @@
-// Compares the program with a slow, obvious model, on generated sketches that have no chance in
-// them. The model recurses in source order, skips no motif for being small, and uses none of the
-// program's code. Its turns are quarter turns and its scales are powers of 2, so it's exact.
-import random { Rng }
-import ./expand { Drawing, expand }
-import ./limits { Limits }
-import ./outline { outline }
-import ./parse { parse }
+// A slow, obvious model of what a sample draws, which uses none of the program's code. It recurses
+// in source order, skips no motif for being small, and carries each point out to the page alone.
+import colors
+import fnv
+import splitmix
+import ./samples { Figure, Part, Sample, Tweak, Verb }
 
-type Tweak = move(Int, Int) | quarter_turn | halve | double | mirror
-type Thing = dot | call(Int) | repeat(Int, Tweak, List<Part>)
-data Part { thing: Thing, tweaks: List<Tweak> }
+// A hash of the seed and of a path. Students keep their seeds, so this has to stay as it is.
+data Luck { state: u64 }
 
-// Motif 0 is the page, and the others are named m1, m2 and m3.
-data Sample { motifs: List<List<Part>> }
-
-fn any_tweak(edit rng: Rng) -> Tweak {
-  match rng.below(5) {
-    0 | 1 => :move(rng.between(-9, 9), rng.between(-9, 9))
-    2 => :quarter_turn
-    3 => :halve
-    else => :mirror
-  }
+fn Luck.numbered(self, number: u64) -> Luck {
+  Luck { state: splitmix.mix(splitmix.mix(@state +% splitmix.increment) ^ number) }
 }
 
-// Only a dot or a call of a later motif is enlarged, and a call that could lead back makes up for
-// that. A motif that grows as it recurs has a rule of its own, which NOTES.md gives.
-fn any_parts(edit rng: Rng, motif: Int, nesting: Int) -> List<Part> {
-  var parts = List<Part>()
-  for _ in 0..rng.between(1, 3) {
-    thing: Thing = match rng.below(if nesting > 0 { 5 } else { 4 }) {
-      0 | 1 => :dot
-      2 | 3 => :call(rng.between(1, 3))
-      else => :repeat(rng.below(3), any_tweak(edit rng), any_parts(edit rng, motif, nesting - 1))
-    }
+fn Luck.named(self, name: Str) -> Luck { @numbered(fnv.hash_64(name)) }
+fn Luck.share(self) -> F64 { (F64(@state >> 12) + 0.5) / F64(1 << 52) }
 
-    var tweaks: List<Tweak> = [any_tweak(edit rng), any_tweak(edit rng)]
-    match thing {
-      :call(other) if other < motif => tweaks.extend([Tweak.halve, Tweak.halve])
-      :call(other) if other > motif => tweaks.push(:double)
-      :dot => tweaks.append(List.filled(rng.below(3), Tweak.double))
-      else => {}
-    }
-
-    parts.push(Part { thing, tweaks })
-  }
-
-  parts
-}
-
-fn any_sample(seed: u64) -> Sample {
-  var rng = random.new(seed)
-  Sample { motifs: List.filled_by(4, motif => any_parts(edit rng, motif, 2)) }
-}
-
-fn Tweak.written(self) -> Text {
-  match self {
-    :move(x, y) => "move {x} {y}"
-    :quarter_turn => "turn 90"
-    :halve => "scale 1/2"
-    :double => "scale 2"
-    :mirror => "mirror"
-  }
-}
-
-fn written(parts: [Part]) -> Text {
-  lines = parts.map(part => {
-    thing = match part.thing {
-      :dot => "circle"
-      :call(motif) => "m{motif}"
-      :repeat(count, step, inner) => "repeat {count} {step.written()} \{\n{written(inner)}\n}"
-    }
-
-    "{thing} {part.tweaks.map(tweak => tweak.written()).join(" ")}"
-  })
-
-  lines.join("\n")
-}
-
-fn Sample.written(self) -> Text {
-  var text = written(@motifs[0])
-  for motif in 1..4 {
-    text.add("\nmotif m{motif} \{\n{written(@motifs[motif])}\n}")
-  }
-
-  text
-}
-
-// A dot, with every tweak from the page down to it, and the motifs that it's inside.
-data Path { tweaks: List<Tweak> = [], motifs: List<Int> = [] }
-
-fn Sample.paths(self, parts: [Part], above: Path, depth_limit: Int) -> List<Path> {
-  var found = List<Path>()
+// Gives each part its name, or for an unnamed one, what it draws and a count, as in "circle#2".
+fn find_keys(parts: [Part], edit counts: Map<Text, Int>, edit keys: Map<Int, Text>) {
   for part in parts {
-    var path = Path { ..above, tweaks: above.tweaks + part.tweaks }
-    match part.thing {
-      :dot => found.push(path)
-      :call(motif) => if path.motifs.size < depth_limit {
-        path.motifs.push(motif)
-        found.append(@paths(@motifs[motif], path, depth_limit))
-      }
-      :repeat(count, step, inner) => for _ in 0..count {
-        found.append(@paths(inner, path, depth_limit))
-        path.tweaks.push(step)
-      }
+    if part.name is some(name) {
+      keys[part.id] = name
+      var own_counts = Map<Text, Int>()
+      find_keys(part.inner, edit own_counts, edit keys)
+    } else {
+      word: Text = if part.thing is :group { `{` } else { part.thing.word() }
+      counts.increment(word)
+      keys[part.id] = "{word}#{counts[word]}"
+      find_keys(part.inner, edit counts, edit keys)
     }
   }
-
-  found
 }
 
-data Dot { x: F64, y: F64, size: F64, depth: Int }
+// A tweak, with a number picked from each of its ranges.
+data Change { verb: Verb, numbers: List<F64>, color: Text }
 
-// Carries the dot outward, through the innermost tweak first.
-fn Path.dot(self) -> Dot {
-  var dot = Dot { x: 0.0, y: 0.0, size: 1.0, depth: @motifs.size }
-  for tweak in reverse @tweaks {
-    dot = match tweak {
-      :move(x, y) => Dot { ..dot, x: dot.x + F64(x), y: dot.y + F64(y) }
-      :quarter_turn => Dot { ..dot, x: -dot.y, y: dot.x }
-      :halve => Dot { ..dot, x: dot.x / 2.0, y: dot.y / 2.0, size: dot.size / 2.0 }
-      :double => Dot { ..dot, x: dot.x * 2.0, y: dot.y * 2.0, size: dot.size * 2.0 }
-      :mirror => Dot { ..dot, x: -dot.x }
-    }
-  }
+fn picked(tweaks: [Tweak], luck: Luck) -> List<Change> {
+  var counts = Map<Text, Int>()
+  tweaks.map(tweak => {
+    word = tweak.verb.name
+    numbers = tweak.ranges.map(range => {
+      counts.increment(word)
+      range.low + (range.high - range.low) * luck.named("{word}#{counts[word]}").share()
+    })
 
-  dot
-}
-
-fn Sample.visible(self, depth_limit: Int) -> List<Path> {
-  @paths(@motifs[0], Path {}, depth_limit).filter(path => path.dot().size >= 0.5)
-}
-
-// Rounds off the error in the program's sines.
-fn exact(value: F64) -> F64 { (value * 1048576.0).round() / 1048576.0 }
-
-fn dots(drawing: Drawing) -> List<Dot> {
-  drawing.marks.map(mark => {
-    frame = mark.placement.frame
-    size = exact(frame.across.x.hypot(frame.across.y))
-    Dot { x: exact(frame.origin.x), y: exact(frame.origin.y), size, depth: mark.depth }
+    Change { verb: tweak.verb, numbers, color: tweak.color }
   })
 }
 
-type Depth = Int where 0 <= it <= 4
+// Every change from the page down to a part, and the motifs that it's inside.
+pub data Path { changes: List<Change> = [], motifs: List<Int> = [] }
 
-test "every visible shape within the depth limit is drawn, in source order" (
-  seed: u64,
-  depth: Depth,
-) {
-  sample = any_sample(seed)
-  drawing = expand(parse(sample.written()), 1, Limits(depth: depth))
-  expected = sample.visible(depth)
-  expect dots(drawing) == expected.map(path => path.dot())
+// One copy of a part.
+pub data Visit { id: Int, figure: Figure?, path: Path }
 
-  // Whatever the limit hides is owned up to, under the name of the motif that was too deep.
-  names = drawing.reached.map(each => (each.limit, parse(sample.written()).motifs[each.motif].name))
-  for path in sample.visible(depth + 1) {
-    if path.motifs.size > depth { expect names.has((:depth, "m{path.motifs[depth]}")) }
+type Walk { keys: Map<Int, Text>, depth_limit: Int, visits: List<Visit> = [] }
+
+pub fn visits(sample: Sample, seed: Int, depth_limit: Int) -> List<Visit> {
+  var keys = Map<Int, Text>()
+  for parts in sample.motifs {
+    var counts = Map<Text, Int>()
+    find_keys(parts, edit counts, edit keys)
+  }
+
+  var walk = Walk { keys, depth_limit }
+  walk.add(sample, sample.motifs[0], Path {}, Luck { state: 0 }.numbered(u64.wrap(seed)))
+  walk.visits
+}
+
+fn Walk.add(edit self, sample: Sample, parts: [Part], above: Path, scope: Luck) {
+  for part in parts {
+    own = scope.named(@keys[part.id])
+    inside = if part.name is none { scope } else { own }
+    var path = Path { ..above, changes: above.changes + picked(part.tweaks, own) }
+    figure = if part.thing is :shape(figure) { figure } else { none }
+    @visits.push(Visit { id: part.id, figure, path })
+    match part.thing {
+      :shape(_) | :blank => {}
+      :call(motif) => if path.motifs.size < @depth_limit {
+        path.motifs.push(motif)
+        @add(sample, sample.motifs[motif], path, own)
+      }
+      :group => @add(sample, part.inner, path, inside)
+      :repeat(run) => {
+        extra = own.named("#count").state % u64(run.most - run.fewest + 1)
+        for index in 0..run.fewest + Int(extra) {
+          number = if run.is_alike { u64(0) } else { u64(index) }
+          @add(sample, part.inner, path, inside.numbered(number))
+          path.changes.append(picked(run.step, own.numbered(number)))
+        }
+      }
+      :choose => @add(sample, [@winner(part.inner, inside)], path, inside)
+    }
   }
 }
 
-test "the shape limit leaves shapes out, keeps the rest in order, and says so" (
-  seed: u64,
-  most: u8,
-) {
-  sample = any_sample(seed)
-  limit = Int(most) + 1
-  drawing = expand(parse(sample.written()), 1, Limits(shapes: limit, depth: 3))
-  all = sample.visible(3).map(path => path.dot())
-  expect drawing.marks.size == min(limit, all.size)
-  expect drawing.reached.any(each => each.limit == :shapes) == (all.size > limit)
+fn Walk.winner(self, alternatives: [Part], luck: Luck) -> Part {
+  alternatives.min_by(part => {
+    -luck.named(@keys[part.id]).named("#race").share().ln() / (part.weight else 1.0)
+  }) else panic("a choice has an alternative")
+}
 
-  var next = 0
-  for dot in dots(drawing) {
-    skipped = all[next..].find(dot)
-    expect skipped is not none
-    next += (skipped else 0) + 1
+// Carries a point outward, through the innermost change first.
+fn Path.carry(self, point: (F64, F64), is_direction: Bool = false) -> (F64, F64) {
+  var x = point.0, y = point.1
+  for change in reverse @changes {
+    n = change.numbers
+    (x, y) = match change.verb {
+      :move => if is_direction { (x, y) } else { (x + n[0], y + n[1]) }
+      :turn => {
+        (sin, cos) = (n[0].to_radians().sin(), n[0].to_radians().cos())
+        (x * cos - y * sin, x * sin + y * cos)
+      }
+      :scale => (x * n[0], y * n[0])
+      :stretch => (x * n[0], y * n[1])
+      :mirror => (-x, y)
+      :flip => (x, -y)
+      :color | :blend | :opacity => (x, y)
+    }
+  }
+
+  (x, y)
+}
+
+// What becomes of a circle with a radius of 1: the matrix [xx xy; xy yy] stretches it to that shape
+// without turning it. Unlike an ellipse's angle, those numbers don't jump when it's nearly round.
+pub data Oval { long: F64, short: F64, xx: F64, xy: F64, yy: F64 }
+
+pub fn Path.oval(self) -> Oval {
+  (a, b) = (@carry((1.0, 0.0), true), @carry((0.0, 1.0), true))
+  (xx, xy, yy) = (a.0 * a.0 + b.0 * b.0, a.0 * a.1 + b.0 * b.1, a.1 * a.1 + b.1 * b.1)
+  area = (a.0 * b.1 - a.1 * b.0).abs()
+  long = ((xx + yy) / 2.0 + ((xx - yy) / 2.0).hypot(xy)).sqrt()
+  sum = long + area / long
+  Oval { long, short: area / long, xx: (xx + area) / sum, xy: xy / sum, yy: (yy + area) / sum }
+}
+
+fn corners(figure: Figure) -> List<(F64, F64)> {
+  height = 0.75.sqrt()
+  match figure.word {
+    "circle" => []
+    "square" => [(-0.5, -0.5), (0.5, -0.5), (0.5, 0.5), (-0.5, 0.5)]
+    "triangle" => [(-0.5, -height / 3.0), (0.5, -height / 3.0), (0.0, height * 2.0 / 3.0)]
+    else => figure.points
   }
 }
 
-test "the outline counts each motif's shapes as the model does" (seed: u64) {
-  sample = any_sample(seed)
-  sketch = parse(sample.written())
-  limits = Limits(depth: 3)
-  lines = outline(sketch, 1, limits, expand(sketch, 1, limits)).lines().map(line => "{line}")
-  paths = sample.visible(3)
-  for motif in 1..4 {
-    own = paths.count(path => path.motifs.last() == motif)
-    all = paths.count(path => path.motifs.has(motif))
-    ending = ", {own.with_commas()} shape{if own == 1 { "" } else { "s" }} of its own, {all.with_commas()} in all"
-    expect lines.first_where(line => line.starts_with("motif m{motif}:")) is some(line)
-      and (line.ends_with(ending) or (all == 0 and line.ends_with("not drawn")))
+fn longer_side(figure: Figure) -> F64 {
+  var side = if figure.word == "circle" { 1.0 } else { 0.0 }
+  for a in corners(figure) {
+    for b in corners(figure) { side = max(side, max(a.0 - b.0, a.1 - b.1)) }
   }
+
+  side
+}
+
+fn pen(figure: Figure) -> F64? {
+  figure.pen else if figure.word == "line" { longer_side(figure) / 20.0 } else { none }
+}
+
+fn own_size(figure: Figure) -> F64 { longer_side(figure) + (pen(figure) else 0.0) }
+
+// An element of the SVG. Its numbers are a center and an Oval's matrix, or else its corners.
+pub data Element {
+  kind: Text,
+  numbers: List<F64>,
+  fill: Text,
+  stroke: Text?,
+  stroke_width: F64,
+  opacity: F64,
+}
+
+fn Path.paint(self) -> (Text, F64) {
+  var ink = (0.0, 0.0, 0.0), opacity = 1.0
+  for change in @changes {
+    if change.verb == :opacity { opacity *= change.numbers[0] }
+    other = colors.parse(change.color)?.to_oklab() else continue
+    share = change.numbers.first() else 1.0
+    ink = (
+      ink.0 + (other.0 - ink.0) * share,
+      ink.1 + (other.1 - ink.1) * share,
+      ink.2 + (other.2 - ink.2) * share,
+    )
+  }
+
+  ("{colors.oklab(ink.0, ink.1, ink.2)}", opacity)
+}
+
+// The middle of a sample's canvas is at (150, 100), and an SVG's y points down.
+fn element(figure: Figure, path: Path) -> Element {
+  oval = path.oval()
+  is_round = figure.word == "circle"
+  points: List<(F64, F64)> = if is_round { [(0.0, 0.0)] } else { corners(figure) }
+  var numbers = List<F64>()
+  for (x, y) in points.map(point => path.carry(point)) { numbers.extend([150.0 + x, 100.0 - y]) }
+  if is_round {
+    numbers.extend([oval.xx / 2.0, -oval.xy / 2.0, oval.yy / 2.0])
+  }
+
+  (color, opacity) = path.paint()
+  Element {
+    kind: if is_round { "ellipse" } else if figure.word == "line" { "polyline" } else { "polygon" },
+    numbers,
+    fill: if pen(figure) is none { color } else { "none" },
+    stroke: pen(figure).map(_ => copy color),
+    stroke_width: (pen(figure) else 0.0) * oval.short,
+    opacity,
+  }
+}
+
+// A shape that's large enough to see.
+pub data Seen { id: Int, motifs: List<Int>, size: F64, element: Element }
+
+pub fn is_visible(size: F64, min_size: F64) -> Bool { size >= min_size * (1.0 - 1e-9) }
+
+pub fn visible(all: [Visit], min_size: F64) -> List<Seen> {
+  all.filter_map(visit => {
+    figure = try visit.figure
+    size = own_size(figure) * visit.path.oval().long
+    if not is_visible(size, min_size) { return none }
+    Seen { id: visit.id, motifs: visit.path.motifs, size, element: element(figure, visit.path) }
+  })
 }

@@ -1,0 +1,84 @@
+// Compares the SVG, the outline and the warnings with the model's, on generated sketches.
+import ./limits { Limits }
+import ./model { Element, Seen, visible, visits }
+import ./outputs { is_near, output }
+import ./samples { any_sample }
+
+type Depth = Int where 0 <= it <= 4
+
+table Detail | min_size: F64 {
+  fine       | 0.01
+  usual      | 0.5
+  coarse     | 2.0
+}
+
+// Returns the model's shape for each element. They have to be in the model's order.
+fn identified(elements: [Element], all: [Seen]) -> List<Seen> {
+  var next = 0
+  elements.map(element => {
+    skipped = all[next..].find_where(shape => is_near(shape.element, element))
+    expect skipped is not none
+    next += (skipped else 0) + 1
+    copy all[next - 1]
+  })
+}
+
+test "the SVG has every visible shape within the depth limit, in source order" (
+  layout: u64,
+  seed: Int,
+  depth: Depth,
+  detail: Detail,
+) {
+  sample = any_sample(layout)
+  got = output(sample.text(), seed, Limits(depth: depth, min_size: detail.min_size))
+  all = visible(visits(sample, seed, depth), detail.min_size)
+  expect identified(got.elements, all).size == all.size
+
+  // Whatever the limit hides is owned up to, under the name of the motif that was too deep.
+  for shape in visible(visits(sample, seed, depth + 1), detail.min_size) {
+    if shape.motifs.get(depth) is some(motif) {
+      expect got.warnings.has("motif m{motif} reached the depth limit of {depth} (--max-depth)")
+    }
+  }
+}
+
+test "where motifs grow, a visible shape is only missed inside a motif that's inside itself" (
+  layout: u64,
+  seed: Int,
+) {
+  sample = any_sample(layout, may_grow: true)
+  min_size = each(1.0, 2.0, 4.0, 8.0)
+  all = visible(visits(sample, seed, 4), min_size)
+  drawn =
+    identified(output(sample.text(), seed, Limits(depth: 4, min_size: min_size)).elements, all)
+  expect drawn.count(has_no_loop) == all.count(has_no_loop)
+}
+
+fn has_no_loop(shape: Seen) -> Bool { Set.of(shape.motifs).size == shape.motifs.size }
+
+test "the shape limit leaves shapes out, keeps the rest in order, and says so" (
+  layout: u64,
+  seed: Int,
+  most: u8,
+) {
+  sample = any_sample(layout)
+  limit = Int(most) + 1
+  got = output(sample.text(), seed, Limits(shapes: limit, depth: 3))
+  all = visible(visits(sample, seed, 3), 0.5)
+  expect identified(got.elements, all).size == min(limit, all.size)
+  expect got.warnings.any(warning => warning.contains("reached the shape limit"))
+    == (all.size > limit)
+}
+
+test "the outline counts each motif's shapes as the model does" (layout: u64, seed: Int) {
+  sample = any_sample(layout)
+  lines = output(sample.text(), seed, Limits(depth: 3)).outline.lines().map(line => "{line}")
+  shapes = visible(visits(sample, seed, 3), 0.5)
+  for motif in 1..4 {
+    own = shapes.count(shape => shape.motifs.last() == motif)
+    all = shapes.count(shape => shape.motifs.has(motif))
+    ending = ", {own.with_commas()} shape{if own == 1 { "" } else { "s" }} of its own, {all.with_commas()} in all"
+    expect lines.first_where(line => line.starts_with("motif m{motif}:")) is some(line)
+      and (line.ends_with(ending) or (all == 0 and line.ends_with("not drawn")))
+  }
+}

@@ -1,0 +1,180 @@
+// Generates sketches that use the whole notation, as data for the model and as text to parse.
+import random { Rng }
+
+pub data Range { low: F64, high: F64 }
+pub type Verb = move | turn | scale | stretch | mirror | flip | color | blend | opacity
+pub data Tweak { verb: Verb, ranges: List<Range> = [], color: Text = "" }
+
+// Only a polygon or a line has points.
+pub data Figure { word: Text, points: List<(F64, F64)> = [], pen: F64? = none }
+pub data Run { fewest: Int, most: Int, is_alike: Bool, step: List<Tweak> }
+pub type Thing = shape(Figure) | call(Int) | group | repeat(Run) | choose | blank
+
+pub data Part {
+  id: Int,
+  name: Text?,
+  weight: F64?,  // if it's an alternative
+  thing: Thing,
+  inner: List<Part>,
+  tweaks: List<Tweak>,
+}
+
+// Motif 0 is the page, and the others are named m1, m2 and m3.
+pub data Sample { motifs: List<List<Part>> }
+
+// Each motif is drawn in units of its own, so its scale doesn't tell how large its shapes are.
+const units = [1.0, 0.25, 8.0, 1.0]
+
+// This keeps the model quick.
+const most_calls_in_a_motif = 5
+
+type Generator { rng: Rng, may_grow: Bool, motif: Int = 0, ids: Int = 0, calls_left: Int = 0 }
+
+// Unless it may grow, no motif is ever inside a smaller copy of itself.
+pub fn any_sample(seed: u64, may_grow: Bool = false) -> Sample {
+  var generator = Generator { rng: random.new(seed), may_grow }
+  Sample { motifs: List.filled_by(units.size, motif => generator.definition(motif)) }
+}
+
+fn Generator.definition(edit self, motif: Int) -> List<Part> {
+  (@motif, @calls_left) = (motif, most_calls_in_a_motif)
+  List.filled_by(@rng.between(2, 4), _ => @part(nesting: 2, copies: 1, may_call: true))
+}
+
+fn Generator.one_of<T: Copy>(edit self, options: [T]) -> T { options[@rng.below(options.size)] }
+
+fn fixed(value: F64) -> Range { Range { low: value, high: value } }
+fn range(low: F64, high: F64) -> Range { Range { low, high } }
+
+// Halves and doubles make many shapes tie, with each other and with the smallest size.
+fn Generator.factor(edit self, may_enlarge: Bool) -> Range {
+  if may_enlarge {
+    return @one_of([fixed(2.0), fixed(2.0), range(0.5, 2.0), range(-3.0, 1.0)])
+  }
+
+  @one_of([fixed(0.5), fixed(0.5), fixed(1.0), range(0.3, 0.9), range(-1.0, -0.5)])
+}
+
+fn Generator.tweak(edit self, may_enlarge: Bool) -> Tweak {
+  verb = if @rng.chance(0.3) { Verb.scale } else { @one_of(Verb.all) }
+  ranges: List<Range> = match verb {
+    :move => [fixed(F64(@rng.between(-9, 9))), range(-2.0, 5.0)]
+    :turn => [@one_of([fixed(90.0), fixed(-30.0), range(0.0, 720.0)])]
+    :scale => [@factor(may_enlarge)]
+    :stretch => [@factor(may_enlarge), @factor(false)]
+    :blend | :opacity => [@one_of([fixed(0.5), range(0.2, 1.0)])]
+    :mirror | :flip | :color => []
+  }
+
+  color = if verb is :color | :blend { @one_of(["teal", "gold", "#d94f30"]) } else { "" }
+  Tweak { verb, ranges, color }
+}
+
+// It starts with a move by chance, so that a shape can be told from the others by its place.
+fn Generator.tweaks(edit self, may_enlarge: Bool) -> List<Tweak> {
+  apart = Tweak { verb: :move, ranges: [range(1.0, 9.0), range(-9.0, 9.0)] }
+  [apart] + List.filled_by(@rng.below(3), _ => @tweak(may_enlarge))
+}
+
+fn Generator.figure(edit self) -> Figure {
+  word: Text = @one_of(["circle", "circle", "square", "triangle", "polygon", "line"])
+  tip = (F64(@rng.between(-2, 2)), 1.0)
+  points: List<(F64, F64)> = if word is "polygon" | "line" {
+    [(0.0, 0.5), (1.0, 0.0), tip]
+  } else {
+    []
+  }
+
+  Figure { word, points, pen: if @rng.chance(0.3) { 0.25 } else { none } }
+}
+
+// `copies` is the most that the repeats around it can make.
+fn Generator.part(edit self, nesting: Int, copies: Int, may_call: Bool) -> Part {
+  @ids += 1
+  id = @ids
+  may_enlarge = @rng.chance(0.3)
+  can_call = may_call and (not may_enlarge or @may_grow or @motif == 0)
+  var tweaks = @tweaks(may_enlarge), inner_copies = copies
+  thing: Thing = match @rng.below(if nesting > 0 { 16 } else { 10 }) {
+    0..=4 if can_call and copies <= @calls_left => {
+      @calls_left -= copies
+      other = @rng.between(1, 3)
+      tweaks.push(Tweak { verb: :scale, ranges: [fixed(units[@motif] / units[other])] })
+      :call(other)
+    }
+    0..=9 => {
+      size = units[@motif] * @one_of([0.5, 1.0, 2.0, 4.0])
+      tweaks.push(Tweak { verb: :scale, ranges: [fixed(size)] })
+      :shape(@figure())
+    }
+    10 => if @rng.chance(0.3) { :blank } else { :group }
+    11..=13 => {
+      (fewest, most) = @one_of([(0, 0), (0, 2), (2, 2), (1, 3), (3, 3)])
+      inner_copies *= most
+      :repeat(Run { fewest, most, is_alike: @rng.chance(0.3), step: @tweaks(may_enlarge) })
+    }
+    else => :choose
+  }
+
+  count = if thing is :group | :repeat(_) | :choose { @rng.between(1, 3) } else { 0 }
+  var inner = List.filled_by(count, _ => @part(nesting - 1, inner_copies, can_call))
+  if thing is :choose {
+    for edit each in inner { each.weight = @one_of([0.0, 0.5, 1.0, 3.0]) }
+    inner[@rng.below(count)].weight = 2.0
+  }
+
+  name: Text? = if @rng.chance(0.4) { "n{id}" } else { none }
+  Part { id, name, weight: none, thing, inner, tweaks }
+}
+
+// What the outline calls it.
+pub fn Thing.word(self) -> Text {
+  match self {
+    :shape(figure) => figure.word
+    :call(motif) => "m{motif}"
+    :group => "group"
+    :repeat(_) => "repeat"
+    :choose => "choose"
+    :blank => "nothing"
+  }
+}
+
+fn tweaks_text(tweaks: [Tweak]) -> Text {
+  tweaks
+    .map(tweak => {
+      numbers = tweak.ranges.map(r => if r.low == r.high { "{r.low}" } else { "{r.low}..{r.high}" })
+      "{tweak.verb.name} {tweak.color} {numbers.join(" ")}"
+    })
+    .join(" ")
+}
+
+fn Part.text(self) -> Text {
+  block = "\{\n{parts_text(@inner)}}"
+  thing = match @thing {
+    :shape(figure) => {
+      points = figure.points.map(((x, y)) => "{x},{y}").join(" ")
+      "{figure.word} {points} {figure.pen.map(width => "pen {width}") else ""}"
+    }
+    :call(_) | :blank => @thing.word()
+    :group => block
+    :repeat(run) => {
+      alike = if run.is_alike { "alike" } else { "" }
+      "repeat {run.fewest}..{run.most} {alike} {tweaks_text(run.step)} {block}"
+    }
+    :choose => "choose {block}"
+  }
+
+  weight = @weight.map(weight => "{weight} ") else ""
+  "{weight}{@name.map(name => "{name}: ") else ""}{thing} {tweaks_text(@tweaks)}\n"
+}
+
+fn parts_text(parts: [Part]) -> Text { parts.map(part => part.text()).join("") }
+
+pub fn Sample.text(self) -> Text {
+  var text = "canvas 300 200\nbackground none\n"
+  for motif in 1..@motifs.size {
+    text.add("motif m{motif} \{\n{parts_text(@motifs[motif])}}\n")
+  }
+
+  text + parts_text(@motifs[0])
+}
