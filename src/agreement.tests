@@ -1,6 +1,7 @@
 // Compares the SVG, the outline and the warnings with the model's, on generated sketches.
 import ./limits { Limits }
 import ./model { Element, Seen, visible, visits }
+import ./model_outline { counted, sections }
 import ./outputs { is_near, output }
 import ./samples { any_sample }
 
@@ -70,15 +71,29 @@ test "the shape limit leaves shapes out, keeps the rest in order, and says so" (
     == (all.size > limit)
 }
 
-test "the outline counts each motif's shapes as the model does" (layout: u64, seed: Int) {
+test "the outline and the warnings are the model's, down to each row" (
+  layout: u64,
+  seed: Int,
+  depth: Depth,
+  detail: Detail,
+) {
   sample = any_sample(layout)
-  lines = output(sample.text(), seed, Limits(depth: 3)).outline.lines().map(line => "{line}")
-  shapes = visible(visits(sample, seed, 3), 0.5)
-  for motif in 1..4 {
-    own = shapes.count(shape => shape.motifs.last() == motif)
-    all = shapes.count(shape => shape.motifs.has(motif))
-    ending = ", {own.with_commas()} shape{if own == 1 { "" } else { "s" }} of its own, {all.with_commas()} in all"
-    expect lines.first_where(line => line.starts_with("motif m{motif}:")) is some(line)
-      and (line.ends_with(ending) or (all == 0 and line.ends_with("not drawn")))
+  got = output(sample.text(), seed, Limits(depth: depth, min_size: detail.min_size))
+  expected = sections(sample, seed, depth, detail.min_size)
+  expect got.sections == expected
+  expect got.headline
+    == "Seed {seed}: {counted(got.elements.size, "shape", "shapes")} on a canvas of 300 by 200"
+
+  var warnings = List<Text>()
+  for title, section in expected {
+    warnings.append(section.limits.map(what => "{title} {what}"))
   }
+
+  if warnings.is_empty() and got.elements.is_empty() {
+    warnings.push(
+      "the drawing is empty: nothing on the page has a shape that's large enough to see"
+    )
+  }
+
+  expect got.warnings.sorted() == warnings.sorted()
 }

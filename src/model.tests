@@ -3,7 +3,7 @@
 import colors
 import fnv
 import splitmix
-import ./samples { Figure, Part, Sample, Tweak, Verb }
+import ./samples { Figure, Part, Sample, Thing, Tweak, Verb }
 
 // A hash of the seed and of a path. Students keep their seeds, so this has to stay as it is.
 data Luck { state: u64 }
@@ -47,11 +47,12 @@ fn picked(tweaks: [Tweak], luck: Luck) -> List<Change> {
   })
 }
 
-// Every change from the page down to a part, and the motifs that it's inside.
-pub data Path { changes: List<Change> = [], motifs: List<Int> = [] }
+// Every change from the page down to a part, and the motifs that it's inside, with how much each
+// of those is magnified.
+pub data Path { changes: List<Change> = [], motifs: List<Int> = [], zooms: List<F64> = [] }
 
 // One copy of a part.
-pub data Visit { id: Int, figure: Figure?, path: Path }
+pub data Visit { id: Int, thing: Thing, path: Path }
 
 type Walk { keys: Map<Int, Text>, depth_limit: Int, visits: List<Visit> = [] }
 
@@ -72,12 +73,12 @@ fn Walk.add(edit self, sample: Sample, parts: [Part], above: Path, scope: Luck) 
     own = scope.named(@keys[part.id])
     inside = if part.name is none { scope } else { own }
     var path = Path { ..above, changes: above.changes + picked(part.tweaks, own) }
-    figure = if part.thing is :shape(figure) { figure } else { none }
-    @visits.push(Visit { id: part.id, figure, path })
+    @visits.push(Visit { id: part.id, thing: part.thing, path })
     match part.thing {
       :shape(_) | :blank => {}
       :call(motif) => if path.motifs.size < @depth_limit {
         path.motifs.push(motif)
+        path.zooms.push(path.oval().long)
         @add(sample, sample.motifs[motif], path, own)
       }
       :group => @add(sample, part.inner, path, inside)
@@ -158,7 +159,7 @@ fn pen(figure: Figure) -> F64? {
   figure.pen else if figure.word == "line" { longer_side(figure) / 20.0 } else { none }
 }
 
-fn own_size(figure: Figure) -> F64 { longer_side(figure) + (pen(figure) else 0.0) }
+pub fn own_size(figure: Figure) -> F64 { longer_side(figure) + (pen(figure) else 0.0) }
 
 // An element of the SVG. Its numbers are a center and an Oval's matrix, or else its corners.
 pub data Element {
@@ -215,7 +216,7 @@ pub fn is_visible(size: F64, min_size: F64) -> Bool { size >= min_size * (1.0 - 
 
 pub fn visible(all: [Visit], min_size: F64) -> List<Seen> {
   all.filter_map(visit => {
-    figure = try visit.figure
+    :shape(figure) = visit.thing else return none
     size = own_size(figure) * visit.path.oval().long
     if not is_visible(size, min_size) { return none }
     Seen { id: visit.id, motifs: visit.path.motifs, size, element: element(figure, visit.path) }

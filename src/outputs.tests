@@ -2,23 +2,55 @@
 import ./expand { expand }
 import ./limits { Limits }
 import ./model { Element }
+import ./model_outline { Row, Section }
 import ./outline { outline }
 import ./parse { parse }
 import ./svg
 import ./warnings { warnings }
 
-pub data Output { elements: List<Element>, outline: Text, warnings: List<Text> }
+pub data Output {
+  elements: List<Element>,
+  headline: Text,
+  sections: Map<Text, Section>,  // by title, such as "motif m1"
+  warnings: List<Text>,
+}
 
 pub fn output(text: Str, seed: Int, limits: Limits) -> Output {
   sketch = parse(text)
   drawing = expand(sketch, seed, limits)
   var document = List<u8>()
   svg.write(sketch.canvas, drawing.marks, line => document.extend(line))
+  paragraphs = outline(sketch, seed, limits, drawing).split_text("\n\n").map(each => "{each}")
   Output {
     elements: elements(document.utf8_lossy()),
-    outline: outline(sketch, seed, limits, drawing),
+    headline: paragraphs[0],
+    sections: Map.of(paragraphs[1..], each => ("{each.cut(':').0}", section(each))),
     warnings: warnings(sketch, limits, drawing),
   }
+}
+
+fn section(text: Str) -> Section {
+  lines = text.lines()
+  Section {
+    summary: lines[0].cut_text(": ").1 else "",
+    limits: Set.of(lines.filter_map(line => line.strip_prefix("  ! ").map(rest => "{rest}"))),
+    rows: lines[1..].filter(line => not line.starts_with("  ! ")).map(line => row(line)),
+  }
+}
+
+fn row(line: Str) -> Row {
+  (label, rest) = line.trim().cut_text("  ")
+  indent = line.size - line.trim_start().size
+  outcomes = (rest else "").trim()
+  var counts = Map<Text, Int>()
+  if outcomes != "not reached" {
+    for outcome in outcomes.split_text(", ") {
+      (number, what) = outcome.cut(' ')
+      counts[what else ""] = number.replace(",", "").to_int() else panic("{line} has no count")
+    }
+  }
+
+  Row { label, level: indent / 2, counts }
 }
 
 // The shapes of a drawing that has no background.

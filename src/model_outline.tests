@@ -1,0 +1,113 @@
+// What the outline of a sample should say, worked out from the model's visits. It's only for
+// samples whose motifs don't grow.
+import ./model { Visit, is_visible, own_size, visits }
+import ./samples { Part, Sample, Tweak }
+
+// What an outline says about one motif.
+pub data Section { summary: Text, limits: Set<Text>, rows: List<Row> }
+
+// A branch, how many braces it's in, and how often each thing became of it, as in "too small".
+pub data Row { label: Text, level: Int, counts: Map<Text, Int> }
+
+pub fn title(motif: Int) -> Text {
+  if motif == 0 { "the page" } else { "motif m{motif}" }
+}
+
+pub fn counted(count: Int, one: Str, many: Str) -> Text {
+  "{count.with_commas()} {if count == 1 { one } else { many }}"
+}
+
+fn most_enlarged(tweaks: [Tweak]) -> F64 {
+  var product = 1.0
+  for tweak in tweaks {
+    if tweak.verb is :scale | :stretch {
+      product *= tweak.ranges.map(range => max(range.low.abs(), range.high.abs())).max() else 1.0
+    }
+  }
+
+  product
+}
+
+// The largest shape that the parts could draw, by every path that meets no motif twice.
+fn largest(sample: Sample, parts: [Part], inside: List<Int>) -> F64 {
+  sizes = parts.filter(part => part.weight != 0.0).map(part => {
+    size = match part.thing {
+      :shape(figure) => own_size(figure)
+      :call(motif) if inside.has(motif) => 0.0
+      :call(motif) => largest(sample, sample.motifs[motif], inside + [motif])
+      :repeat(run) => {
+        growths = List.filled_by(run.most, index => most_enlarged(run.step).powi(index))
+        (growths.max() else 0.0) * largest(sample, part.inner, inside)
+      }
+      :group | :choose | :blank => largest(sample, part.inner, inside)
+    }
+
+    size * most_enlarged(part.tweaks)
+  })
+
+  sizes.max() else 0.0
+}
+
+// A visit that expansion has to make, because no motif copy around it is too small.
+pub data Step { visit: Visit, owner: Int, outcome: Text }
+
+pub fn steps(sample: Sample, seed: Int, depth: Int, min_size: F64) -> List<Step> {
+  sizes = List.filled_by(sample.motifs.size, id => largest(sample, sample.motifs[id], [id]))
+  visits(sample, seed, depth).filter_map(visit => {
+    path = visit.path
+    for at, motif in path.motifs {
+      if not is_visible(sizes[motif] * path.zooms[at], min_size) { return none }
+    }
+
+    zoom = path.oval().long
+    outcome: Text = match visit.thing {
+      :shape(figure) if not is_visible(own_size(figure) * zoom, min_size) => "too small"
+      :call(motif) if sizes[motif] == 0.0 => "with no shapes"
+      :call(motif) if not is_visible(sizes[motif] * zoom, min_size) => "too small"
+      :call(_) if path.motifs.size == depth => "cut off by a limit"
+      else => "drawn"
+    }
+
+    Step { visit, owner: path.motifs.last() else 0, outcome }
+  })
+}
+
+fn rows(parts: [Part], level: Int, all: [Step]) -> List<Row> {
+  parts.flat_map(part => {
+    var counts = Map<Text, Int>()
+    for step in all {
+      if step.visit.id == part.id { counts.increment(step.outcome) }
+    }
+
+    label = "{part.name.map(name => "{name}: ") else ""}{part.thing.word()}"
+    [Row { label, level, counts }] + rows(part.inner, level + 1, all)
+  })
+}
+
+fn summary(motif: Int, all: [Step]) -> Text {
+  drawn = all.filter(step => step.outcome == "drawn")
+  shapes = drawn.filter(step => step.visit.thing is :shape(_))
+  own = "{counted(shapes.count(step => step.owner == motif), "shape", "shapes")} of its own"
+  if motif == 0 { return "{own}, {shapes.size.with_commas()} in all" }
+  copies = drawn.filter(step => step.visit.thing == :call(motif))
+  deepest = copies.map(step => step.visit.path.motifs.size + 1).max() else return "not drawn"
+  inside = shapes.count(step => step.visit.path.motifs.has(motif)).with_commas()
+  "{counted(copies.size, "copy", "copies")} down to depth {deepest}, {own}, {inside} in all"
+}
+
+// The sections by title, when only the depth limit is reached.
+pub fn sections(sample: Sample, seed: Int, depth: Int, min_size: F64) -> Map<Text, Section> {
+  all = steps(sample, seed, depth, min_size)
+  var found = Map<Text, Section>()
+  for motif, parts in sample.motifs {
+    var section = Section { summary: summary(motif, all), limits: Set(), rows: [] }
+    if section.summary != "not drawn" { section.rows = rows(parts, 1, all) }
+    if all.any(step => step.visit.thing == :call(motif) and step.outcome == "cut off by a limit") {
+      section.limits.add("reached the depth limit of {depth} (--max-depth)")
+    }
+
+    found[title(motif)] = section
+  }
+
+  found
+}
