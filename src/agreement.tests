@@ -1,8 +1,8 @@
 // Compares the SVG, the outline and the warnings with the model's, on generated sketches.
 import ./limits { Limits }
-import ./model { Element, Seen, visible, visits }
+import ./model { Seen, visible, visits }
 import ./model_outline { counted, sections }
-import ./outputs { is_near, output }
+import ./outputs { identified, output }
 import ./samples { any_sample }
 
 type Depth = Int where 0 <= it <= 4
@@ -11,17 +11,6 @@ table Detail | min_size: F64 {
   fine       | 0.01
   usual      | 0.5
   coarse     | 2.0
-}
-
-// Returns the model's shape for each element. They have to be in the model's order.
-fn identified(elements: [Element], all: [Seen]) -> List<Seen> {
-  var next = 0
-  elements.map(element => {
-    skipped = all[next..].find_where(shape => is_near(shape.element, element))
-    expect skipped is not none
-    next += (skipped else 0) + 1
-    copy all[next - 1]
-  })
 }
 
 test "the SVG has every visible shape within the depth limit, in source order" (

@@ -60,7 +60,7 @@ fn draw_or_refuse(text: Str) {
   })
 
   // A branch is only ever cut off with a warning.
-  cut_off = drawing.tallies.map(tally => tally.cut_off())
+  cut_off = drawing.tallies.map(tally => tally.cut_off + tally.cut_short)
   expect cut_off.all(count => count >= 0) and (cut_off.sum() == 0 or not drawing.reached.is_empty())
   expect outline(sketch, 1, limits, drawing).starts_with("Seed 1: {drawing.marks.size} shape")
 }

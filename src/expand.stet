@@ -19,11 +19,14 @@ pub data Drawing {
   reached: Set<Reached>,
 }
 
-// How often expansion came to a branch, and what became of it.
-pub data Tally { visits: Int = 0, drawn: Int = 0, too_small: Int = 0, shapeless: Int = 0 }
-
-// The visits that a limit kept from being drawn.
-pub fn Tally.cut_off(self) -> Int { @visits - @drawn - @too_small - @shapeless }
+// What became of a branch. Each time that expansion comes to it is counted under one of these.
+pub data Tally {
+  drawn: Int = 0,
+  too_small: Int = 0,
+  shapeless: Int = 0,
+  cut_short: Int = 0,  // a repeat that a limit kept from finishing
+  cut_off: Int = 0,
+}
 
 // One copy of a motif, and its node in the tree of what has been made.
 pub data Instance { motif: MotifId, depth: Size, node: Size }
@@ -45,6 +48,7 @@ type Expansion {
   copies: List<Instance> = [],
   waiting: Heap<Waiting> = Heap(),
   reached: Set<Reached> = Set(),
+  is_stopped: Bool = false,  // The shapes or the steps have run out.
 }
   claim @steps_left >= 0
   claim @marks.size <= @limits.shapes
@@ -56,9 +60,6 @@ type Expansion {
 
 // Expansion ends because this runs down: a copy can only be queued by taking a step.
 spec fn Expansion.work_left(self) -> Int { @steps_left + @waiting.size }
-
-// The shapes or the steps have run out, which ends the whole expansion.
-type Exhausted {}
 
 pub fn expand(sketch: Sketch, seed: Int, limits: Limits) -> Drawing {
   claim terminates
@@ -73,7 +74,7 @@ pub fn expand(sketch: Sketch, seed: Int, limits: Limits) -> Drawing {
   largest_shapes = sizes.largest_shapes(sketch)
   tallies = List.filled(sketch.branch_count, Tally {})
   var expansion = Expansion { limits, largest_shapes, tallies, steps_left: limits.steps }
-  expansion.run(sketch, Dice(seed)) catch Exhausted(_) {}
+  expansion.run(sketch, Dice(seed))
   spans = layers.spans(expansion.nodes)
   expansion.marks.sort_by_int(((node, _)) => spans[node].start)
   Drawing {
@@ -91,12 +92,14 @@ fn goes_first(a: Waiting, b: Waiting) -> Bool {
 fn Expansion.run(edit self, sketch: Sketch, dice: Dice) {
   root = Instance { motif: page, depth: 0, node: 0 }
   @open(sketch, Site { owner: root, placement: Placement {}, dice })
-  while @waiting.pop(goes_first) is some(next) {
+  while not @is_stopped and @waiting.pop(goes_first) is some(next) {
     decreases @work_left()
 
     @tallies[next.branch_id].drawn += 1
     @open(sketch, next.site)
   }
+
+  for next in @waiting.unordered() { @tallies[next.branch_id].cut_off += 1 }
 }
 
 fn Expansion.open(edit self, sketch: Sketch, site: Site) {
@@ -121,38 +124,46 @@ fn Expansion.place(edit self, branch: Branch, around: Site) {
 
   claim @work_left() <= (old self).work_left()
 
-  @tallies[branch.id].visits += 1
-  @take_step(around.owner)
+  if not @take_step(around.owner) { return @cut_off(branch.id) }
   dice = around.dice.for_tag(branch.tag)
   placement = around.placement.adjusted(branch.adjustments, dice)
-  if not placement.frame.is_drawable() { return @report(:range, around.owner.motif) }
+  if not placement.frame.is_drawable() {
+    @report(:range, around.owner.motif)
+    return @cut_off(branch.id)
+  }
 
   // Branches in braces with no name stay in the scope around them, as they do for the parser.
   site = Site { ..around, placement, dice }
   inside = if branch.name is none { Site { ..site, dice: around.dice } } else { site }
-  if branch.content is not :shape(_) | :motif(_) { @tallies[branch.id].drawn += 1 }
+  if branch.content is :group(_) | :choice(_) { @tallies[branch.id].drawn += 1 }
   match branch.content {
     :shape(shape) => @draw(branch.id, shape, site)
     :motif(motif) => @enqueue(branch.id, motif, site)
     :group(branches) => @place_all(branches, inside)
-    :repeat(repeat) => @repeat(repeat, inside, dice)
+    :repeat(repeat) => @repeat(branch.id, repeat, inside, dice)
     :choice(choice) => @place(choice.branches[chance.choose(choice.odds, inside.dice)], inside)
   }
 }
 
 // `dice` are the repeat's own, for its count and its steps.
-fn Expansion.repeat(edit self, repeat: Repeat, first: Site, dice: Dice) {
+fn Expansion.repeat(edit self, branch_id: Size, repeat: Repeat, first: Site, dice: Dice) {
   proved require first.owner.depth <= @limits.depth
 
   claim @work_left() <= (old self).work_left()
 
   var placement = first.placement
   for index in 0..repeat.count.pick(dice) {
-    @take_step(first.owner)
+    if not @take_step(first.owner) {
+      @tallies[branch_id].cut_short += 1
+      return
+    }
+
     number = if repeat.is_alike { 0 } else { index }
     @place_all(repeat.branches, Site { ..first, placement, dice: first.dice.for_copy(number) })
     placement = placement.adjusted(repeat.step, dice.for_copy(number))
   }
+
+  @tallies[branch_id].drawn += 1
 }
 
 fn Expansion.draw(edit self, branch_id: Size, shape: Frozen<Shape>, site: Site) {
@@ -164,7 +175,11 @@ fn Expansion.draw(edit self, branch_id: Size, shape: Frozen<Shape>, site: Site) 
     return
   }
 
-  if @marks.size == @limits.shapes { @stop(:shapes, owner) }
+  if @marks.size == @limits.shapes {
+    @stop(:shapes, owner)
+    return @cut_off(branch_id)
+  }
+
   @tallies[branch_id].drawn += 1
   @marks.push((@nodes.size, Mark { shape, placement, motif: owner.motif, depth: owner.depth }))
   @nodes.push(Node { parent: owner.node, is_shape: true })
@@ -178,7 +193,11 @@ fn Expansion.enqueue(edit self, branch_id: Size, motif: MotifId, site: Site) {
     return
   }
 
-  if site.owner.depth >= @limits.depth { return @report(:depth, motif) }
+  if site.owner.depth >= @limits.depth {
+    @report(:depth, motif)
+    return @cut_off(branch_id)
+  }
+
   instance = Instance { motif, depth: site.owner.depth + 1, node: @nodes.size }
   @nodes.push(Node { parent: site.owner.node, is_shape: false })
   @waiting.push(
@@ -187,10 +206,14 @@ fn Expansion.enqueue(edit self, branch_id: Size, motif: MotifId, site: Site) {
   )
 }
 
-fn Expansion.take_step(edit self, owner: Instance) {
-  if @steps_left <= 0 { @stop(:steps, owner) }
-  @steps_left -= 1
+// Returns false once expansion has stopped.
+fn Expansion.take_step(edit self, owner: Instance) -> Bool {
+  if @steps_left <= 0 and not @is_stopped { @stop(:steps, owner) }
+  if not @is_stopped { @steps_left -= 1 }
+  not @is_stopped
 }
+
+fn Expansion.cut_off(edit self, branch_id: Size) { @tallies[branch_id].cut_off += 1 }
 
 fn Expansion.report(edit self, limit: Limit, motif: MotifId) {
   proved require limit != :shapes or @marks.size == @limits.shapes
@@ -202,5 +225,5 @@ fn Expansion.stop(edit self, limit: Limit, owner: Instance) {
   proved require limit != :shapes or @marks.size == @limits.shapes
 
   @report(limit, owner.motif)
-  fail Exhausted {}
+  @is_stopped = true
 }

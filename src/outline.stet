@@ -76,12 +76,13 @@ fn branch_rows(branch: Branch, indent: Str, tallies: [Tally]) -> List<List<Text>
 }
 
 fn outcomes(tally: Tally) -> Text {
-  if tally.visits == 0 { return "not reached" }
+  if tally == Tally {} { return "not reached" }
   counts = [
     (tally.drawn, "drawn"),
     (tally.too_small, "too small"),
     (tally.shapeless, "with no shapes"),
-    (tally.cut_off(), "cut off by a limit"),
+    (tally.cut_short, "cut short by a limit"),
+    (tally.cut_off, "cut off by a limit"),
   ]
 
   counts

@@ -59,8 +59,23 @@ test "an outline shows where a limit was reached" {
     motif a: 3 copies down to depth 2, 2 shapes of its own, 2 in all
       ! reached the shape limit of 2 (--max-shapes)
       circle    2 drawn, 1 cut off by a limit
-      left: a   1 drawn, 1 cut off by a limit
-      right: a  1 drawn, 1 cut off by a limit
+      left: a   1 drawn, 2 cut off by a limit
+      right: a  1 drawn, 2 cut off by a limit
+
+    """
+}
+
+test "what comes after the last step is cut off, and isn't passed over as not reached" {
+  limits = Limits { shapes: 9, depth: 9, steps: 5 }
+  expect outline_of(`dots: repeat 3 { circle }; frame: { square }`, limits) == """
+    Seed 1: 2 shapes on a canvas of 800 by 800
+
+    the page: 2 shapes of its own, 2 in all
+      ! reached the 5 steps that the shape limit allows (--max-shapes)
+      dots: repeat  1 cut short by a limit
+        circle      2 drawn
+      frame: group  1 cut off by a limit
+        square      not reached
 
     """
 }

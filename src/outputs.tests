@@ -1,7 +1,7 @@
 // Draws a sketch, and reads back what a student would get.
 import ./expand { expand }
 import ./limits { Limits }
-import ./model { Element }
+import ./model { Element, Seen }
 import ./model_outline { Row, Section }
 import ./outline { outline }
 import ./parse { parse }
@@ -91,7 +91,7 @@ fn center_and_matrix(line: Str) -> List<F64> {
 
 // Whether they're the same but for rounding to a thousandth. An ellipse's angle is rounded too,
 // which moves its edge by up to a hundred thousandth of its radius.
-pub fn is_near(a: Element, b: Element) -> Bool {
+fn is_near(a: Element, b: Element) -> Bool {
   if (a.kind, a.fill, a.stroke, a.numbers.size) != (b.kind, b.fill, b.stroke, b.numbers.size) {
     return false
   }
@@ -105,4 +105,15 @@ pub fn is_near(a: Element, b: Element) -> Bool {
   }
 
   true
+}
+
+// Returns the model's shape for each element. They have to be in the model's order.
+pub fn identified(elements: [Element], all: [Seen]) -> List<Seen> {
+  var next = 0
+  elements.map(element => {
+    skipped = all[next..].find_where(shape => is_near(shape.element, element))
+    expect skipped is not none
+    next += (skipped else 0) + 1
+    copy all[next - 1]
+  })
 }

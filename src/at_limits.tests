@@ -1,0 +1,86 @@
+// Draws generated sketches with limits that are too low for them.
+import ./limits { Limits }
+import ./model { Seen, visible, visits }
+import ./model_outline { Row, counted, title }
+import ./outputs { Output, identified, output }
+import ./samples { Part, any_sample }
+
+const depth = 3
+
+// The parts in the order of their rows.
+fn flattened(parts: [Part]) -> List<Part> { parts.flat_map(part => [part] + flattened(part.inner)) }
+
+fn Row.count(self, what: Str) -> Int { @counts.get(what) else 0 }
+fn Row.total(self) -> Int { @counts.values().sum() }
+
+fn copies(got: Output, motif: Int) -> Int {
+  if motif == 0 {
+    1
+  } else {
+    got.sections[title(motif)].summary.cut(' ').0.to_int() else 0
+  }
+}
+
+// Each copy of a branch has to be accounted for in the rows of the branches inside it.
+fn check_row(part: Part, rows: Map<Int, Row>, shapes: [Seen]) {
+  drawn = rows[part.id].count("drawn")
+  inner = part.inner.map(each => rows[each.id].total())
+  match part.thing {
+    :shape(_) => expect drawn == shapes.count(shape => shape.id == part.id)
+    :group => expect inner.all(total => total == drawn)
+    :choose => expect inner.sum() == drawn
+    :repeat(run) => {
+      cut_short = rows[part.id].count("cut short by a limit")
+      expect inner.all(total => total == inner[0])
+      expect run.fewest * drawn <= inner[0] <= run.most * drawn + (run.most - 1) * cut_short
+    }
+    :call(_) | :blank => {}
+  }
+}
+
+test "whichever limits are reached, the outline adds up and is true of the SVG" (
+  layout: u64,
+  may_grow: Bool,
+  seed: Int,
+  picks: (u16, u16),
+) {
+  sample = any_sample(layout, may_grow)
+  work = visits(sample, seed, depth)
+  all = visible(work, 0.5)
+  limits = Limits {
+    shapes: 1 + Int(picks.0) % (2 * all.size + 1),
+    depth,
+    steps: Int(picks.1) % (2 * work.size),
+  }
+
+  got = output(sample.text(), seed, limits)
+  shapes = identified(got.elements, all)
+  var rows = Map<Int, Row>(), calls = List.filled(sample.motifs.size, 0)
+  for motif, parts in sample.motifs {
+    if copies(got, motif) == 0 { continue }
+    for at, part in flattened(parts) {
+      rows[part.id] = got.sections[title(motif)].rows[at]
+      if part.thing is :call(other) { calls[other] += rows[part.id].count("drawn") }
+    }
+
+    expect parts.all(part => rows[part.id].total() == copies(got, motif))
+    for part in flattened(parts) { check_row(part, rows, shapes) }
+  }
+
+  for motif in 0..sample.motifs.size {
+    expect motif == 0 or calls[motif] == copies(got, motif)
+    own = shapes.count(shape => (shape.motifs.last() else 0) == motif)
+    inside = shapes.count(shape => motif == 0 or shape.motifs.has(motif))
+    expect got.sections[title(motif)].summary.ends_with(
+      if copies(got, motif) == 0 {
+        "not drawn"
+      } else {
+        "{counted(own, "shape", "shapes")} of its own, {inside} in all"
+      }
+    )
+  }
+
+  // Something is cut exactly when there's a warning.
+  expect rows.any((_, row) => row.counts.any((what, _) => what.ends_with("by a limit")))
+    == got.warnings.any(warning => warning.contains(" reached the "))
+}
