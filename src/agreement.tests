@@ -46,20 +46,6 @@ test "where motifs grow, a visible shape is only missed inside a motif that's in
 
 fn has_no_loop(shape: Seen) -> Bool { Set.of(shape.motifs).size == shape.motifs.size }
 
-test "the shape limit leaves shapes out, keeps the rest in order, and says so" (
-  layout: u64,
-  seed: Int,
-  most: u8,
-) {
-  sample = any_sample(layout)
-  limit = Int(most) + 1
-  got = output(sample.text(), seed, Limits(shapes: limit, depth: 3))
-  all = visible(visits(sample, seed, 3), 0.5)
-  expect identified(got.elements, all).size == min(limit, all.size)
-  expect got.warnings.any(warning => warning.contains("reached the shape limit"))
-    == (all.size > limit)
-}
-
 test "the outline and the warnings are the model's, down to each row" (
   layout: u64,
   seed: Int,

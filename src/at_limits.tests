@@ -7,6 +7,36 @@ import ./samples { Part, any_sample }
 
 const depth = 3
 
+// Sizes this close count as a tie.
+const nearly = 1.0 - 1e-6
+
+test "the shape limit keeps the largest shapes, and names the motif of the next largest" (
+  layout: u64,
+  seed: Int,
+  pick: u16,
+) {
+  sample = any_sample(layout)
+  all = visible(visits(sample, seed, depth), 0.5)
+  limit = 1 + Int(pick) % (all.size + 1)
+  got = output(sample.text(), seed, Limits(shapes: limit, depth: depth))
+  kept = identified(got.elements, all)
+  expect kept.size == min(limit, all.size)
+
+  lost = all.filter(shape => not kept.has(shape))
+  largest = lost.map(shape => shape.size).max() else 0.0
+  expect kept.all(shape => shape.size >= largest * nearly)
+
+  warnings = got.warnings.filter(warning => warning.contains("shape limit"))
+  expect warnings.size == min(lost.size, 1)
+  for warning in warnings {
+    expect lost.any(shape => {
+      shape.size >= largest * nearly
+        and warning
+          == "{title(shape.motifs.last() else 0)} reached the shape limit of {limit} (--max-shapes)"
+    })
+  }
+}
+
 // The parts in the order of their rows.
 fn flattened(parts: [Part]) -> List<Part> { parts.flat_map(part => [part] + flattened(part.inner)) }
 

@@ -1,8 +1,10 @@
 // Turns a sketch into the marks that it stands for.
 //
-// The largest motif copy is always expanded next, so that a drawing which runs into the shape limit
-// loses its finest details, and not its last branches. The marks are put in source order afterward.
+// A drawing that runs into the shape limit keeps its largest shapes. The largest motif copy is
+// always expanded next, so expansion can stop once that has nothing larger to offer than a shape
+// that's been left out. The marks are put in source order afterward.
 import ./chance { Dice }
+import ./keeper { Entry, Keeper, Rank, rank }
 import ./layers { Node, Span }
 import ./limits { Limit, Limits, Reached }
 import ./placement { Placement }
@@ -35,27 +37,28 @@ pub data Instance { motif: MotifId, depth: Size, node: Size }
 data Site { owner: Instance, placement: Placement, dice: Dice }
 
 // A motif copy that's still to be expanded, and the size of the largest shape that it could draw.
-// That's rounded to an F32, so that copies which differ only by the error in a turn take turns.
-data Waiting { branch_id: Size, site: Site, size: F32 }
+data Waiting { branch_id: Size, site: Site, rank: Rank }
+
+data Found { branch_id: Size, mark: Mark }
 
 type Expansion {
   limits: Limits,
   largest_shapes: List<F64>,  // for each motif
   tallies: List<Tally>,
   steps_left: Int,
+  shapes: Keeper<Found>,  // numbered by their nodes
   nodes: List<Node> = [Node { parent: 0, is_shape: false }],
-  marks: List<(Size, Mark)> = [],  // with their nodes
   copies: List<Instance> = [],
   waiting: Heap<Waiting> = Heap(),
   reached: Set<Reached> = Set(),
-  is_stopped: Bool = false,  // The shapes or the steps have run out.
+  is_out_of_steps: Bool = false,
 }
   claim @steps_left >= 0
-  claim @marks.size <= @limits.shapes
+  claim @shapes.room == @limits.shapes
   claim every each in @reached {
-    if each.limit == :shapes { @marks.size == @limits.shapes }
+    if each.limit == :shapes { @shapes.largest_lost is not none }
   }
-  claim every made in @marks { made.1.depth <= @limits.depth }
+  claim every entry in @shapes.kept() { entry.item.mark.depth <= @limits.depth }
   claim every next in @waiting.items() { next.site.owner.depth <= @limits.depth }
 
 // Expansion ends because this runs down: a copy can only be queued by taking a step.
@@ -73,12 +76,14 @@ pub fn expand(sketch: Sketch, seed: Int, limits: Limits) -> Drawing {
 
   largest_shapes = sizes.largest_shapes(sketch)
   tallies = List.filled(sketch.branch_count, Tally {})
-  var expansion = Expansion { limits, largest_shapes, tallies, steps_left: limits.steps }
+  shapes = Keeper<Found>(limits.shapes)
+  var expansion = Expansion { limits, largest_shapes, tallies, steps_left: limits.steps, shapes }
   expansion.run(sketch, Dice(seed))
   spans = layers.spans(expansion.nodes)
-  expansion.marks.sort_by_int(((node, _)) => spans[node].start)
+  var kept = expansion.shapes.into_kept()
+  kept.sort_by_int(entry => spans[entry.number].start)
   Drawing {
-    marks: expansion.marks.map(((_, mark)) => mark),
+    marks: kept.map(entry => entry.item.mark),
     copies: expansion.copies.map(instance => (instance, spans[instance.node])),
     tallies: expansion.tallies,
     reached: expansion.reached,
@@ -86,13 +91,13 @@ pub fn expand(sketch: Sketch, seed: Int, limits: Limits) -> Drawing {
 }
 
 fn goes_first(a: Waiting, b: Waiting) -> Bool {
-  if a.size != b.size { a.size > b.size } else { a.site.owner.node < b.site.owner.node }
+  if a.rank != b.rank { a.rank > b.rank } else { a.site.owner.node < b.site.owner.node }
 }
 
 fn Expansion.run(edit self, sketch: Sketch, dice: Dice) {
   root = Instance { motif: page, depth: 0, node: 0 }
   @open(sketch, Site { owner: root, placement: Placement {}, dice })
-  while not @is_stopped and @waiting.pop(goes_first) is some(next) {
+  while @is_worth_going_on() and @waiting.pop(goes_first) is some(next) {
     decreases @work_left()
 
     @tallies[next.branch_id].drawn += 1
@@ -100,6 +105,12 @@ fn Expansion.run(edit self, sketch: Sketch, dice: Dice) {
   }
 
   for next in @waiting.unordered() { @tallies[next.branch_id].cut_off += 1 }
+  for entry in @shapes.kept() { @tallies[entry.item.branch_id].drawn += 1 }
+  if @shapes.largest_lost is some(lost) { @report(:shapes, lost.item.mark.motif) }
+}
+
+fn Expansion.is_worth_going_on(self) -> Bool {
+  not @is_out_of_steps and @waiting.peek() is some(next) and not @shapes.has_lost(next.rank)
 }
 
 fn Expansion.open(edit self, sketch: Sketch, site: Site) {
@@ -170,19 +181,19 @@ fn Expansion.draw(edit self, branch_id: Size, shape: Frozen<Shape>, site: Site) 
   proved require site.owner.depth <= @limits.depth
 
   (owner, placement) = (site.owner, site.placement)
-  if not @limits.is_visible(shape.size() * placement.frame.magnification()) {
+  size = shape.size() * placement.frame.magnification()
+  if not @limits.is_visible(size) {
     @tallies[branch_id].too_small += 1
     return
   }
 
-  if @marks.size == @limits.shapes {
-    @stop(:shapes, owner)
-    return @cut_off(branch_id)
-  }
-
-  @tallies[branch_id].drawn += 1
-  @marks.push((@nodes.size, Mark { shape, placement, motif: owner.motif, depth: owner.depth }))
+  mark = Mark { shape, placement, motif: owner.motif, depth: owner.depth }
+  entry = Entry { rank: rank(size), number: @nodes.size, item: Found { branch_id, mark } }
   @nodes.push(Node { parent: owner.node, is_shape: true })
+  if @shapes.offer(entry) is some(lost) {
+    @nodes[lost.number].is_shape = false
+    @cut_off(lost.item.branch_id)
+  }
 }
 
 fn Expansion.enqueue(edit self, branch_id: Size, motif: MotifId, site: Site) {
@@ -201,29 +212,27 @@ fn Expansion.enqueue(edit self, branch_id: Size, motif: MotifId, site: Site) {
   instance = Instance { motif, depth: site.owner.depth + 1, node: @nodes.size }
   @nodes.push(Node { parent: site.owner.node, is_shape: false })
   @waiting.push(
-    Waiting { branch_id, site: Site { ..site, owner: instance }, size: F32(size) },
+    Waiting { branch_id, site: Site { ..site, owner: instance }, rank: rank(size) },
     goes_first,
   )
 }
 
-// Returns false once expansion has stopped.
+// Returns false if there are none left.
 fn Expansion.take_step(edit self, owner: Instance) -> Bool {
-  if @steps_left <= 0 and not @is_stopped { @stop(:steps, owner) }
-  if not @is_stopped { @steps_left -= 1 }
-  not @is_stopped
+  if @steps_left > 0 {
+    @steps_left -= 1
+    return true
+  }
+
+  @is_out_of_steps = true
+  @report(:steps, owner.motif)
+  false
 }
 
 fn Expansion.cut_off(edit self, branch_id: Size) { @tallies[branch_id].cut_off += 1 }
 
 fn Expansion.report(edit self, limit: Limit, motif: MotifId) {
-  proved require limit != :shapes or @marks.size == @limits.shapes
+  proved require limit != :shapes or @shapes.largest_lost is not none
 
   @reached.add(Reached { limit, motif })
-}
-
-fn Expansion.stop(edit self, limit: Limit, owner: Instance) {
-  proved require limit != :shapes or @marks.size == @limits.shapes
-
-  @report(limit, owner.motif)
-  @is_stopped = true
 }

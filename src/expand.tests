@@ -39,6 +39,19 @@ test "the shape limit keeps the largest copies on both sides" {
   expect limits_reached(text, Limits(shapes: 7)) == [(:shapes, "a")]
 }
 
+test "the shape limit keeps a large shape that comes after many small ones" {
+  dots = `repeat 4 move 1 0 { circle }`
+  frame = each("square move 9 0 scale 50", "frame move 9 0")
+  text = "{dots}; {frame}; motif frame \{ square scale 50 }"
+  expect xs(text, Limits(shapes: 3)) == [0.0, 1.0, 9.0]
+  expect limits_reached(text, Limits(shapes: 3)) == [(:shapes, "page")]
+}
+
+test "a large copy's small shapes give way to a smaller copy's large ones" {
+  text = `a scale 9; a move 9 0 scale 8; motif a { repeat 3 { circle scale 0.1 }; square }`
+  expect expand(parse(text), 1, Limits(shapes: 2)).marks.all(mark => mark.shape.form != :circle)
+}
+
 test "a drawing that just fits reaches no limit" {
   text = `a; motif a { circle; circle }`
   expect limits_reached(text, Limits { shapes: 2, depth: 1, steps: 3 }) == []

@@ -1,8 +1,8 @@
 // Works out which shapes go over which. Expansion takes motif copies in any order that it likes,
 // and this puts what it made back in source order.
 
-// A shape, or a copy of a motif. Node 0 is the page. Every other node comes after its parent, and
-// one parent's children are in source order.
+// A shape, or a part of the drawing that may hold some. Node 0 is the page. Every other node comes
+// after its parent, and one parent's children are in source order.
 pub data Node { parent: Size, is_shape: Bool }
 
 // The layers from `start` up to but not including `end`. Layer 0 is at the bottom.

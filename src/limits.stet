@@ -35,6 +35,6 @@ pub fn Limits.is_visible(self, size: F64) -> Bool { size >= @min_size * (1.0 - 1
 // `range` is the range of coordinates that an SVG viewer can hold.
 pub type Limit = shapes | depth | steps | range
 
-// For the depth, this is the motif that would have gone deeper. Otherwise, it's the one that was
-// being expanded.
+// For the depth, this is the motif that would have gone deeper, and for the shapes, the one with
+// the largest shape that was left out. Otherwise, it's the one that was being expanded.
 pub data Reached { limit: Limit, motif: MotifId }

@@ -32,8 +32,11 @@ test "a sketch becomes an SVG file and an outline" with scenarios {
 
 test "each limit that's reached is a warning that names the motif" with scenarios {
   with_sketch(`a; b; motif a { circle; a }; motif b { circle; b scale 1000 }`, () => {
-    expect run_command("in -o out.svg --max-shapes 3").stderr
-      == "warning: motif b reached the shape limit of 3 (--max-shapes)\n"
+    expect run_command("in -o out.svg --max-shapes 3").stderr == """
+      warning: motif b has parts that are too large or too far away to draw
+      warning: motif b reached the shape limit of 3 (--max-shapes)
+
+      """
 
     run = run_command("in -o out.svg")
     expect run.exit_code == 0

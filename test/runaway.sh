@@ -25,3 +25,12 @@ expect_stop 'a; motif a { a; a; choose { 1e9 nothing; 1e-9 circle } }' \
 
 expect_stop 'repeat 1e9 { repeat 1e9 { nothing } }' \
   '0 shapes' 'the page reached the 3,000,000 steps'
+
+# The frame comes last, and is kept because it's larger than the dots.
+expect_frame() {
+  expect_stop "dots: $1; frame: square pen 0.02 scale 780" '100,000 shapes' "$2"
+  tail -n 2 runaway.svg | grep -q '^<polygon ' || { echo "$1: no frame"; exit 1; }
+}
+
+expect_frame 'repeat 400 move 0 2 { repeat 400 move 2 0 { circle scale 1.5 } }' \
+  'the page reached the shape limit'
