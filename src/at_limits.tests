@@ -7,6 +7,9 @@ import ./samples { Part, any_sample }
 
 const depth = 3
 
+// A sample's repeats are only put aside if turns are this short.
+type Turn = Int where 0 <= it <= 20
+
 // Sizes this close count as a tie.
 const nearly = 1.0 - 1e-6
 
@@ -14,11 +17,12 @@ test "the shape limit keeps the largest shapes, and names the motif of the next 
   layout: u64,
   seed: Int,
   pick: u16,
+  turn: Turn,
 ) {
   sample = any_sample(layout)
   all = visible(visits(sample, seed, depth), 0.5)
   limit = 1 + Int(pick) % (all.size + 1)
-  got = output(sample.text(), seed, Limits(shapes: limit, depth: depth))
+  got = output(sample.text(), seed, Limits { ..Limits(shapes: limit, depth: depth), turn })
   kept = identified(got.elements, all)
   expect kept.size == min(limit, all.size)
 
@@ -35,6 +39,17 @@ test "the shape limit keeps the largest shapes, and names the motif of the next 
           == "{title(shape.motifs.last() else 0)} reached the shape limit of {limit} (--max-shapes)"
     })
   }
+}
+
+test "putting repeats aside changes nothing in a drawing that fits" (
+  layout: u64,
+  may_grow: Bool,
+  seed: Int,
+  turn: Turn,
+) {
+  (text, limits) = (any_sample(layout, may_grow).text(), Limits(depth: depth))
+  (usual, got) = (output(text, seed, limits), output(text, seed, Limits { ..limits, turn }))
+  expect got.elements == usual.elements and got.sections == usual.sections
 }
 
 // The parts in the order of their rows.
@@ -73,6 +88,7 @@ test "whichever limits are reached, the outline adds up and is true of the SVG" 
   may_grow: Bool,
   seed: Int,
   picks: (u16, u16),
+  turn: Turn,
 ) {
   sample = any_sample(layout, may_grow)
   work = visits(sample, seed, depth)
@@ -81,6 +97,7 @@ test "whichever limits are reached, the outline adds up and is true of the SVG" 
     shapes: 1 + Int(picks.0) % (2 * all.size + 1),
     depth,
     steps: Int(picks.1) % (2 * work.size),
+    turn,
   }
 
   got = output(sample.text(), seed, limits)

@@ -36,8 +36,14 @@ pub data Instance { motif: MotifId, depth: Size, node: Size }
 // Where a list of branches is drawn, and the dice of the scope that they're in.
 data Site { owner: Instance, placement: Placement, dice: Dice }
 
-// A motif copy that's still to be expanded, and the size of the largest shape that it could draw.
-data Waiting { branch_id: Size, site: Site, rank: Rank }
+// How far a repeat has got. The dice are its own, for its count and its steps.
+data Progress { dice: Dice, next: Size = 0 }
+
+// A motif copy that's still to be expanded, or else the `rest` of a repeat.
+data Job { branch_id: Size, site: Site, rest: (Frozen<Repeat>, Progress)? = none }
+
+// A job, ranked by the largest shape that it could draw. The box keeps the heap quick to reorder.
+data Waiting { rank: Rank, node: Size, job: Box<Job> }
 
 data Found { branch_id: Size, mark: Mark }
 
@@ -46,7 +52,8 @@ type Expansion {
   largest_shapes: List<F64>,  // for each motif
   tallies: List<Tally>,
   steps_left: Int,
-  shapes: Keeper<Found>,  // numbered by their nodes
+  steps_in_turn: Int = 0,  // since something was last taken from `waiting`
+  shapes: Keeper<Found>,   // numbered by their nodes
   nodes: List<Node> = [Node { parent: 0, is_shape: false }],
   copies: List<Instance> = [],
   waiting: Heap<Waiting> = Heap(),
@@ -59,9 +66,9 @@ type Expansion {
     if each.limit == :shapes { @shapes.largest_lost is not none }
   }
   claim every entry in @shapes.kept() { entry.item.mark.depth <= @limits.depth }
-  claim every next in @waiting.items() { next.site.owner.depth <= @limits.depth }
+  claim every next in @waiting.items() { next.job.site.owner.depth <= @limits.depth }
 
-// Expansion ends because this runs down: a copy can only be queued by taking a step.
+// Expansion ends because this runs down: nothing is queued without taking a step.
 spec fn Expansion.work_left(self) -> Int { @steps_left + @waiting.size }
 
 pub fn expand(sketch: Sketch, seed: Int, limits: Limits) -> Drawing {
@@ -91,7 +98,7 @@ pub fn expand(sketch: Sketch, seed: Int, limits: Limits) -> Drawing {
 }
 
 fn goes_first(a: Waiting, b: Waiting) -> Bool {
-  if a.rank != b.rank { a.rank > b.rank } else { a.site.owner.node < b.site.owner.node }
+  if a.rank != b.rank { a.rank > b.rank } else { a.node < b.node }
 }
 
 fn Expansion.run(edit self, sketch: Sketch, dice: Dice) {
@@ -100,11 +107,21 @@ fn Expansion.run(edit self, sketch: Sketch, dice: Dice) {
   while @is_worth_going_on() and @waiting.pop(goes_first) is some(next) {
     decreases @work_left()
 
-    @tallies[next.branch_id].drawn += 1
-    @open(sketch, next.site)
+    @steps_in_turn = 0
+    job = next.job.value
+    if job.rest is some((repeat, progress)) {
+      @repeat(job.branch_id, repeat, progress, job.site)
+    } else {
+      @tallies[job.branch_id].drawn += 1
+      @open(sketch, job.site)
+    }
   }
 
-  for next in @waiting.unordered() { @tallies[next.branch_id].cut_off += 1 }
+  for next in @waiting.unordered() {
+    edit tally = @tallies[next.job.branch_id]
+    if next.job.rest is none { tally.cut_off += 1 } else { tally.cut_short += 1 }
+  }
+
   for entry in @shapes.kept() { @tallies[entry.item.branch_id].drawn += 1 }
   if @shapes.largest_lost is some(lost) { @report(:shapes, lost.item.mark.motif) }
 }
@@ -151,30 +168,53 @@ fn Expansion.place(edit self, branch: Branch, around: Site) {
     :shape(shape) => @draw(branch.id, shape, site)
     :motif(motif) => @enqueue(branch.id, motif, site)
     :group(branches) => @place_all(branches, inside)
-    :repeat(repeat) => @repeat(branch.id, repeat, inside, dice)
+    :repeat(repeat) => @repeat(branch.id, repeat, Progress { dice }, inside)
     :choice(choice) => @place(choice.branches[chance.choose(choice.odds, inside.dice)], inside)
   }
 }
 
-// `dice` are the repeat's own, for its count and its steps.
-fn Expansion.repeat(edit self, branch_id: Size, repeat: Repeat, first: Site, dice: Dice) {
+// A repeat can be long enough to use up every step, so it doesn't go on past the end of a turn.
+fn Expansion.repeat(
+  edit self,
+  branch_id: Size,
+  repeat: Frozen<Repeat>,
+  progress: Progress,
+  first: Site,
+) {
   proved require first.owner.depth <= @limits.depth
 
   claim @work_left() <= (old self).work_left()
 
-  var placement = first.placement
-  for index in 0..repeat.count.pick(dice) {
-    if not @take_step(first.owner) {
-      @tallies[branch_id].cut_short += 1
-      return
+  Progress { dice, next } = progress
+  var site = first
+  for index in next..repeat.count.pick(dice) {
+    if index > next and @steps_in_turn >= @limits.turn {
+      return @put_aside(branch_id, repeat, Progress { dice, next: index }, site)
     }
 
+    if not @take_step(site.owner) { return @cut_short(branch_id) }
     number = if repeat.is_alike { 0 } else { index }
-    @place_all(repeat.branches, Site { ..first, placement, dice: first.dice.for_copy(number) })
-    placement = placement.adjusted(repeat.step, dice.for_copy(number))
+    @place_all(repeat.branches, Site { ..site, dice: site.dice.for_copy(number) })
+    site.placement = site.placement.adjusted(repeat.step, dice.for_copy(number))
   }
 
   @tallies[branch_id].drawn += 1
+}
+
+fn Expansion.put_aside(
+  edit self,
+  branch_id: Size,
+  repeat: Frozen<Repeat>,
+  progress: Progress,
+  site: Site,
+) {
+  proved require site.owner.depth <= @limits.depth
+
+  count = repeat.count.pick(progress.dice) - progress.next
+  size =
+    sizes.largest_in_copies(repeat, count, @largest_shapes) * site.placement.frame.magnification()
+  owner = Instance { ..site.owner, node: @add_node(site.owner) }
+  @add_job(Job { branch_id, site: Site { ..site, owner }, rest: (repeat, progress) }, size)
 }
 
 fn Expansion.draw(edit self, branch_id: Size, shape: Frozen<Shape>, site: Site) {
@@ -188,9 +228,9 @@ fn Expansion.draw(edit self, branch_id: Size, shape: Frozen<Shape>, site: Site) 
   }
 
   mark = Mark { shape, placement, motif: owner.motif, depth: owner.depth }
-  entry = Entry { rank: rank(size), number: @nodes.size, item: Found { branch_id, mark } }
-  @nodes.push(Node { parent: owner.node, is_shape: true })
-  if @shapes.offer(entry) is some(lost) {
+  number = @add_node(owner, is_shape: true)
+  if @shapes.offer(Entry { rank: rank(size), number, item: Found { branch_id, mark } })
+      is some(lost) {
     @nodes[lost.number].is_shape = false
     @cut_off(lost.item.branch_id)
   }
@@ -209,18 +249,29 @@ fn Expansion.enqueue(edit self, branch_id: Size, motif: MotifId, site: Site) {
     return @cut_off(branch_id)
   }
 
-  instance = Instance { motif, depth: site.owner.depth + 1, node: @nodes.size }
-  @nodes.push(Node { parent: site.owner.node, is_shape: false })
+  owner = Instance { motif, depth: site.owner.depth + 1, node: @add_node(site.owner) }
+  @add_job(Job { branch_id, site: Site { ..site, owner } }, size)
+}
+
+fn Expansion.add_job(edit self, take job: Job, size: F64) {
+  proved require job.site.owner.depth <= @limits.depth
+
   @waiting.push(
-    Waiting { branch_id, site: Site { ..site, owner: instance }, rank: rank(size) },
+    Waiting { rank: rank(size), node: job.site.owner.node, job: Box.of(job) },
     goes_first,
   )
+}
+
+fn Expansion.add_node(edit self, parent: Instance, is_shape: Bool = false) -> Size {
+  @nodes.push(Node { parent: parent.node, is_shape })
+  @nodes.size - 1
 }
 
 // Returns false if there are none left.
 fn Expansion.take_step(edit self, owner: Instance) -> Bool {
   if @steps_left > 0 {
     @steps_left -= 1
+    @steps_in_turn += 1
     return true
   }
 
@@ -230,6 +281,7 @@ fn Expansion.take_step(edit self, owner: Instance) -> Bool {
 }
 
 fn Expansion.cut_off(edit self, branch_id: Size) { @tallies[branch_id].cut_off += 1 }
+fn Expansion.cut_short(edit self, branch_id: Size) { @tallies[branch_id].cut_short += 1 }
 
 fn Expansion.report(edit self, limit: Limit, motif: MotifId) {
   proved require limit != :shapes or @shapes.largest_lost is not none

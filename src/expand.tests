@@ -47,6 +47,24 @@ test "the shape limit keeps a large shape that comes after many small ones" {
   expect limits_reached(text, Limits(shapes: 3)) == [(:shapes, "page")]
 }
 
+test "a repeat that would use up every step makes way for what's larger" {
+  dots = each(`repeat 1e9 { circle }`, `repeat 1e9 { repeat 1e9 { circle scale 1..2 } }`)
+  frame = each("square move 9 0 scale 50", "frame move 9 0", `repeat 1 { frame move 9 0 }`)
+  text = "{dots}; {frame}; motif frame \{ square scale 50 }"
+  expect xs(text, Limits { shapes: 3, depth: 9, steps: 5000 }) == [0.0, 0.0, 9.0]
+}
+
+test "a repeat of more motif copies than there are steps still draws the first of them" {
+  text = `repeat 1e9 move 1 0 { dot }; motif dot { circle }`
+  limits = Limits { shapes: 3, depth: 9, steps: 5000 }
+  expect xs(text, limits) == [0.0, 1.0, 2.0] and limits_reached(text, limits) == [(:shapes, "dot")]
+}
+
+test "a repeat that grows is followed to its largest copies" {
+  text = `repeat 3000 move 1 0 stretch 1 1.001 { circle }`
+  expect xs(text, Limits(shapes: 2)) == [2998.0, 2999.0]
+}
+
 test "a large copy's small shapes give way to a smaller copy's large ones" {
   text = `a scale 9; a move 9 0 scale 8; motif a { repeat 3 { circle scale 0.1 }; square }`
   expect expand(parse(text), 1, Limits(shapes: 2)).marks.all(mark => mark.shape.form != :circle)

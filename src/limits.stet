@@ -15,6 +15,7 @@ pub data Limits {
   depth: Size,  // The page is at depth 0, and a motif copy is one deeper than whatever holds it.
   steps: Int,  // Each visit to a branch, and each copy of a repeat, is a step.
   min_size: MinSize = default_min_size,  // in pixels
+  turn: Size = 1000,  // After this many steps in a row, a repeat makes way for anything larger.
 } where steps >= 0
 
 // A sketch can branch for years within the depth limit and draw nothing, so the shape limit brings

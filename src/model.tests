@@ -209,16 +209,22 @@ fn element(figure: Figure, path: Path) -> Element {
   }
 }
 
-// A shape that's large enough to see.
-pub data Seen { id: Int, motifs: List<Int>, size: F64, element: Element }
+// A shape that's large enough to see. Two can be alike in all but their `position` among the
+// visits.
+pub data Seen { position: Int, id: Int, motifs: List<Int>, size: F64, element: Element }
 
 pub fn is_visible(size: F64, min_size: F64) -> Bool { size >= min_size * (1.0 - 1e-9) }
 
 pub fn visible(all: [Visit], min_size: F64) -> List<Seen> {
-  all.filter_map(visit => {
-    :shape(figure) = visit.thing else return none
-    size = own_size(figure) * visit.path.oval().long
-    if not is_visible(size, min_size) { return none }
-    Seen { id: visit.id, motifs: visit.path.motifs, size, element: element(figure, visit.path) }
-  })
+  var seen = List<Seen>()
+  for position, visit in all {
+    :shape(figure) = visit.thing else continue
+    (id, path) = (visit.id, visit.path)
+    size = own_size(figure) * path.oval().long
+    if is_visible(size, min_size) {
+      seen.push(Seen { position, id, motifs: path.motifs, size, element: element(figure, path) })
+    }
+  }
+
+  seen
 }

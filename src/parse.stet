@@ -185,7 +185,7 @@ fn Parser.content_in_own_scope(edit self) -> Content {
 fn Parser.content(edit self) -> Content {
   if @form() is some(form) { return :shape(Frozen.of(Shape(form))) }
   if @tokens.peek() == `{` { return :group(@block()) }
-  if @tokens.eat("repeat") { return :repeat(@repeat()) }
+  if @tokens.eat("repeat") { return :repeat(Frozen.of(@repeat())) }
   if @tokens.eat("choose") { return :choice(@choice()) }
   if @tokens.eat("nothing") { return :group([]) }
   :motif(@mention("a shape or a motif"))

@@ -2,7 +2,7 @@
 //
 // A motif's scale doesn't tell: one student draws in units of 1, and another in hundreds.
 import graph { Graph }
-import ./sketch { Adjustment, Branch, MotifId, Sketch }
+import ./sketch { Adjustment, Branch, MotifId, Repeat, Sketch }
 
 // What a motif holds directly: its largest shape, and each motif with the most that it's enlarged.
 data Contents { largest_shape: F64 = 0.0, motifs: List<(MotifId, F64)> = [] }
@@ -36,6 +36,19 @@ pub fn largest_shapes(sketch: Sketch) -> List<F64> {
   sizes
 }
 
+// Returns the size of the largest shape in that many copies of a repeat, in the first one's units.
+// `sizes` are those of the motifs.
+pub fn largest_in_copies(repeat: Repeat, count: Int, sizes: [F64]) -> F64 {
+  var contents = Contents {}
+  contents.add(repeat.branches, growth(repeat, count))
+  contents.largest(sizes)
+}
+
+// The most that any of `count` copies is larger than the first.
+fn growth(repeat: Repeat, count: Int) -> F64 {
+  most_enlarged(repeat.step).powi(count - 1).max_ignoring_nan(1.0)
+}
+
 // The largest shape, given the `sizes` of the motifs.
 fn Contents.largest(self, sizes: [F64], except: MotifId? = none) -> F64 {
   var size = @largest_shape
@@ -57,8 +70,7 @@ fn Contents.add(edit self, branches: [Branch], around: F64) {
         if odds.weight > 0.0 { @add(choice.branches[at..at + 1], factor) }
       }
       :repeat(repeat) => if repeat.count.high > 0 {
-        last = most_enlarged(repeat.step).powi(repeat.count.high - 1)
-        @add(repeat.branches, factor * last.max_ignoring_nan(1.0))
+        @add(repeat.branches, factor * growth(repeat, repeat.count.high))
       }
     }
   }

@@ -36,7 +36,7 @@ pub type Content =
   | shape(Frozen<Shape>)  // It's shared by all the marks that are made from it.
   | motif(MotifId)
   | group(List<Branch>)
-  | repeat(Repeat)
+  | repeat(Frozen<Repeat>)  // A long one is put aside and taken up again.
   | choice(Choice)
 
 // One of the branches is drawn, by the odds at the same position.

@@ -34,3 +34,7 @@ expect_frame() {
 
 expect_frame 'repeat 400 move 0 2 { repeat 400 move 2 0 { circle scale 1.5 } }' \
   'the page reached the shape limit'
+expect_frame 'repeat 2000 move 0 2 { repeat 2000 move 2 0 { circle scale 1..2 } }' \
+  'the page reached the 3,000,000 steps'
+expect_frame 'repeat 1e9 move 0.01 0 { dot }; motif dot { circle }' \
+  'motif dot reached the shape limit'
