@@ -1,7 +1,7 @@
 // Draws generated sketches with limits that are too low for them.
 import ./limits { Limits }
 import ./model { Seen, visible, visits }
-import ./model_outline { Row, counted, title }
+import ./model_outline { Row, counted, steps, title }
 import ./outputs { Output, identified, output }
 import ./samples { Part, any_sample }
 
@@ -41,6 +41,36 @@ test "the shape limit keeps the largest shapes, and names the motif of the next 
   }
 }
 
+// The parts in the order of their rows.
+fn flattened(parts: [Part]) -> List<Part> { parts.flat_map(part => [part] + flattened(part.inner)) }
+
+test "the steps run out just when they're too few, in the largest copy that's unfinished" (
+  layout: u64,
+  seed: Int,
+  pick: u16,
+) {
+  sample = any_sample(layout)
+
+  // Each copy of a repeat is a step too, which comes just before its first branch.
+  repeats = flattened(sample.motifs.join([])).filter(part => part.thing is :repeat(_))
+  firsts = repeats.map(part => part.inner[0].id)
+  needed = steps(sample, seed, depth, 0.5)
+    .flat_map(step => List.filled(if firsts.has(step.visit.id) { 2 } else { 1 }, step))
+    .sorted_by(step => -step.owner_size)
+
+  allowed = each(Int(pick) % needed.size, needed.size - 1, needed.size)
+  got = output(sample.text(), seed, Limits { shapes: 100_000, depth, steps: allowed })
+  warnings = got.warnings.filter(warning => warning.contains(" steps "))
+  expect warnings.size == if allowed < needed.size { 1 } else { 0 }
+  for warning in warnings {
+    size = needed[allowed].owner_size
+    expect needed.any(step => {
+      size * nearly <= step.owner_size <= size / nearly
+        and warning.starts_with("{title(step.owner)} reached the {allowed.with_commas()} steps ")
+    })
+  }
+}
+
 test "putting repeats aside changes nothing in a drawing that fits" (
   layout: u64,
   may_grow: Bool,
@@ -51,9 +81,6 @@ test "putting repeats aside changes nothing in a drawing that fits" (
   (usual, got) = (output(text, seed, limits), output(text, seed, Limits { ..limits, turn }))
   expect got.elements == usual.elements and got.sections == usual.sections
 }
-
-// The parts in the order of their rows.
-fn flattened(parts: [Part]) -> List<Part> { parts.flat_map(part => [part] + flattened(part.inner)) }
 
 fn Row.count(self, what: Str) -> Int { @counts.get(what) else 0 }
 fn Row.total(self) -> Int { @counts.values().sum() }

@@ -48,15 +48,18 @@ fn largest(sample: Sample, parts: [Part], inside: List<Int>) -> F64 {
   sizes.max() else 0.0
 }
 
-// A visit that expansion has to make, because no motif copy around it is too small.
-pub data Step { visit: Visit, owner: Int, outcome: Text }
+// A visit that expansion has to make, because no motif copy around it is too small. It's in a copy
+// of `owner`, whose largest shape could be `owner_size` across.
+pub data Step { visit: Visit, owner: Int, owner_size: F64, outcome: Text }
 
 pub fn steps(sample: Sample, seed: Int, depth: Int, min_size: F64) -> List<Step> {
   sizes = List.filled_by(sample.motifs.size, id => largest(sample, sample.motifs[id], [id]))
   visits(sample, seed, depth).filter_map(visit => {
     path = visit.path
+    var owner_size = F64.infinity()
     for at, motif in path.motifs {
-      if not is_visible(sizes[motif] * path.zooms[at], min_size) { return none }
+      owner_size = sizes[motif] * path.zooms[at]
+      if not is_visible(owner_size, min_size) { return none }
     }
 
     zoom = path.oval().long
@@ -68,7 +71,7 @@ pub fn steps(sample: Sample, seed: Int, depth: Int, min_size: F64) -> List<Step>
       else => "drawn"
     }
 
-    Step { visit, owner: path.motifs.last() else 0, outcome }
+    Step { visit, owner: path.motifs.last() else 0, owner_size, outcome }
   })
 }
 

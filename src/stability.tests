@@ -82,6 +82,37 @@ test "rewriting a named branch changes nothing outside it" (
   expect is_same(before, after)
 }
 
+// The edit can change how much else there's room for, but whatever is drawn has to be the same.
+test "at the shape limit or out of steps, an edit changes no choice outside it" (
+  layout: u64,
+  first: u64,
+  second: u64,
+  seed: Int,
+  pick: u16,
+) {
+  (head, tail) = sketch_with_gap(layout)
+  before = marks_outside_edit("{head}{edited_branch(first)}{tail}", seed)
+  after = parse("{head}{edited_branch(second)}{tail}")
+  count = expand(after, seed, Limits(depth: 3)).marks.size
+  if count < 2 { return }
+
+  few = 1 + Int(pick) % (count - 1)
+  limits = each(
+    Limits(shapes: few, depth: 3),
+    Limits { ..Limits(shapes: few, depth: 3), turn: 2 },
+    Limits { shapes: count, depth: 3, steps: few },
+  )
+
+  drawing = expand(after, seed, limits)
+  expect drawing.reached.any(each => each.limit is :shapes | :steps)
+  var next = 0
+  for mark in drawing.marks.filter(mark => mark.placement.opacity == 1.0) {
+    skipped = before[next..].find_where(other => is_same([other], [mark]))
+    expect skipped is not none
+    next += (skipped else 0) + 1
+  }
+}
+
 test "adding or removing a named branch changes nothing outside it" (
   layout: u64,
   added: u64,
