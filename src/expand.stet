@@ -8,11 +8,31 @@ import ./keeper { Entry, Keeper, Rank, rank }
 import ./layers { Node, Span }
 import ./limits { Limit, Limits, Reached }
 import ./placement { Placement }
+import ./site { Site }
 import ./sizes
-import ./sketch { Branch, MotifId, Repeat, Shape, Sketch, page }
+import ./sketch { Branch, MotifId, Repeat, Shape, Sketch }
+import ./ways { Way }
 
 // One shape on the page. It's `depth` motif copies down, and the innermost is a copy of `motif`.
-pub data Mark { shape: Frozen<Shape>, placement: Placement, motif: MotifId, depth: Size }
+pub data Mark {
+  shape: Frozen<Shape>,
+  placement: Placement,
+  motif: MotifId,
+  depth: Size,
+  way: ProofOnly<Way>,
+}
+
+// Whether the sketch and the seed lead to this mark, just as it is.
+spec fn Mark.comes_from(self, sketch: Sketch, start: Dice) -> Bool {
+  legs = @way.legs
+  ways.is_real(sketch, start, legs)
+    and legs.last() is some(leg)
+    and leg.branch.content is :shape(shape)
+    and identical(shape, @shape)
+    and identical(@placement, ways.spot(start, legs).placement)
+    and @motif == ways.motif(legs)
+    and @depth == legs.count(ways.is_call)
+}
 
 pub data Drawing {
   marks: List<Mark>,               // from the bottom to the top
@@ -33,14 +53,8 @@ pub data Tally {
 // One copy of a motif, and its node in the tree of what has been made.
 pub data Instance { motif: MotifId, depth: Size, node: Size }
 
-// Where a list of branches is drawn, and the dice of the scope that they're in.
-data Site { owner: Instance, placement: Placement, dice: Dice }
-
-// How far a repeat has got. The dice are its own, for its count and its steps.
-data Progress { dice: Dice, next: Size = 0 }
-
 // A motif copy that's still to be expanded, or else the `rest` of a repeat.
-data Job { branch_id: Size, site: Site, rest: (Frozen<Repeat>, Progress)? = none }
+data Job { branch_id: Size, site: Site, rest: Frozen<Repeat>? = none }
 
 // A job, ranked by the largest shape that it could draw. The box keeps the heap quick to reorder.
 data Waiting { rank: Rank, node: Size, job: Box<Job> }
@@ -48,6 +62,8 @@ data Waiting { rank: Rank, node: Size, job: Box<Job> }
 data Found { branch_id: Size, mark: Mark }
 
 type Expansion {
+  sketch: ProofOnly<Sketch>,
+  start: Dice,
   limits: Limits,
   largest_shapes: List<F64>,  // for each motif
   tallies: List<Tally>,
@@ -66,7 +82,19 @@ type Expansion {
     if each.limit == :shapes { @shapes.largest_lost is not none }
   }
   claim every entry in @shapes.kept() { entry.item.mark.depth <= @limits.depth }
-  claim every next in @waiting.items() { next.job.site.owner.depth <= @limits.depth }
+  claim every entry in @shapes.kept() { entry.item.mark.comes_from(@sketch, @start) }
+  claim every next in @waiting.items() { next.job.fits(@sketch, @start, @limits) }
+
+spec fn is_within(site: Site, sketch: Sketch, start: Dice, limits: Limits) -> Bool {
+  identical(site.way.sketch, sketch) and site.way.start == start and site.depth <= limits.depth
+}
+
+spec fn Job.fits(self, sketch: Sketch, start: Dice, limits: Limits) -> Bool {
+  is_within(@site, sketch, start, limits)
+    and if @rest is some(repeat) { @site.is_in(repeat) } else { @site.is_at_top() }
+}
+
+spec fn Expansion.has(self, site: Site) -> Bool { is_within(site, @sketch, @start, @limits) }
 
 // Expansion ends because this runs down: nothing is queued without taking a step.
 spec fn Expansion.work_left(self) -> Int { @steps_left + @waiting.size }
@@ -75,6 +103,7 @@ pub fn expand(sketch: Sketch, seed: Int, limits: Limits) -> Drawing {
   claim terminates
   claim result.marks.size <= limits.shapes
   claim every mark in result.marks { mark.depth <= limits.depth }
+  claim every mark in result.marks { mark.comes_from(sketch, Dice(seed)) }
 
   // The shape limit is only blamed when the drawing is full.
   claim every each in result.reached {
@@ -84,8 +113,17 @@ pub fn expand(sketch: Sketch, seed: Int, limits: Limits) -> Drawing {
   largest_shapes = sizes.largest_shapes(sketch)
   tallies = List.filled(sketch.branch_count, Tally {})
   shapes = Keeper<Found>(limits.shapes)
-  var expansion = Expansion { limits, largest_shapes, tallies, steps_left: limits.steps, shapes }
-  expansion.run(sketch, Dice(seed))
+  var expansion = Expansion {
+    sketch: proof_only(sketch),
+    start: Dice(seed),
+    limits,
+    largest_shapes,
+    tallies,
+    steps_left: limits.steps,
+    shapes,
+  }
+
+  expansion.run(sketch)
   spans = layers.spans(expansion.nodes)
   var kept = expansion.shapes.into_kept()
   kept.sort_by_int(entry => spans[entry.number].start)
@@ -101,16 +139,17 @@ fn goes_first(a: Waiting, b: Waiting) -> Bool {
   if a.rank != b.rank { a.rank > b.rank } else { a.node < b.node }
 }
 
-fn Expansion.run(edit self, sketch: Sketch, dice: Dice) {
-  root = Instance { motif: page, depth: 0, node: 0 }
-  @open(sketch, Site { owner: root, placement: Placement {}, dice })
+fn Expansion.run(edit self, sketch: Sketch) {
+  proved require identical(sketch, @sketch)
+
+  @open(sketch, Site.of_page(sketch, @start))
   while @is_worth_going_on() and @waiting.pop(goes_first) is some(next) {
     decreases @work_left()
 
     @steps_in_turn = 0
     job = next.job.value
-    if job.rest is some((repeat, progress)) {
-      @repeat(job.branch_id, repeat, progress, job.site)
+    if job.rest is some(repeat) {
+      @repeat(job.branch_id, repeat, job.site)
     } else {
       @tallies[job.branch_id].drawn += 1
       @open(sketch, job.site)
@@ -131,16 +170,16 @@ fn Expansion.is_worth_going_on(self) -> Bool {
 }
 
 fn Expansion.open(edit self, sketch: Sketch, site: Site) {
-  proved require site.owner.depth <= @limits.depth
+  proved require identical(sketch, @sketch), @has(site), site.is_at_top()
 
   claim @work_left() <= (old self).work_left()
 
-  @copies.push(site.owner)
-  @place_all(sketch.motifs[site.owner.motif].branches, site)
+  @copies.push(Instance { motif: site.motif, depth: site.depth, node: site.node })
+  @place_all(sketch.motifs[site.motif].branches, site)
 }
 
 fn Expansion.place_all(edit self, branches: [Branch], site: Site) {
-  proved require site.owner.depth <= @limits.depth
+  proved require @has(site), every branch in branches { site.leads_to(branch) }
 
   claim @work_left() <= (old self).work_left()
 
@@ -148,127 +187,110 @@ fn Expansion.place_all(edit self, branches: [Branch], site: Site) {
 }
 
 fn Expansion.place(edit self, branch: Branch, around: Site) {
-  proved require around.owner.depth <= @limits.depth
+  proved require @has(around), around.leads_to(branch)
 
   claim @work_left() <= (old self).work_left()
 
-  if not @take_step(around.owner) { return @cut_off(branch.id) }
-  dice = around.dice.for_tag(branch.tag)
-  placement = around.placement.adjusted(branch.adjustments, dice)
-  if not placement.frame.is_drawable() {
-    @report(:range, around.owner.motif)
+  if not @take_step(around.motif) { return @cut_off(branch.id) }
+  site = around.enter(branch)
+  if not site.spot.placement.frame.is_drawable() {
+    @report(:range, around.motif)
     return @cut_off(branch.id)
   }
 
-  // Branches in braces with no name stay in the scope around them, as they do for the parser.
-  site = Site { ..around, placement, dice }
-  inside = if branch.name is none { Site { ..site, dice: around.dice } } else { site }
   if branch.content is :group(_) | :choice(_) { @tallies[branch.id].drawn += 1 }
   match branch.content {
     :shape(shape) => @draw(branch.id, shape, site)
-    :motif(motif) => @enqueue(branch.id, motif, site)
-    :group(branches) => @place_all(branches, inside)
-    :repeat(repeat) => @repeat(branch.id, repeat, Progress { dice }, inside)
-    :choice(choice) => @place(choice.branches[chance.choose(choice.odds, inside.dice)], inside)
+    :motif(_) => @enqueue(branch.id, site)
+    :group(branches) => @place_all(branches, site)
+    :repeat(repeat) => @repeat(branch.id, repeat, site)
+    :choice(choice) => @place(choice.branches[chance.choose(choice.odds, site.spot.dice)], site)
   }
 }
 
 // A repeat can be long enough to use up every step, so it doesn't go on past the end of a turn.
-fn Expansion.repeat(
-  edit self,
-  branch_id: Size,
-  repeat: Frozen<Repeat>,
-  progress: Progress,
-  first: Site,
-) {
-  proved require first.owner.depth <= @limits.depth
+fn Expansion.repeat(edit self, branch_id: Size, repeat: Frozen<Repeat>, first: Site) {
+  proved require @has(first), first.is_in(repeat)
 
   claim @work_left() <= (old self).work_left()
 
-  Progress { dice, next } = progress
+  count = repeat.count.pick(first.spot.own)
   var site = first
-  for index in next..repeat.count.pick(dice) {
-    if index > next and @steps_in_turn >= @limits.turn {
-      return @put_aside(branch_id, repeat, Progress { dice, next: index }, site)
+  while site.copy_number < count {
+    invariant @has(site) and site.is_in(repeat) and site.spot.own == first.spot.own
+    invariant site.copy_number >= first.copy_number
+    invariant @work_left() + site.copy_number <= (old self).work_left() + first.copy_number
+
+    if site.copy_number > first.copy_number and @steps_in_turn >= @limits.turn {
+      size = sizes.largest_in_copies(repeat, count - site.copy_number, @largest_shapes)
+      return @add_job(Job { branch_id, site, rest: repeat }, site.magnified(size))
     }
 
-    if not @take_step(site.owner) { return @cut_short(branch_id) }
-    number = if repeat.is_alike { 0 } else { index }
-    @place_all(repeat.branches, Site { ..site, dice: site.dice.for_copy(number) })
-    site.placement = site.placement.adjusted(repeat.step, dice.for_copy(number))
+    if not @take_step(site.motif) { return @cut_short(branch_id) }
+    @place_all(repeat.branches, site)
+    site = site.next_copy(repeat)
   }
 
   @tallies[branch_id].drawn += 1
 }
 
-fn Expansion.put_aside(
-  edit self,
-  branch_id: Size,
-  repeat: Frozen<Repeat>,
-  progress: Progress,
-  site: Site,
-) {
-  proved require site.owner.depth <= @limits.depth
-
-  count = repeat.count.pick(progress.dice) - progress.next
-  size =
-    sizes.largest_in_copies(repeat, count, @largest_shapes) * site.placement.frame.magnification()
-  owner = Instance { ..site.owner, node: @add_node(site.owner) }
-  @add_job(Job { branch_id, site: Site { ..site, owner }, rest: (repeat, progress) }, size)
-}
-
 fn Expansion.draw(edit self, branch_id: Size, shape: Frozen<Shape>, site: Site) {
-  proved require site.owner.depth <= @limits.depth
+  proved require @has(site), site.is_at(shape)
 
-  (owner, placement) = (site.owner, site.placement)
-  size = shape.size() * placement.frame.magnification()
+  size = site.magnified(shape.size())
   if not @limits.is_visible(size) {
     @tallies[branch_id].too_small += 1
     return
   }
 
-  mark = Mark { shape, placement, motif: owner.motif, depth: owner.depth }
-  number = @add_node(owner, is_shape: true)
-  if @shapes.offer(Entry { rank: rank(size), number, item: Found { branch_id, mark } })
-      is some(lost) {
+  mark = Mark {
+    shape,
+    placement: site.spot.placement,
+    motif: site.motif,
+    depth: site.depth,
+    way: site.way,
+  }
+
+  prove mark.comes_from(@sketch, @start)
+  entry = Entry { rank: rank(size), number: @nodes.size, item: Found { branch_id, mark } }
+  @nodes.push(Node { parent: site.node, is_shape: true })
+  if @shapes.offer(entry) is some(lost) {
     @nodes[lost.number].is_shape = false
     @cut_off(lost.item.branch_id)
   }
 }
 
-fn Expansion.enqueue(edit self, branch_id: Size, motif: MotifId, site: Site) {
-  size = @largest_shapes[motif] * site.placement.frame.magnification()
+// `site` is inside the new copy, which may be too deep.
+fn Expansion.enqueue(edit self, branch_id: Size, site: Site) {
+  proved require identical(site.way.sketch, @sketch), site.way.start == @start, site.is_at_top()
+
+  size = site.magnified(@largest_shapes[site.motif])
   if not @limits.is_visible(size) {
     edit tally = @tallies[branch_id]
-    if @largest_shapes[motif] == 0.0 { tally.shapeless += 1 } else { tally.too_small += 1 }
+    if @largest_shapes[site.motif] == 0.0 { tally.shapeless += 1 } else { tally.too_small += 1 }
     return
   }
 
-  if site.owner.depth >= @limits.depth {
-    @report(:depth, motif)
+  if site.depth > @limits.depth {
+    @report(:depth, site.motif)
     return @cut_off(branch_id)
   }
 
-  owner = Instance { motif, depth: site.owner.depth + 1, node: @add_node(site.owner) }
-  @add_job(Job { branch_id, site: Site { ..site, owner } }, size)
+  @add_job(Job { branch_id, site }, size)
 }
 
+// The job gets a node of its own, which keeps its place in the source order.
 fn Expansion.add_job(edit self, take job: Job, size: F64) {
-  proved require job.site.owner.depth <= @limits.depth
+  proved require job.fits(@sketch, @start, @limits)
 
-  @waiting.push(
-    Waiting { rank: rank(size), node: job.site.owner.node, job: Box.of(job) },
-    goes_first,
-  )
-}
-
-fn Expansion.add_node(edit self, parent: Instance, is_shape: Bool = false) -> Size {
-  @nodes.push(Node { parent: parent.node, is_shape })
-  @nodes.size - 1
+  node = @nodes.size
+  @nodes.push(Node { parent: job.site.node, is_shape: false })
+  job.site.node = node
+  @waiting.push(Waiting { rank: rank(size), node, job: Box.of(job) }, goes_first)
 }
 
 // Returns false if there are none left.
-fn Expansion.take_step(edit self, owner: Instance) -> Bool {
+fn Expansion.take_step(edit self, motif: MotifId) -> Bool {
   if @steps_left > 0 {
     @steps_left -= 1
     @steps_in_turn += 1
@@ -276,7 +298,7 @@ fn Expansion.take_step(edit self, owner: Instance) -> Bool {
   }
 
   @is_out_of_steps = true
-  @report(:steps, owner.motif)
+  @report(:steps, motif)
   false
 }
 
