@@ -23,7 +23,7 @@ pub data Mark {
 }
 
 // Whether the sketch and the seed lead to this mark, just as it is.
-spec fn Mark.comes_from(self, sketch: Sketch, start: Dice) -> Bool {
+pub spec fn Mark.comes_from(self, sketch: Sketch, start: Dice) -> Bool {
   legs = @way.legs
   ways.is_real(sketch, start, legs)
     and legs.last() is some(leg)

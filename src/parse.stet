@@ -143,6 +143,12 @@ fn Parser.pixels(edit self) -> Pixels { @tokens.whole_number("a size in pixels",
 fn Parser.branch(edit self) -> Branch {
   max_depth 100  // Everything that walks a sketch recurses as deep as its branches nest.
 
+  // A named branch is known by its name alone, and whatever is in it leaves the tags of the unnamed
+  // branches around it as they'd be without it.
+  claim if succeeds and result.name is some(text) {
+    result.tag == Tag(text) and identical(@scope.unnamed, old @scope.unnamed)
+  }
+
   id = @branch_count
   @branch_count += 1
   name = @branch_name()
