@@ -50,6 +50,8 @@ pub data Tally {
   cut_off: Int = 0,
 }
 
+spec fn Tally.is_uncut(self) -> Bool { @cut_short == 0 and @cut_off == 0 }
+
 // One copy of a motif, and its node in the tree of what has been made.
 pub data Instance { motif: MotifId, depth: Size, node: Size }
 
@@ -81,9 +83,16 @@ type Expansion {
   claim every each in @reached {
     if each.limit == :shapes { @shapes.largest_lost is not none }
   }
+  claim if @is_out_of_steps { @is_at_a_limit() }
+  claim @is_at_a_limit() or every tally in @tallies { tally.is_uncut() }
   claim every entry in @shapes.kept() { entry.item.mark.depth <= @limits.depth }
   claim every entry in @shapes.kept() { entry.item.mark.comes_from(@sketch, @start) }
   claim every next in @waiting.items() { next.job.fits(@sketch, @start, @limits) }
+
+// The shape limit is reported last, once it's known which motif to name.
+spec fn Expansion.is_at_a_limit(self) -> Bool {
+  @reached.size > 0 or @shapes.largest_lost is not none
+}
 
 spec fn is_within(site: Site, sketch: Sketch, start: Dice, limits: Limits) -> Bool {
   identical(site.way.sketch, sketch) and site.way.start == start and site.depth <= limits.depth
@@ -104,6 +113,9 @@ pub fn expand(sketch: Sketch, seed: Int, limits: Limits) -> Drawing {
   claim result.marks.size <= limits.shapes
   claim every mark in result.marks { mark.depth <= limits.depth }
   claim every mark in result.marks { mark.comes_from(sketch, Dice(seed)) }
+
+  // The outline never shows a cut that no warning explains.
+  claim result.reached.size > 0 or every tally in result.tallies { tally.is_uncut() }
 
   // The shape limit is only blamed when the drawing is full.
   claim every each in result.reached {
@@ -141,6 +153,8 @@ fn goes_first(a: Waiting, b: Waiting) -> Bool {
 
 fn Expansion.run(edit self, sketch: Sketch) {
   proved require identical(sketch, @sketch)
+
+  claim if @is_at_a_limit() { @reached.size > 0 }
 
   @open(sketch, Site.of_page(sketch, @start))
   while @is_worth_going_on() and @waiting.pop(goes_first) is some(next) {
@@ -297,13 +311,22 @@ fn Expansion.take_step(edit self, motif: MotifId) -> Bool {
     return true
   }
 
-  @is_out_of_steps = true
   @report(:steps, motif)
+  @is_out_of_steps = true
   false
 }
 
-fn Expansion.cut_off(edit self, branch_id: Size) { @tallies[branch_id].cut_off += 1 }
-fn Expansion.cut_short(edit self, branch_id: Size) { @tallies[branch_id].cut_short += 1 }
+fn Expansion.cut_off(edit self, branch_id: Size) {
+  proved require @is_at_a_limit()
+
+  @tallies[branch_id].cut_off += 1
+}
+
+fn Expansion.cut_short(edit self, branch_id: Size) {
+  proved require @is_at_a_limit()
+
+  @tallies[branch_id].cut_short += 1
+}
 
 fn Expansion.report(edit self, limit: Limit, motif: MotifId) {
   proved require limit != :shapes or @shapes.largest_lost is not none
