@@ -28,6 +28,19 @@ Options is cli.Cli {
 
 type OverwritesSketch {}
 
+// The only change to any file is one all-or-nothing save, and never over the sketch that was read.
+claim never uses files except [files.read, io.save_with]
+
+claim before io.save_with(path, _, _) {
+  not io.save_with called
+    and any io.read_text(source, _) returned _ { io.is_same_file(source, path) returned false }
+    and parse.parse returned _
+}
+
+// The same sketch, seed and options have to give the same drawing.
+claim never uses Random
+claim never uses Clock
+
 fn run(options: Options) {
   (source, out) = (options.sketch.path(), options.out.path())
   sketch = parse.parse(io.read_text(source))
