@@ -1,10 +1,10 @@
 # Notes
 
 ## Open questions about the spec
-- **What is kept when the shape limit is reached?** The spec doesn't say. Stopping in source order would leave one twig of a tree, so the largest shapes are kept and the finest detail is lost. Among shapes of one size, those that were found first are kept. All branches share the limit, so in a drawing that reaches it, an edit to one can change how much of another is drawn, though never its choices.
+- **What is kept when the shape limit is reached?** The spec doesn't say. Stopping in source order would leave one twig of a tree, so the largest shapes are kept and the finest detail is lost. Sizes are compared to about seven digits, and among shapes of one size, those that were found first are kept. Where sizes come from ranges, the search for larger ones can use up the steps, and then both limits are reported. All branches share the limit, so in a drawing that reaches it, an edit to one can change how much of another is drawn, though never its choices.
 - **What stops a sketch that works without drawing?** A huge repeat of nothing, or a motif that keeps branching and hardly ever draws, would run for years inside both limits. So the shape limit comes with an allowance of steps, which is reported like the other two. The work that could draw the largest shape is done first, and a long repeat makes way for it, so one runaway branch doesn't starve those with larger shapes. It can starve those with smaller ones.
 - **Is reaching a limit an error?** It's taken as a warning: the drawing and the outline are written, and the exit code is 0.
-- **What about a motif that starts too small to see, and grows by containing itself?** It's left out, and the outline counts it as too small. Following it would also mean following every motif with a range such as `scale 0.5..1.1` down to the depth limit. A shape that it reaches without meeting any motif twice always counts. Where three or more motifs contain each other, a few rounds of their growth may count too, since ruling that out would take exponential time.
+- **What about a motif that starts too small to see, and grows by containing itself?** It's left out, and the outline counts it as too small. In the same way, the shape limit cuts one off if it starts smaller than the shapes that are kept. Following it would also mean following every motif with a range such as `scale 0.5..1.1` down to the depth limit. A shape that it reaches without meeting any motif twice always counts. Where three or more motifs contain each other, a few rounds of their growth may count too, since ruling that out would take exponential time.
 
 ## Rules that must always hold
 1. Editing one named branch never changes the random choices in another.
