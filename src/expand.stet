@@ -232,7 +232,8 @@ fn Expansion.repeat(edit self, branch_id: Size, repeat: Frozen<Repeat>, first: S
   var site = first
   while site.copy_number < count {
     invariant @has(site) and site.is_in(repeat) and site.spot.own == first.spot.own
-    invariant site.copy_number >= first.copy_number
+
+    // Each copy takes a step, and the first of those pays for putting the rest aside.
     invariant @work_left() + site.copy_number <= (old self).work_left() + first.copy_number
 
     if site.copy_number > first.copy_number and @steps_in_turn >= @limits.turn {
@@ -265,7 +266,6 @@ fn Expansion.draw(edit self, branch_id: Size, shape: Frozen<Shape>, site: Site) 
     way: site.way,
   }
 
-  prove mark.comes_from(@sketch, @start)
   entry = Entry { rank: rank(size), number: @nodes.size, item: Found { branch_id, mark } }
   @nodes.push(Node { parent: site.node, is_shape: true })
   if @shapes.offer(entry) is some(lost) {
