@@ -11,7 +11,7 @@ pub data Entry<T> { rank: Rank, number: Size, item: T }
 
 // Most drawings fit, so the entries stay in a plain list until the first is lost.
 pub type Keeper<T: Copy> {
-  pub readonly room: Size,
+  pub readonly room: Int,
   pub readonly largest_lost: Entry<T>? = none,
   list: List<Entry<T>> = [],
   heap: Heap<Entry<T>> = Heap(),
@@ -30,7 +30,7 @@ pub type Keeper<T: Copy> {
       or any entry in @kept() { entry.rank == its_rank and entry.number == number }
   }
 
-pub fn Keeper.new<T: Copy>(room: Size) -> Keeper<T> {
+pub fn Keeper.new<T: Copy>(room: Int) -> Keeper<T> {
   proved require room > 0
 
   Keeper { room }

@@ -66,6 +66,13 @@ test "a limit that's out of range is refused" with scenarios {
   })
 }
 
+test "a shape limit can be larger than any list" with scenarios {
+  with_sketch("circle", () => {
+    limit = each(92337203685477580, Int.max_value())
+    expect run_command("in -o out.svg --max-shapes {limit}").exit_code == 0
+  })
+}
+
 test "the seed picks the variation, and always the same one" with scenarios {
   with_sketch("circle move 0..99 0", () => {
     drawings = ["", "--seed 1", "-s -2"].map(seed => {
