@@ -29,5 +29,12 @@ expect_text dot.sketch 'circle scale 100'
 expect_exit 2 "$PROGRAM" missing -o dot.svg
 expect_text err 'no such file or folder'
 
+# A drawing that was cut off comes with its warning, even if the outline can't be printed.
+echo 'a; motif a { circle; a }' > deep.sketch
+expect_exit 2 sh -c '"$PROGRAM" deep.sketch -o deep.svg > /dev/full'
+expect_text deep.svg '</svg>'
+expect_text err 'the disk is full'
+expect_text err 'warning: motif a reached the depth limit'
+
 expect_exit 0 "$PROGRAM" --help
 expect_text out usage
