@@ -42,6 +42,9 @@ claim never uses Random
 claim never uses Clock
 
 fn run(options: Options) {
+  // Whatever else fails, a drawing that's saved comes with its warnings.
+  claim after io.save_with(_, _, _) returned _ { warn called }
+
   (source, out) = (options.sketch.path(), options.out.path())
   sketch = parse.parse(io.read_text(source))
   if io.is_same_file(source, out) { fail OverwritesSketch {} }
@@ -49,7 +52,11 @@ fn run(options: Options) {
   drawing = expand.expand(sketch, options.seed, bounds)
   io.save_with(out, add => svg.write(sketch.canvas, drawing.marks, add))
   io.write_stdout(outline.outline(sketch, options.seed, bounds, drawing))
-  for warning in warnings.warnings(sketch, bounds, drawing) { io.print_error("warning: {warning}") }
+  warn(warnings.warnings(sketch, bounds, drawing))
+}
+
+fn warn(lines: [Text]) {
+  for line in lines { io.print_error("warning: {line}") }
 }
 
 // Prints the message on standard error, with any control characters escaped, and returns the code.
