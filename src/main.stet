@@ -51,8 +51,15 @@ fn run(options: Options) {
   bounds = Limits(options.max_shapes, options.max_depth, options.min_size)
   drawing = expand.expand(sketch, options.seed, bounds)
   io.save_with(out, add => svg.write(sketch.canvas, drawing.marks, add))
-  io.write_stdout(outline.outline(sketch, options.seed, bounds, drawing))
-  warn(warnings.warnings(sketch, bounds, drawing))
+
+  // The warnings come last, so that a long outline doesn't scroll them away.
+  lines = warnings.warnings(sketch, bounds, drawing)
+  io.write_stdout(outline.outline(sketch, options.seed, bounds, drawing)) catch e {
+    warn(lines)
+    fail e
+  }
+
+  warn(lines)
 }
 
 fn warn(lines: [Text]) {
