@@ -107,3 +107,8 @@ test "a mistake in a choice is pointed out" {
   expect mistake_in(`choose { 1..2 circle }`) == "1:10: expected a weight, but found `1..2`"
   expect mistake_in(`choose { 2 }`) == "1:12: expected a shape or a motif, but found `}`"
 }
+
+test "a range with three dots isn't read as ending in a decimal" {
+  expect mistake_in("circle turn 0...90")
+    == "1:13: a range has just two dots, as in 0..90 or 0..0.9"
+}
