@@ -134,6 +134,10 @@ pub fn Tokens.whole_range(edit self, what: Str) -> (Int, Int) {
 
 fn Tokens.range_ahead(self, what: Str) -> (F64, F64) {
   token = @peek()
+  if token.contains("...") {
+    fail @mistake("a range has just two dots, as in 0..90 or 0..0.9")
+  }
+
   (first, second) = token.cut_text("..")
   (low, high) = (@number_in(first, what), @number_in(second else first, what))
   if low > high {
