@@ -84,6 +84,13 @@ test "a motif that grows without end stops before its numbers overflow" {
   expect limits_reached(text) == [(:range, "a")]
 }
 
+test "a repeat that grows without end stops there too, and leaves the steps for the rest" {
+  text = `repeat 1e9 scale 1000 { dot }; dot move 9 0; motif dot { circle }`
+  limits = Limits { shapes: 99, depth: 9, steps: 5000 }
+  expect xs(text, limits) == [0.0, 0.0, 0.0, 0.0, 0.0, 0.0, 9.0]
+  expect limits_reached(text, limits) == [(:range, "page")]
+}
+
 test "a motif that shrinks ends by itself, whatever its units" {
   text = each(
     `a scale 4; motif a { circle; a scale 0.5 }`,
