@@ -100,6 +100,7 @@ spec fn is_within(site: Site, sketch: Sketch, start: Dice, limits: Limits) -> Bo
 
 spec fn Job.fits(self, sketch: Sketch, start: Dice, limits: Limits) -> Bool {
   is_within(@site, sketch, start, limits)
+    and @site.is_drawable()
     and if @rest is some(repeat) { @site.is_in(repeat) } else { @site.is_at_top() }
 }
 
@@ -184,7 +185,7 @@ fn Expansion.is_worth_going_on(self) -> Bool {
 }
 
 fn Expansion.open(edit self, sketch: Sketch, site: Site) {
-  proved require identical(sketch, @sketch), @has(site), site.is_at_top()
+  proved require identical(sketch, @sketch), @has(site), site.is_at_top(), site.is_drawable()
 
   claim @work_left() <= (old self).work_left()
 
@@ -194,6 +195,9 @@ fn Expansion.open(edit self, sketch: Sketch, site: Site) {
 
 fn Expansion.place_all(edit self, branches: [Branch], site: Site) {
   proved require @has(site), every branch in branches { site.leads_to(branch) }
+
+  // No steps are spent inside what's too large or too far away to draw.
+  proved require site.is_drawable()
 
   claim @work_left() <= (old self).work_left()
 
@@ -207,7 +211,7 @@ fn Expansion.place(edit self, branch: Branch, around: Site) {
 
   if not @take_step(around.motif) { return @cut_off(branch.id) }
   site = around.enter(branch)
-  if not site.spot.placement.frame.is_drawable() {
+  if not site.is_drawable() {
     @report(:range, around.motif)
     return @cut_off(branch.id)
   }
@@ -277,6 +281,7 @@ fn Expansion.draw(edit self, branch_id: Size, shape: Frozen<Shape>, site: Site) 
 // `site` is inside the new copy, which may be too deep.
 fn Expansion.enqueue(edit self, branch_id: Size, site: Site) {
   proved require identical(site.way.sketch, @sketch), site.way.start == @start, site.is_at_top()
+  proved require site.is_drawable()
 
   size = site.magnified(@largest_shapes[site.motif])
   if not @limits.is_visible(size) {

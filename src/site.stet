@@ -85,3 +85,5 @@ pub fn Site.next_copy(self, repeat: Frozen<Repeat>) -> Site {
 
 // How large something of that size looks here, at most.
 pub fn Site.magnified(self, size: F64) -> F64 { size * @spot.placement.frame.magnification() }
+
+pub fn Site.is_drawable(self) -> Bool { @spot.placement.frame.is_drawable() }
