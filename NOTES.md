@@ -27,6 +27,6 @@
 - The page is at depth 0, and only a motif adds to the depth.
 - The depth warning names the motif that would have gone deeper. The shape warning names the one with the largest shape that was found and left out. The others name the motif that was being expanded.
 - Three dots in a range are a mistake, since `0...5` could end at 5 or at .5.
-- A number can't be beyond a billion, and branches nest at most 100 deep in the text. A branch that's moved or enlarged past 10^15 pixels is left out with a warning.
+- A number can't be beyond a billion, and branches nest at most 100 deep in the text. A branch that's moved or enlarged past 10^15 pixels is left out with a warning, and a repeat ends at the first copy that is.
 - Coordinates are written to a thousandth of a pixel, and `--min-size` is at least 0.01.
 - The drawing is saved before the outline is printed, so it's there, and its warnings are given, even if printing fails.

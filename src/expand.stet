@@ -240,6 +240,11 @@ fn Expansion.repeat(edit self, branch_id: Size, repeat: Frozen<Repeat>, first: S
     // Each copy takes a step, and the first of those pays for putting the rest aside.
     invariant @work_left() + site.copy_number <= (old self).work_left() + first.copy_number
 
+    if not site.is_drawable() {
+      @report(:range, site.motif)
+      return @cut_short(branch_id)
+    }
+
     if site.copy_number > first.copy_number and @steps_in_turn >= @limits.turn {
       size = sizes.largest_in_copies(repeat, count - site.copy_number, @largest_shapes)
       return @add_job(Job { branch_id, site, rest: repeat }, site.magnified(size))
