@@ -113,10 +113,9 @@ test "a range with three dots isn't read as ending in a decimal" {
     == "1:13: a range has just two dots, as in 0..90 or 0..0.9"
 }
 
-test "a doubled dot or sign in a range is never read as other numbers" {
+test "a doubled dot or sign in a range is a mistake, and not other numbers" {
   range = "{each("-30", "-.5", "0", "0.25", "-1/3")}..{each("90", "0.5", ".5", "+5", "360/7")}"
   at = each(0..range.size)
   if range[at] is not '.' | '-' | '+' { return }
-  slip = parse("circle turn {range[..at + 1]}{range[at..]}") catch Mistake(_) { return }
-  expect slip == parse("circle turn {range}")
+  expect mistake_in("circle turn {range[..at + 1]}{range[at..]}").starts_with("1:13: ")
 }
