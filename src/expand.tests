@@ -102,6 +102,19 @@ test "a motif that shrinks ends by itself, whatever its units" {
   expect xs(text, Limits(min_size: 2.0)).size == 2
 }
 
+test "bars that get ever thinner end by themselves, and leave room for the rest" {
+  text = """
+    bars stretch 600 30
+    sun: circle move 999 0 scale 15
+    motif bars \{ square; repeat 2 mirror \{ bars move 1/3 -1 stretch 1/3 1 } }
+    """
+
+  // The 13th row's bars are the last that are a thousandth of a pixel wide.
+  limits = Limits(shapes: 9000)
+  expect xs(text, limits).size == 2.pow(13) and xs(text, limits).last() == 999.0
+  expect limits_reached(text, limits) == []
+}
+
 test "a copy isn't too small if a motif that contains it in turn has a visible shape" {
   text = "a scale 10; motif a \{ circle; b scale 4 }; motif b \{ circle; a scale {each(0.2, 2.0)} }"
   expect xs(text, Limits(depth: 2, min_size: 20.0)).size == 1
