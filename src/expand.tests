@@ -115,6 +115,14 @@ test "bars that get ever thinner end by themselves, and leave room for the rest"
   expect limits_reached(text, limits) == []
 }
 
+type Tenths = Int where 0 <= it <= 9
+
+test "a motif that shrinks along any direction ends by itself" (degrees: u16, tenths: Tenths) {
+  shape = each("circle", "square pen 0.1", "line 0,0 1,0", "line 0,0 1,1")
+  squash = "turn {degrees} stretch {tenths}/10 1 turn -{degrees}"
+  expect limits_reached("a scale 500; motif a \{ {shape}; a {squash} }") == []
+}
+
 test "a copy isn't too small if a motif that contains it in turn has a visible shape" {
   text = "a scale 10; motif a \{ circle; b scale 4 }; motif b \{ circle; a scale {each(0.2, 2.0)} }"
   expect xs(text, Limits(depth: 2, min_size: 20.0)).size == 1
