@@ -17,6 +17,7 @@
 
 ## Other rules
 - A shape's size is the longer side of its box plus its pen, times the most that it's stretched in any direction. A motif copy is too small when the largest shape that it could draw is.
+- Anything that's stretched so flat that its size, in the narrowest direction, is under a thousandth of a pixel is too small, however long it is.
 - Shapes that are off the canvas or fully transparent are still written, and count toward the shape limit.
 - A line's pen is a twentieth of the longer side of its box unless it's given. A stretched pen stays round, and follows the narrower direction.
 - Colors are CSS names or hex codes, and have to be solid. Blends are made in Oklab.

@@ -262,7 +262,7 @@ fn Expansion.draw(edit self, branch_id: Size, shape: Frozen<Shape>, site: Site) 
   proved require @has(site), site.is_at(shape)
 
   size = site.magnified(shape.size())
-  if not @limits.is_visible(size) {
+  if not @limits.is_visible(shape.size(), site.frame()) {
     @tallies[branch_id].too_small += 1
     return
   }
@@ -288,10 +288,10 @@ fn Expansion.enqueue(edit self, branch_id: Size, site: Site) {
   proved require identical(site.way.sketch, @sketch), site.way.start == @start, site.is_at_top()
   proved require site.is_drawable()
 
-  size = site.magnified(@largest_shapes[site.motif])
-  if not @limits.is_visible(size) {
+  size = @largest_shapes[site.motif]
+  if not @limits.is_visible(size, site.frame()) {
     edit tally = @tallies[branch_id]
-    if @largest_shapes[site.motif] == 0.0 { tally.shapeless += 1 } else { tally.too_small += 1 }
+    if size == 0.0 { tally.shapeless += 1 } else { tally.too_small += 1 }
     return
   }
 
@@ -300,7 +300,7 @@ fn Expansion.enqueue(edit self, branch_id: Size, site: Site) {
     return @cut_off(branch_id)
   }
 
-  @add_job(Job { branch_id, site }, size)
+  @add_job(Job { branch_id, site }, site.magnified(size))
 }
 
 // The job gets a node of its own, which keeps its place in the source order.

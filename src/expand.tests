@@ -115,6 +115,10 @@ test "bars that get ever thinner end by themselves, and leave room for the rest"
   expect limits_reached(text, limits) == []
 }
 
+test "a long hairline is drawn, however coarse the smallest size" {
+  expect xs("square stretch 800 {each(0.2, 0.001)}", Limits(min_size: 20.0)).size == 1
+}
+
 type Tenths = Int where 0 <= it <= 9
 
 test "a motif that shrinks along any direction ends by itself" (degrees: u16, tenths: Tenths) {

@@ -60,11 +60,17 @@ pub fn Frame.magnification(self) -> F64 {
   turn.length() + reflection.length()
 }
 
+// The least that it does, which is 0 if it flattens everything.
+pub fn Frame.least_magnification(self) -> F64 {
+  (turn, reflection) = @turn_and_reflection()
+  (turn.length() - reflection.length()).abs()
+}
+
 pub fn Frame.ellipse(self) -> Ellipse {
   (turn, reflection) = @turn_and_reflection()
   Ellipse {
     long: @magnification(),
-    short: (turn.length() - reflection.length()).abs(),
+    short: @least_magnification(),
     degrees: (turn.degrees() + reflection.degrees()) / 2.0,
   }
 }

@@ -1,10 +1,14 @@
 // The limits that make every expansion stop.
+import ./geometry { Frame }
 import ./sketch { MotifId }
 
 pub type ShapeCount = Int where it >= 1
 
 // SVG's numbers are written to a thousandth of a pixel, so a smaller shape would lose its form.
 pub type MinSize = F64 where it >= 0.01
+
+// A shape that's flattened to less than this has no width left in the SVG.
+const min_width = 0.001
 
 pub const default_shapes: ShapeCount = 100_000
 pub const default_depth: Size = 1000
@@ -29,9 +33,15 @@ pub fn Limits.new(
   Limits { shapes, depth, steps, min_size }
 }
 
+// Whether something that's `size` across in the frame's units could be seen there.
+pub fn Limits.is_visible(self, size: F64, frame: Frame) -> Bool {
+  is_at_least(size * frame.magnification(), @min_size)
+    and is_at_least(size * frame.least_magnification(), min_width)
+}
+
 // Turning a shape changes the last digits of its size. Without the margin, a symmetric pattern with
 // details of exactly the smallest size would keep some of them and lose others.
-pub fn Limits.is_visible(self, size: F64) -> Bool { size >= @min_size * (1.0 - 1e-9) }
+fn is_at_least(size: F64, smallest: F64) -> Bool { size >= smallest * (1.0 - 1e-9) }
 
 // `range` is the range of coordinates that an SVG viewer can hold.
 pub type Limit = shapes | depth | steps | range

@@ -49,7 +49,7 @@ fn picked(tweaks: [Tweak], luck: Luck) -> List<Change> {
 
 // Every change from the page down to a part, and the motifs that it's inside, with how much each
 // of those is magnified.
-pub data Path { changes: List<Change> = [], motifs: List<Int> = [], zooms: List<F64> = [] }
+pub data Path { changes: List<Change> = [], motifs: List<Int> = [], zooms: List<Oval> = [] }
 
 // One copy of a part.
 pub data Visit { id: Int, thing: Thing, path: Path }
@@ -78,7 +78,7 @@ fn Walk.add(edit self, sample: Sample, parts: [Part], above: Path, scope: Luck) 
       :shape(_) | :blank => {}
       :call(motif) => if path.motifs.size < @depth_limit {
         path.motifs.push(motif)
-        path.zooms.push(path.oval().long)
+        path.zooms.push(path.oval())
         @add(sample, sample.motifs[motif], path, own)
       }
       :group => @add(sample, part.inner, path, inside)
@@ -213,7 +213,11 @@ fn element(figure: Figure, path: Path) -> Element {
 // visits.
 pub data Seen { position: Int, id: Int, motifs: List<Int>, size: F64, element: Element }
 
-pub fn is_visible(size: F64, min_size: F64) -> Bool { size >= min_size * (1.0 - 1e-9) }
+const nearly = 1.0 - 1e-9
+
+pub fn is_visible(size: F64, zoom: Oval, min_size: F64) -> Bool {
+  size * zoom.long >= min_size * nearly and size * zoom.short >= 0.001 * nearly
+}
 
 pub fn visible(all: [Visit], min_size: F64) -> List<Seen> {
   var seen = List<Seen>()
@@ -221,7 +225,7 @@ pub fn visible(all: [Visit], min_size: F64) -> List<Seen> {
     :shape(figure) = visit.thing else continue
     (id, path) = (visit.id, visit.path)
     size = own_size(figure) * path.oval().long
-    if is_visible(size, min_size) {
+    if is_visible(own_size(figure), path.oval(), min_size) {
       seen.push(Seen { position, id, motifs: path.motifs, size, element: element(figure, path) })
     }
   }

@@ -58,15 +58,15 @@ pub fn steps(sample: Sample, seed: Int, depth: Int, min_size: F64) -> List<Step>
     path = visit.path
     var owner_size = F64.infinity()
     for at, motif in path.motifs {
-      owner_size = sizes[motif] * path.zooms[at]
-      if not is_visible(owner_size, min_size) { return none }
+      owner_size = sizes[motif] * path.zooms[at].long
+      if not is_visible(sizes[motif], path.zooms[at], min_size) { return none }
     }
 
-    zoom = path.oval().long
+    zoom = path.oval()
     outcome: Text = match visit.thing {
-      :shape(figure) if not is_visible(own_size(figure) * zoom, min_size) => "too small"
+      :shape(figure) if not is_visible(own_size(figure), zoom, min_size) => "too small"
       :call(motif) if sizes[motif] == 0.0 => "with no shapes"
-      :call(motif) if not is_visible(sizes[motif] * zoom, min_size) => "too small"
+      :call(motif) if not is_visible(sizes[motif], zoom, min_size) => "too small"
       :call(_) if path.motifs.size == depth => "cut off by a limit"
       else => "drawn"
     }

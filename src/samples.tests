@@ -61,6 +61,7 @@ fn Generator.tweak(edit self, may_enlarge: Bool) -> Tweak {
     :move => [fixed(F64(@rng.between(-9, 9))), range(-2.0, 5.0)]
     :turn => [@one_of([fixed(90.0), fixed(-30.0), range(0.0, 720.0)])]
     :scale => [@factor(may_enlarge)]
+    :stretch if @rng.chance(0.4) => [@factor(may_enlarge), fixed(@one_of([0.03, 0.0007]))]
     :stretch => [@factor(may_enlarge), @factor(false)]
     :blend | :opacity => [@one_of([fixed(0.5), range(0.2, 1.0)])]
     :mirror | :flip | :color => []

@@ -1,6 +1,7 @@
 // Where branches are drawn, and the dice that they're drawn with. A site can only be reached from
 // the page, by entering one branch after another, so nothing else can sway its choices.
 import ./chance { Dice }
+import ./geometry { Frame }
 import ./placement { Placement }
 import ./sketch { Branch, MotifId, Repeat, Shape, Sketch, page }
 import ./ways { Leg, Spot, Way }
@@ -83,7 +84,9 @@ pub fn Site.next_copy(self, repeat: Frozen<Repeat>) -> Site {
   }
 }
 
-// How large something of that size looks here, at most.
-pub fn Site.magnified(self, size: F64) -> F64 { size * @spot.placement.frame.magnification() }
+pub fn Site.frame(self) -> Frame { @spot.placement.frame }
 
-pub fn Site.is_drawable(self) -> Bool { @spot.placement.frame.is_drawable() }
+// How large something of that size looks here, at most.
+pub fn Site.magnified(self, size: F64) -> F64 { size * @frame().magnification() }
+
+pub fn Site.is_drawable(self) -> Bool { @frame().is_drawable() }
