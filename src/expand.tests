@@ -119,6 +119,18 @@ test "a long hairline is drawn, however coarse the smallest size" {
   expect xs("square stretch 800 {each(0.2, 0.001)}", Limits(min_size: 20.0)).size == 1
 }
 
+test "a line is as large as it's drawn, however far it's stretched sideways" {
+  text = """
+    dashes stretch 600 30
+    sun: circle move 999 0 scale 15
+    motif dashes \{ line 0,0 1,0; repeat 2 move 2/3 0 \{ dashes move 0 -1 stretch 1/3 1 } }
+    """
+
+  // The 7th row's dashes are the last that are half a pixel long, and the 5th's are under 15.
+  expect xs(text).size == 2.pow(7)
+  expect xs(text, Limits(shapes: 16)).last() == 999.0
+}
+
 type Tenths = Int where 0 <= it <= 9
 
 test "a motif that shrinks along any direction ends by itself" (degrees: u16, tenths: Tenths) {
