@@ -1,6 +1,6 @@
 // Compares the SVG, the outline and the warnings with the model's, on generated sketches.
 import ./limits { Limits }
-import ./model { Seen, visible, visits }
+import ./model { Element, Seen, visible, visits }
 import ./model_outline { counted, sections }
 import ./outputs { identified, output }
 import ./samples { any_sample }
@@ -30,6 +30,35 @@ test "the SVG has every visible shape within the depth limit, in source order" (
       expect got.warnings.has("motif m{motif} reached the depth limit of {depth} (--max-depth)")
     }
   }
+}
+
+// What a ruler would show, from one end of the element to the other.
+fn length(element: Element) -> F64 {
+  n = element.numbers
+  if element.kind == "ellipse" {
+    return n[2] + n[4] + (n[2] - n[4]).hypot(2.0 * n[3]) + element.stroke_width
+  }
+
+  var longest = 0.0
+  for a in n.chunks(2) {
+    for b in n.chunks(2) { longest = max(longest, (a[0] - b[0]).hypot(a[1] - b[1])) }
+  }
+
+  longest + element.stroke_width
+}
+
+// This doesn't use the rule for sizes. Any fair rule is within a factor of 2 of the ruler.
+test "nothing plainly too small is drawn, and nothing plainly large enough is left out" (
+  layout: u64,
+  seed: Int,
+) {
+  (text, min_size) = (any_sample(layout).text(), each(0.5, 2.0))
+  drawn = output(text, seed, Limits(depth: 3, min_size: min_size)).elements
+  expect drawn.all(element => length(element) >= min_size / 2.0)
+
+  finest = output(text, seed, Limits(depth: 3, min_size: 0.01)).elements
+  expect drawn.filter(element => length(element) >= min_size * 2.0)
+    == finest.filter(element => length(element) >= min_size * 2.0)
 }
 
 test "where motifs grow, a visible shape is only missed inside a motif that's inside itself" (

@@ -80,7 +80,9 @@ fn Generator.tweaks(edit self, may_enlarge: Bool) -> List<Tweak> {
 fn Generator.figure(edit self) -> Figure {
   word: Text = @one_of(["circle", "circle", "square", "triangle", "polygon", "line"])
   tip = (F64(@rng.between(-2, 2)), 1.0)
-  points: List<(F64, F64)> = if word is "polygon" | "line" {
+  points: List<(F64, F64)> = if word == "line" and @rng.chance(0.5) {
+    [(0.0, 0.0), tip]
+  } else if word is "polygon" | "line" {
     [(0.0, 0.5), (1.0, 0.0), tip]
   } else {
     []
