@@ -1,7 +1,7 @@
 # Notes
 
 ## Open questions about the spec
-- **What is kept when the shape limit is reached?** The spec doesn't say. Stopping in source order would leave one twig of a tree, so the largest shapes are kept and the finest detail is lost. Sizes are compared to about seven digits, and among shapes of one size, those that were found first are kept. Where sizes come from ranges, the search for larger ones can use up the steps, and then both limits are reported. All branches share the limit, so in a drawing that reaches it, an edit to one can change how much of another is drawn, though never its choices.
+- **What is kept when the shape limit is reached?** The spec doesn't say. Stopping in source order would leave one twig of a tree, so the largest shapes are kept and the finest detail is lost. Sizes are compared to about seven digits, and among shapes of one size, those that were found first are kept. Where sizes come from ranges or stretches, the search for larger ones can use up the steps, and then both limits are reported. All branches share the limit, so in a drawing that reaches it, an edit to one can change how much of another is drawn, though never its choices.
 - **What stops a sketch that works without drawing?** A huge repeat of nothing, or a motif that keeps branching and hardly ever draws, would run for years inside both limits. So the shape limit comes with an allowance of steps, which is reported like the other two. The work that could draw the largest shape is done first, and a long repeat makes way for it, so one runaway branch doesn't starve those with larger shapes. It can starve those with smaller ones.
 - **Is reaching a limit an error?** It's taken as a warning: the drawing and the outline are written, and the exit code is 0.
 - **What about a motif that starts too small to see, and grows by containing itself?** It's left out, and the outline counts it as too small. In the same way, the shape limit cuts one off if it starts smaller than the shapes that are kept. Following it would also mean following every motif with a range such as `scale 0.5..1.1` down to the depth limit. A shape that it reaches without meeting any motif twice always counts. Where three or more motifs contain each other, a few rounds of their growth may count too, since ruling that out would take exponential time.
@@ -16,7 +16,7 @@
 7. A failed run never damages my last drawing, and no run overwrites the sketch that it reads.
 
 ## Other rules
-- A shape's size is the longer side of its box plus its pen, times the most that it's stretched in any direction. A motif copy is too small when the largest shape that it could draw is.
+- A shape's size is the longer side of its box, times the most that it's stretched in any direction, but no more than the circle around its middle that holds it as it's drawn. Its pen's width is added to that. A motif copy is too small when the largest shape that it could draw would be, whichever way that lay.
 - Anything that's stretched so flat that its size, in the narrowest direction, is under a thousandth of a pixel is too small, however long it is.
 - Shapes that are off the canvas or fully transparent are still written, and count toward the shape limit.
 - A line's pen is a twentieth of the longer side of its box unless it's given. A stretched pen stays round, and follows the narrower direction.

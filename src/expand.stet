@@ -261,8 +261,7 @@ fn Expansion.repeat(edit self, branch_id: Size, repeat: Frozen<Repeat>, first: S
 fn Expansion.draw(edit self, branch_id: Size, shape: Frozen<Shape>, site: Site) {
   proved require @has(site), site.is_at(shape)
 
-  size = site.magnified(shape.size())
-  if not @limits.is_visible(shape.size(), site.frame()) {
+  size = @limits.visible_size(shape, site.frame()) else {
     @tallies[branch_id].too_small += 1
     return
   }

@@ -54,6 +54,9 @@ fn Frame.turn_and_reflection(self) -> (Point, Point) {
 fn Point.length(self) -> F64 { @x.hypot(@y) }
 fn Point.degrees(self) -> F64 { @y.atan2(@x).to_degrees() }
 
+// How far apart the frame puts two points.
+pub fn Frame.distance(self, a: Point, b: Point) -> F64 { @direction(b.x - a.x, b.y - a.y).length() }
+
 // The most that the frame lengthens a line in any direction.
 pub fn Frame.magnification(self) -> F64 {
   (turn, reflection) = @turn_and_reflection()

@@ -1,6 +1,6 @@
 // The limits that make every expansion stop.
 import ./geometry { Frame }
-import ./sketch { MotifId }
+import ./sketch { MotifId, Shape }
 
 pub type ShapeCount = Int where it >= 1
 
@@ -37,6 +37,13 @@ pub fn Limits.new(
 pub fn Limits.is_visible(self, size: F64, frame: Frame) -> Bool {
   is_at_least(size * frame.magnification(), @min_size)
     and is_at_least(size * frame.least_magnification(), min_width)
+}
+
+// The shape's size in pixels, or none if it's too small to see.
+pub fn Limits.visible_size(self, shape: Shape, frame: Frame) -> F64? {
+  if not @is_visible(shape.size(), frame) { return none }
+  size = shape.size_in(frame)
+  if is_at_least(size, @min_size) { size } else { none }
 }
 
 // Turning a shape changes the last digits of its size. Without the margin, a symmetric pattern with

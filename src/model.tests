@@ -161,6 +161,20 @@ fn pen(figure: Figure) -> F64? {
 
 pub fn own_size(figure: Figure) -> F64 { longer_side(figure) + (pen(figure) else 0.0) }
 
+fn drawn_size(figure: Figure, path: Path) -> F64 {
+  (oval, points) = (path.oval(), corners(figure))
+  (xs, ys) = (points.map(point => point.0), points.map(point => point.1))
+  radii = points.map(((x, y)) => {
+    (across, up) = path.carry((x - middle(xs), y - middle(ys)), is_direction: true)
+    across.hypot(up)
+  })
+
+  diameter = 2.0 * (radii.max() else F64.infinity())
+  min(longer_side(figure) * oval.long, diameter) + (pen(figure) else 0.0) * oval.short
+}
+
+fn middle(values: [F64]) -> F64 { ((values.min() else 0.0) + (values.max() else 0.0)) / 2.0 }
+
 // An element of the SVG. Its numbers are a center and an Oval's matrix, or else its corners.
 pub data Element {
   kind: Text,
@@ -219,13 +233,18 @@ pub fn is_visible(size: F64, zoom: Oval, min_size: F64) -> Bool {
   size * zoom.long >= min_size * nearly and size * zoom.short >= 0.001 * nearly
 }
 
+pub fn is_seen(figure: Figure, path: Path, min_size: F64) -> Bool {
+  drawn_size(figure, path) >= min_size * nearly
+    and is_visible(own_size(figure), path.oval(), min_size)
+}
+
 pub fn visible(all: [Visit], min_size: F64) -> List<Seen> {
   var seen = List<Seen>()
   for position, visit in all {
     :shape(figure) = visit.thing else continue
     (id, path) = (visit.id, visit.path)
-    size = own_size(figure) * path.oval().long
-    if is_visible(own_size(figure), path.oval(), min_size) {
+    size = drawn_size(figure, path)
+    if is_seen(figure, path, min_size) {
       seen.push(Seen { position, id, motifs: path.motifs, size, element: element(figure, path) })
     }
   }

@@ -1,6 +1,6 @@
 // What the outline of a sample should say, worked out from the model's visits. It's only for
 // samples whose motifs don't grow.
-import ./model { Visit, is_visible, own_size, visits }
+import ./model { Visit, is_seen, is_visible, own_size, visits }
 import ./samples { Part, Sample, Tweak }
 
 // What an outline says about one motif.
@@ -64,7 +64,7 @@ pub fn steps(sample: Sample, seed: Int, depth: Int, min_size: F64) -> List<Step>
 
     zoom = path.oval()
     outcome: Text = match visit.thing {
-      :shape(figure) if not is_visible(own_size(figure), zoom, min_size) => "too small"
+      :shape(figure) if not is_seen(figure, path, min_size) => "too small"
       :call(motif) if sizes[motif] == 0.0 => "with no shapes"
       :call(motif) if not is_visible(sizes[motif], zoom, min_size) => "too small"
       :call(_) if path.motifs.size == depth => "cut off by a limit"

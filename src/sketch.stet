@@ -1,7 +1,7 @@
 // A sketch as it was written, before anything is expanded.
 import colors { Color }
 import ./chance { Amount, Count, Odds, Tag }
-import ./geometry { Point }
+import ./geometry { Frame, Point }
 import ./ink { Ink }
 
 pub data Sketch { canvas: Canvas, motifs: List<Motif>, branch_count: Size }
@@ -47,16 +47,32 @@ pub data Choice { odds: List<Odds>, branches: List<Branch> } where odds.size == 
 pub data Repeat { count: Count, is_alike: Bool, step: List<Adjustment>, branches: List<Branch> }
 
 // A shape with a pen is drawn as an outline of that width. One without is filled.
-pub type Shape { pub readonly form: Form, extent: F64, pub pen: F64? }
+pub type Shape { pub readonly form: Form, middle: Point, extent: F64, pub pen: F64? }
 
 // A line can't be filled, so it starts with a pen that suits its length.
 pub fn Shape.new(form: Form) -> Shape {
-  extent = form.extent()
-  Shape { form, extent, pen: if form is :line(_) { extent / 20.0 } else { none } }
+  (middle, extent) = form.box()
+  Shape { form, middle, extent, pen: if form is :line(_) { extent / 20.0 } else { none } }
 }
 
 // How far across the shape is in its own units, with its outline.
 pub fn Shape.size(self) -> F64 { @extent + (@pen else 0.0) }
+
+// How far across it's drawn. Stretching a line sideways doesn't make it any longer, so a shape is
+// never larger than the circle around its middle that holds it.
+pub fn Shape.size_in(self, frame: Frame) -> F64 {
+  var across = @extent * frame.magnification()
+  if @form is :polygon(points) | :line(points) {
+    var radius = 0.0
+    for point in points { radius = max(radius, frame.distance(@middle, point)) }
+    across = min(across, 2.0 * radius)
+  }
+
+  across + (@pen_in(frame) else 0.0)
+}
+
+// The pen stays round in a stretched frame, and follows its narrower direction.
+pub fn Shape.pen_in(self, frame: Frame) -> F64? { (try @pen) * frame.least_magnification() }
 
 // A circle is 1 across, and is centered on the origin.
 pub type Form = circle | polygon(List<Point>) | line(List<Point>)
@@ -87,20 +103,23 @@ pub fn Sketch.title(self, motif: MotifId) -> Text {
   if motif == page { "the page" } else { "motif {@motifs[motif].name}" }
 }
 
-// The longer side of the box around the form, in its own units.
-fn Form.extent(self) -> F64 {
+// The middle and the longer side of the box around the form, in its own units.
+fn Form.box(self) -> (Point, F64) {
   match self {
-    :circle => 1.0
-    :polygon(points) | :line(points) => max(spread(points, p => p.x), spread(points, p => p.y))
+    :circle => (Point { x: 0.0, y: 0.0 }, 1.0)
+    :polygon(points) | :line(points) => {
+      ((left, right), (bottom, top)) = (ends(points, p => p.x), ends(points, p => p.y))
+      (Point { x: (left + right) / 2.0, y: (bottom + top) / 2.0 }, max(right - left, top - bottom))
+    }
   }
 }
 
-fn spread(points: [Point], coordinate: fn(Point) -> F64) -> F64 {
+fn ends(points: [Point], coordinate: fn(Point) -> F64) -> (F64, F64) {
   var low = F64.infinity(), high = -F64.infinity()
   for point in points {
     low = min(low, coordinate(point))
     high = max(high, coordinate(point))
   }
 
-  high - low
+  (low, high)
 }

@@ -57,10 +57,7 @@ fn point_list(points: [Point], frame: Frame, view: Frame) -> Text {
 
 fn paint(mark: Mark) -> Text {
   color = mark.placement.ink.color()
-  pen = mark.shape.pen else return "fill=\"{color}\""
-
-  // The pen stays round in a stretched frame, and follows its narrower direction.
-  width = pen * mark.placement.frame.ellipse().short
+  width = mark.shape.pen_in(mark.placement.frame) else return "fill=\"{color}\""
   "fill=\"none\" stroke=\"{color}\" stroke-width=\"{number(width)}\""
 }
 
