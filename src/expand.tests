@@ -160,6 +160,21 @@ test "a repeat's steps add up, and what follows its braces places it as a whole"
   expect xs(`repeat 0 { circle }`) == []
 }
 
+test "rings of dots that are too small to see don't use up the steps" {
+  text = """
+    gasket scale 300
+    motif gasket \{
+      circle
+      repeat 60 turn 6 \{ circle move 0.6 0 scale 0.02 }
+      repeat 3 turn 120 \{ gasket move 0.7 0 scale 0.5 }
+    }
+    """
+
+  // Ten levels of circles can be seen, and four of rings.
+  drawing = expand(parse(text), 1, Limits())
+  expect drawing.marks.size == 29_524 + 40 * 60 and drawing.reached.is_empty()
+}
+
 test "work that draws nothing still stops" {
   limits = Limits { shapes: 10, depth: 100, steps: 5000 }
   expect limits_reached(`repeat 1e9 { repeat 1e9 {} }`, limits) == [(:steps, "page")]
