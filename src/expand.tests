@@ -175,6 +175,18 @@ test "rings of dots that are too small to see don't use up the steps" {
   expect drawing.marks.size == 29_524 + 40 * 60 and drawing.reached.is_empty()
 }
 
+test "however long a repeat is, it only takes steps for the copies that can be seen" (
+  size: u8,
+  tenths: Tenths,
+) {
+  step = each("scale {tenths}/10", "stretch 1 {tenths}/10", "turn {tenths}")
+  scale = if step.starts_with("turn") { F64(size) / 1000.0 } else { F64(size) }
+  inner = each("circle", "dot", `repeat 1 { circle }`, `choose { dot; square }`)
+  text = "repeat 1e9 {step} \{ {inner} } scale {scale}; motif dot \{ circle }"
+  seen = xs(text, Limits { shapes: 999, depth: 9, steps: 5000 }).size
+  expect limits_reached(text, Limits { shapes: 999, depth: 9, steps: 1 + 4 * seen }) == []
+}
+
 test "work that draws nothing still stops" {
   limits = Limits { shapes: 10, depth: 100, steps: 5000 }
   expect limits_reached(`repeat 1e9 { repeat 1e9 {} }`, limits) == [(:steps, "page")]
