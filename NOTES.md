@@ -2,7 +2,7 @@
 
 ## Open questions about the spec
 - **What is kept when the shape limit is reached?** The spec doesn't say. Stopping in source order would leave one twig of a tree, so the largest shapes are kept and the finest detail is lost. Sizes are compared to about seven digits, and among shapes of one size, those that were found first are kept. Where sizes come from ranges or stretches, the search for larger ones can use up the steps, and then both limits are reported. All branches share the limit, so in a drawing that reaches it, an edit to one can change how much of another is drawn, though never its choices.
-- **What stops a sketch that works without drawing?** A huge repeat of nothing, or a motif that keeps branching and hardly ever draws, would run for years inside both limits. So the shape limit comes with an allowance of steps, which is reported like the other two. The work that could draw the largest shape is done first, and a long repeat makes way for it, so one runaway branch doesn't starve those with larger shapes. It can starve those with smaller ones.
+- **What stops a sketch that works without drawing?** A huge repeat or a motif that keeps branching, if it hardly ever draws, would run for years inside both limits. So the shape limit comes with an allowance of steps, which is reported like the other two. The work that could draw the largest shape is done first, and a long repeat makes way for it, so one runaway branch doesn't starve those with larger shapes. It can starve those with smaller ones.
 - **Is reaching a limit an error?** It's taken as a warning: the drawing and the outline are written, and the exit code is 0.
 - **What about a motif that starts too small to see, and grows by containing itself?** It's left out, and the outline counts it as too small. In the same way, the shape limit cuts one off if it starts smaller than the shapes that are kept. Following it would also mean following every motif with a range such as `scale 0.5..1.1` down to the depth limit. A shape that it reaches without meeting any motif twice always counts. Where three or more motifs contain each other, a few rounds of their growth may count too, since ruling that out would take exponential time.
 
@@ -24,6 +24,7 @@
 - A name starts with a letter of any script, and goes on with letters, digits, `_` and `-`. A motif can't be named by a word of the notation, or `page`, but a branch can.
 - Two branches in one motif or named branch can't share a name, even in different unnamed braces. Moving a name into or out of a repeat, a motif or another named branch gives it new choices.
 - Adding or removing an unnamed branch, or just its name, changes the choices of later unnamed branches that draw the same thing, and so of all that's in their motif copies.
+- A repeat ends when none of its remaining copies could be seen. The outline calls it "drawn until too small", or "too small" or "with no shapes" if that's so from the start. The rows inside it count only the copies that were made.
 - In the outline, a repeat that a limit kept from finishing is "cut short", and anything else that it left out is "cut off". "Not reached" means that nothing around the branch led to it.
 - The page is at depth 0, and only a motif adds to the depth.
 - The depth warning names the motif that would have gone deeper. The shape warning names the one with the largest shape that was found and left out. The others name the motif that was being expanded.

@@ -102,9 +102,11 @@ fn check_row(part: Part, rows: Map<Int, Row>, shapes: [Seen]) {
     :group => expect inner.all(total => total == drawn)
     :choose => expect inner.sum() == drawn
     :repeat(run) => {
+      shrank_away = rows[part.id].count("drawn until too small")
       cut_short = rows[part.id].count("cut short by a limit")
       expect inner.all(total => total == inner[0])
-      expect run.fewest * drawn <= inner[0] <= run.most * drawn + (run.most - 1) * cut_short
+      expect inner[0] >= run.fewest * drawn + shrank_away
+      expect inner[0] <= run.most * drawn + (run.most - 1) * (cut_short + shrank_away)
     }
     :call(_) | :blank => {}
   }

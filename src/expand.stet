@@ -44,6 +44,7 @@ pub data Drawing {
 // What became of a branch. Each time that expansion comes to it is counted under one of these.
 pub data Tally {
   drawn: Int = 0,
+  shrank_away: Int = 0,  // a repeat whose last copies were too small
   too_small: Int = 0,
   shapeless: Int = 0,
   cut_short: Int = 0,  // a repeat that a limit kept from finishing
@@ -67,7 +68,8 @@ type Expansion {
   sketch: ProofOnly<Sketch>,
   start: Dice,
   limits: Limits,
-  largest_shapes: List<F64>,  // for each motif
+  largest_shapes: List<F64>,                   // for each motif
+  largest_in_repeats: Map<Size, F64> = Map(),  // in one copy, by branch, for those met so far
   tallies: List<Tally>,
   steps_left: Int,
   steps_in_turn: Int = 0,  // since something was last taken from `waiting`
@@ -233,6 +235,10 @@ fn Expansion.repeat(edit self, branch_id: Size, repeat: Frozen<Repeat>, first: S
   claim @work_left() <= (old self).work_left()
 
   count = repeat.count.pick(first.spot.own)
+  in_a_copy = @largest_in_repeats.get_or_insert_by(
+    branch_id,
+    () => sizes.largest_in_a_copy(repeat, @largest_shapes),
+  )
   var site = first
   while site.copy_number < count {
     invariant @has(site) and site.is_in(repeat) and site.spot.own == first.spot.own
@@ -245,8 +251,14 @@ fn Expansion.repeat(edit self, branch_id: Size, repeat: Frozen<Repeat>, first: S
       return @cut_short(branch_id)
     }
 
+    size = in_a_copy * sizes.growth(repeat, count - site.copy_number)
+    if not @limits.is_visible(size, site.frame()) {
+      if site.copy_number == 0 { return @pass_over(branch_id, in_a_copy) }
+      @tallies[branch_id].shrank_away += 1
+      return
+    }
+
     if site.copy_number > first.copy_number and @steps_in_turn >= @limits.turn {
-      size = sizes.largest_in_copies(repeat, count - site.copy_number, @largest_shapes)
       return @add_job(Job { branch_id, site, rest: repeat }, site.magnified(size))
     }
 
@@ -288,12 +300,7 @@ fn Expansion.enqueue(edit self, branch_id: Size, site: Site) {
   proved require site.is_drawable()
 
   size = @largest_shapes[site.motif]
-  if not @limits.is_visible(size, site.frame()) {
-    edit tally = @tallies[branch_id]
-    if size == 0.0 { tally.shapeless += 1 } else { tally.too_small += 1 }
-    return
-  }
-
+  if not @limits.is_visible(size, site.frame()) { return @pass_over(branch_id, size) }
   if site.depth > @limits.depth {
     @report(:depth, site.motif)
     return @cut_off(branch_id)
@@ -323,6 +330,12 @@ fn Expansion.take_step(edit self, motif: MotifId) -> Bool {
   @report(:steps, motif)
   @is_out_of_steps = true
   false
+}
+
+// Counts a branch in which nothing could be seen.
+fn Expansion.pass_over(edit self, branch_id: Size, largest_shape: F64) {
+  edit tally = @tallies[branch_id]
+  if largest_shape == 0.0 { tally.shapeless += 1 } else { tally.too_small += 1 }
 }
 
 fn Expansion.cut_off(edit self, branch_id: Size) {

@@ -189,9 +189,12 @@ test "however long a repeat is, it only takes steps for the copies that can be s
 
 test "work that draws nothing still stops" {
   limits = Limits { shapes: 10, depth: 100, steps: 5000 }
-  expect limits_reached(`repeat 1e9 { repeat 1e9 {} }`, limits) == [(:steps, "page")]
-  expect limits_reached(`a; motif a { repeat 1e9 { circle scale 0.1 }; circle }`, limits)
-    == [(:steps, "a")]
+  expect limits_reached(`repeat 1e9 { repeat 1e9 {} }`, limits) == []
+  expect limits_reached(`a; motif a { repeat 1e9 { circle scale 0.1 }; circle }`, limits) == []
+
+  rare = `repeat 1e9 { choose { 1e9 nothing; 1e-9 circle } }`
+  expect limits_reached("repeat 1e9 \{ {rare} }", limits) == [(:steps, "page")]
+  expect limits_reached("a; motif a \{ {rare}; circle }", limits) == [(:steps, "a")]
 }
 
 test "each copy, each branch and each seed makes its own choices" {

@@ -47,12 +47,20 @@ fn picked(tweaks: [Tweak], luck: Luck) -> List<Change> {
   })
 }
 
-// Every change from the page down to a part, and the motifs that it's inside, with how much each
-// of those is magnified.
-pub data Path { changes: List<Change> = [], motifs: List<Int> = [], zooms: List<Oval> = [] }
+// One copy in a repeat, how many are left with it, and how much it's magnified.
+pub data Lap { repeat: Frozen<Part>, left: Int, zoom: Oval }
 
-// One copy of a part.
-pub data Visit { id: Int, thing: Thing, path: Path }
+// Every change from the page down to a part, the motifs that it's inside, with how much each of
+// those is magnified, and the repeats that it's inside.
+pub data Path {
+  changes: List<Change> = [],
+  motifs: List<Int> = [],
+  zooms: List<Oval> = [],
+  laps: List<Lap> = [],
+}
+
+// One copy of a part. Only a repeat has laps.
+pub data Visit { id: Int, thing: Thing, path: Path, laps: List<Lap> = [] }
 
 type Walk { keys: Map<Int, Text>, depth_limit: Int, visits: List<Visit> = [] }
 
@@ -84,9 +92,17 @@ fn Walk.add(edit self, sample: Sample, parts: [Part], above: Path, scope: Luck) 
       :group => @add(sample, part.inner, path, inside)
       :repeat(run) => {
         extra = own.named("#count").state % u64(run.most - run.fewest + 1)
-        for index in 0..run.fewest + Int(extra) {
+        (count, visit, repeat) = (run.fewest + Int(extra), @visits.size - 1, Frozen.of(part))
+        for index in 0..count {
+          lap = Lap { repeat, left: count - index, zoom: path.oval() }
+          @visits[visit].laps.push(lap)
           number = if run.is_alike { u64(0) } else { u64(index) }
-          @add(sample, part.inner, path, inside.numbered(number))
+          @add(
+            sample,
+            part.inner,
+            Path { ..path, laps: path.laps + [lap] },
+            inside.numbered(number),
+          )
           path.changes.append(picked(run.step, own.numbered(number)))
         }
       }

@@ -1,6 +1,6 @@
 // What the outline of a sample should say, worked out from the model's visits. It's only for
 // samples whose motifs don't grow.
-import ./model { Visit, is_seen, is_visible, own_size, visits }
+import ./model { Lap, Visit, is_seen, is_visible, own_size, visits }
 import ./samples { Part, Sample, Tweak }
 
 // What an outline says about one motif.
@@ -48,8 +48,17 @@ fn largest(sample: Sample, parts: [Part], inside: List<Int>) -> F64 {
   sizes.max() else 0.0
 }
 
-// A visit that expansion has to make, because no motif copy around it is too small. It's in a copy
-// of `owner`, whose largest shape could be `owner_size` across.
+// Whether anything could be seen in this lap or a later one.
+fn is_worth_running(sample: Sample, lap: Lap, min_size: F64) -> Bool {
+  :repeat(run) = lap.repeat.thing else panic("only a repeat has laps")
+  size = largest(sample, lap.repeat.inner, [])
+  List
+    .filled_by(lap.left, index => size * most_enlarged(run.step).powi(index))
+    .any(each => is_visible(each, lap.zoom, min_size))
+}
+
+// A visit that expansion has to make, because no motif copy or repeat around it is too small. It's
+// in a copy of `owner`, whose largest shape could be `owner_size` across.
 pub data Step { visit: Visit, owner: Int, owner_size: F64, outcome: Text }
 
 pub fn steps(sample: Sample, seed: Int, depth: Int, min_size: F64) -> List<Step> {
@@ -62,12 +71,18 @@ pub fn steps(sample: Sample, seed: Int, depth: Int, min_size: F64) -> List<Step>
       if not is_visible(sizes[motif], path.zooms[at], min_size) { return none }
     }
 
+    if not path.laps.all(lap => is_worth_running(sample, lap, min_size)) { return none }
+    laps_run = visit.laps.count(lap => is_worth_running(sample, lap, min_size))
     zoom = path.oval()
     outcome: Text = match visit.thing {
       :shape(figure) if not is_seen(figure, path, min_size) => "too small"
       :call(motif) if sizes[motif] == 0.0 => "with no shapes"
       :call(motif) if not is_visible(sizes[motif], zoom, min_size) => "too small"
       :call(_) if path.motifs.size == depth => "cut off by a limit"
+      :repeat(_) if laps_run == visit.laps.size => "drawn"
+      :repeat(_) if laps_run > 0 => "drawn until too small"
+      :repeat(_) if largest(sample, visit.laps[0].repeat.inner, []) == 0.0 => "with no shapes"
+      :repeat(_) => "too small"
       else => "drawn"
     }
 

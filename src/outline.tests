@@ -31,8 +31,8 @@ test "an outline lists each motif, and what became of each branch" {
 
     motif tree: 15 copies down to depth 4, 15 shapes of its own, 18 in all
       trunk: line   15 drawn
-      fork: repeat  15 drawn
-        tree        14 drawn, 16 too small
+      fork: repeat  7 drawn, 8 too small
+        tree        14 drawn
       choose        15 drawn
         leaf        3 drawn, 12 too small
         bud: group  not reached
@@ -76,6 +76,17 @@ test "what comes after the last step is cut off, and isn't passed over as not re
         circle      2 drawn
       frame: group  1 cut off by a limit
         square      not reached
+
+    """
+}
+
+test "a repeat that shrinks is drawn until it's too small" {
+  expect outline_of(`repeat 1e9 scale 0.5 { circle scale 4 }`) == """
+    Seed 1: 4 shapes on a canvas of 800 by 800
+
+    the page: 4 shapes of its own, 4 in all
+      repeat    1 drawn until too small
+        circle  4 drawn
 
     """
 }

@@ -36,16 +36,16 @@ pub fn largest_shapes(sketch: Sketch) -> List<F64> {
   sizes
 }
 
-// Returns the size of the largest shape in that many copies of a repeat, in the first one's units.
-// `sizes` are those of the motifs.
-pub fn largest_in_copies(repeat: Repeat, count: Int, sizes: [F64]) -> F64 {
+// Returns the size of the largest shape in one copy of a repeat, in that copy's units. `sizes` are
+// those of the motifs.
+pub fn largest_in_a_copy(repeat: Repeat, sizes: [F64]) -> F64 {
   var contents = Contents {}
-  contents.add(repeat.branches, growth(repeat, count))
+  contents.add(repeat.branches, 1.0)
   contents.largest(sizes)
 }
 
 // The most that any of `count` copies is larger than the first.
-fn growth(repeat: Repeat, count: Int) -> F64 {
+pub fn growth(repeat: Repeat, count: Int) -> F64 {
   most_enlarged(repeat.step).powi(count - 1).max_ignoring_nan(1.0)
 }
 

@@ -23,7 +23,9 @@ expect_stop 'a; motif a { a move 0.001 0; circle }' \
 expect_stop 'a; motif a { a; a; choose { 1e9 nothing; 1e-9 circle } }' \
   '0 shapes' 'motif a reached the 3,000,000 steps'
 
-expect_stop 'repeat 1e9 { repeat 1e9 { nothing } }' \
+expect_stop 'repeat 1e9 { repeat 1e9 { nothing } }' '0 shapes' 'the drawing is empty'
+
+expect_stop 'repeat 1e9 { repeat 1e9 { choose { 1e9 nothing; 1e-9 circle } } }' \
   '0 shapes' 'the page reached the 3,000,000 steps'
 
 # The frame comes last, and is kept because it's larger than the dots.
