@@ -51,6 +51,9 @@ fn is_lost_before<T>(a: Entry<T>, b: Entry<T>) -> Bool {
 
 // Returns the entry that there's no longer room for, which may be this one.
 pub fn Keeper.offer(edit self, take entry: Entry<T>) -> Entry<T>? {
+  // Nothing is lost without the caller being told.
+  claim @kept().size == (old self).kept().size + if result is none { 1 } else { 0 }
+
   claim @offered == old @offered + [((old entry).rank, (old entry).number)]
   claim every each in @kept() {
     identical(each, old entry) or any earlier in (old self).kept() { identical(each, earlier) }

@@ -5,6 +5,9 @@ import ./sketch { Sketch }
 
 // Returns one line for each.
 pub fn warnings(sketch: Sketch, limits: Limits, drawing: Drawing) -> List<Text> {
+  // No limit that was reached goes without a line.
+  claim result.size >= drawing.reached.size
+
   if drawing.marks.is_empty() and drawing.reached.is_empty() {
     return ["the drawing is empty: nothing on the page has a shape that's large enough to see"]
   }
