@@ -33,6 +33,23 @@ test "the depth limit cuts only the branches that reach it, and names each motif
   expect xs(text, Limits(depth: 0)) == [9.0]
 }
 
+test "the warnings about steps and range name the runaway, and not what it holds" {
+  weed = `weed; motif weed { leaf; weed }; motif leaf`
+  limits = Limits { shapes: 99, depth: 99, steps: 40 }
+  expect limits_reached("{weed} \{ repeat 9 \{ circle } }", limits) == [(:steps, "weed")]
+
+  // The first leaf is inside just one weed, so it wins the tie.
+  far = each("nothing scale 1e9 scale 1e9", `repeat 3 scale 1e9 { circle }`)
+  expect limits_reached("{weed} \{ circle; {far} }", Limits(depth: 9))
+      .filter(each => each.0 == :range)
+    == [(:range, "leaf"), (:range, "weed")]
+}
+
+test "a copy that's out of range isn't around its own branch" {
+  expect limits_reached(`a; motif a { b scale 1e9 scale 1e9 }; motif b { circle }`)
+    == [(:range, "a")]
+}
+
 test "the shape limit keeps the largest copies on both sides" {
   text = `a scale 64; motif a { a move -1 0 scale 0.5; circle; a move 1 0 scale 0.5 }`
   expect xs(text, Limits(shapes: 7)) == [-96.0, -64.0, -32.0, 0.0, 32.0, 64.0, 96.0]
