@@ -1,7 +1,7 @@
 // Compares the SVG, the outline and the warnings with the model's, on generated sketches.
 import ./limits { Limits }
 import ./model { Element, Seen, visible, visits }
-import ./model_outline { counted, sections }
+import ./model_outline { counted, most_copied, sections }
 import ./outputs { identified, output }
 import ./samples { any_sample }
 
@@ -24,9 +24,10 @@ test "the SVG has every visible shape within the depth limit, in source order" (
   all = visible(visits(sample, seed, depth), detail.min_size)
   expect identified(got.elements, all).size == all.size
 
-  // Whatever the limit hides is owned up to, under the name of the motif that was too deep.
+  // Whatever the limit hides is owned up to, under the name of the motif with the most copies.
   for shape in visible(visits(sample, seed, depth + 1), detail.min_size) {
-    if shape.motifs.get(depth) is some(motif) {
+    if shape.motifs.size > depth {
+      motif = most_copied(shape.motifs)
       expect got.warnings.has("motif m{motif} reached the depth limit of {depth} (--max-depth)")
     }
   }

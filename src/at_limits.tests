@@ -1,9 +1,9 @@
 // Draws generated sketches with limits that are too low for them.
 import ./limits { Limits }
 import ./model { Seen, visible, visits }
-import ./model_outline { Row, counted, steps, title }
+import ./model_outline { Row, counted, most_copied, steps, title }
 import ./outputs { Output, identified, output }
-import ./samples { Part, any_sample }
+import ./samples { Part, Range, Tweak, any_sample }
 
 const depth = 3
 
@@ -13,7 +13,7 @@ type Turn = Int where 0 <= it <= 20
 // Sizes this close count as a tie.
 const nearly = 1.0 - 1e-6
 
-test "the shape limit keeps the largest shapes, and names the motif of the next largest" (
+test "the shape limit keeps the largest shapes, and names the most copied motif around the next" (
   layout: u64,
   seed: Int,
   pick: u16,
@@ -36,7 +36,7 @@ test "the shape limit keeps the largest shapes, and names the motif of the next 
     expect lost.any(shape => {
       shape.size >= largest * nearly
         and warning
-          == "{title(shape.motifs.last() else 0)} reached the shape limit of {limit} (--max-shapes)"
+          == "{title(most_copied(shape.motifs))} reached the shape limit of {limit} (--max-shapes)"
     })
   }
 }
@@ -65,10 +65,31 @@ test "the steps run out just when they're too few, in the largest copy that's un
   for warning in warnings {
     size = needed[allowed].owner_size
     expect needed.any(step => {
+      named = title(most_copied(step.visit.path.motifs))
       size * nearly <= step.owner_size <= size / nearly
-        and warning.starts_with("{title(step.owner)} reached the {allowed.with_commas()} steps ")
+        and warning.starts_with("{named} reached the {allowed.with_commas()} steps ")
     })
   }
+}
+
+test "a part that's out of range is told of once for each motif that's the most copied around it" (
+  layout: u64,
+  seed: Int,
+  turn: Turn,
+) {
+  var sample = any_sample(layout)
+  huge = List.filled(4, Tweak { verb: :scale, ranges: [Range { low: 1e9, high: 1e9 }] })
+  far = Part { id: 0, name: "far", weight: none, thing: :blank, inner: [], tweaks: huge }
+  sample.motifs[each(0..4)].push(far)
+  named = steps(sample, seed, 4, 0.5)
+    .filter(step => step.visit.id == far.id)
+    .map(step => title(most_copied(step.visit.path.motifs)))
+
+  what = "has parts that are too large or too far away to draw"
+  got = output(sample.text(), seed, Limits { ..Limits(depth: 4), turn })
+  expect got.warnings.filter(warning => warning.ends_with(what)).sorted()
+    == Set.of(named).map(motif => "{motif} {what}").sorted()
+  expect got.sections.all((motif, section) => section.limits.has(what) == named.has(motif))
 }
 
 test "putting repeats aside changes nothing in a drawing that fits" (

@@ -13,6 +13,13 @@ pub fn title(motif: Int) -> Text {
   if motif == 0 { "the page" } else { "motif m{motif}" }
 }
 
+// The motif to name for a place that's inside these copies, from the outermost to the innermost.
+pub fn most_copied(motifs: [Int]) -> Int {
+  counts = motifs.map(motif => motifs.count(other => other == motif))
+  at = counts.find_last_where(count => count == counts.max()) else return 0
+  motifs[at]
+}
+
 pub fn counted(count: Int, one: Str, many: Str) -> Text {
   "{count.with_commas()} {if count == 1 { one } else { many }}"
 }
@@ -116,11 +123,19 @@ fn summary(motif: Int, all: [Step]) -> Text {
 // The sections by title, when only the depth limit is reached.
 pub fn sections(sample: Sample, seed: Int, depth: Int, min_size: F64) -> Map<Text, Section> {
   all = steps(sample, seed, depth, min_size)
+  too_deep = all.filter_map(step => {
+    if step.visit.thing is :call(motif) and step.outcome == "cut off by a limit" {
+      most_copied(step.visit.path.motifs + [motif])
+    } else {
+      none
+    }
+  })
+
   var found = Map<Text, Section>()
   for motif, parts in sample.motifs {
     var section = Section { summary: summary(motif, all), limits: Set(), rows: [] }
     if section.summary != "not drawn" { section.rows = rows(parts, 1, all) }
-    if all.any(step => step.visit.thing == :call(motif) and step.outcome == "cut off by a limit") {
+    if too_deep.has(motif) {
       section.limits.add("reached the depth limit of {depth} (--max-depth)")
     }
 
