@@ -4,7 +4,6 @@
 - **What is kept when the shape limit is reached?** The spec doesn't say. Stopping in source order would leave one twig of a tree, so the largest shapes are kept and the finest detail is lost. Sizes are compared to about seven digits, and among shapes of one size, those that were found first are kept. Where sizes come from ranges or stretches, the search for larger ones can use up the steps, and then both limits are reported. All branches share the limit, so in a drawing that reaches it, an edit to one can change how much of another is drawn, though never its choices.
 - **What stops a sketch that works without drawing?** A huge repeat or a motif that keeps branching, if it hardly ever draws, would run for years inside both limits. So the shape limit comes with an allowance of steps, which is reported like the other two. The work that could draw the largest shape is done first, and a long repeat makes way for it, so a runaway branch only starves those whose shapes are no larger than it *could* draw. That can still leave the page blank, with a warning: `repeat 1e9 scale 0.99..1.01 { dot }` could always grow, and three motifs that each repeat the next 130 times are expanded level by level, so the steps end before the first shape. Keeping some steps back to finish what's begun would draw a part of those, but a lopsided one.
 - **Is a long, very thin shape too small to see?** Only when it's flattened to under a thousandth of a pixel, since hairlines can add up to something visible. Until then a bar counts by its length, and a motif copy by its longer direction. So a motif with two copies of itself at `stretch 1/2 1` reaches a limit, and can push out smaller shapes that are easier to see. Applying `--min-size` to widths would end it sooner, but would drop deliberate hairlines.
-- **Which motif "reached" the shape limit?** It's taken to be the one with the largest shape that was found and left out. So if a runaway `weed` draws only through `leaf`, the warning names `leaf`, and the outline shows both as cut off. The alternative is to name the motifs that contain themselves.
 - **Does "another branch" include an unnamed one, or one inside the edited branch?** It's taken not to, in two cases. Taking the name off `oak: tree` renumbers the unnamed `tree`s after it, and putting a named branch's contents in a repeat gives them new choices. Requiring a name on every branch would close the first, and closing the second would change what existing seeds draw.
 - **Is reaching a limit an error?** It's taken as a warning: the drawing and the outline are written, and the exit code is 0.
 - **What about a motif that starts too small to see, and grows by containing itself?** It's left out with no warning of its own, and the outline counts it as too small. So a growing spiral is drawn if it starts at 0.5 pixels, and missing if it starts at 0.4. In the same way, the shape limit cuts one off if it starts smaller than the shapes that are kept. Following it would also mean following every motif with a range such as `scale 0.5..1.1` down to the depth limit. A shape that it reaches without meeting any motif twice always counts. Where three or more motifs contain each other, a few rounds of their growth may count too, since ruling that out would take exponential time.
@@ -14,7 +13,7 @@
 2. The same sketch, seed and options always give the same drawing.
 3. Later shapes are drawn over earlier ones, in source order.
 4. Expansion always stops, with no more shapes and no more depth than the limits allow.
-5. When a limit leaves something out, I'm told which motif reached which limit.
+5. When a limit leaves something out, I'm told which limit. The warning names the motif with the most copies around the place where it was reached.
 6. The outline's numbers are true of the drawing.
 7. A failed run never damages my last drawing, and no run overwrites the sketch that it reads.
 
@@ -30,7 +29,7 @@
 - A repeat ends when none of its remaining copies could be seen. The outline calls it "drawn until too small", or "too small" or "with no shapes" if that's so from the start. The rows inside it count only the copies that were made.
 - In the outline, a repeat that a limit kept from finishing is "cut short", and anything else that it left out is "cut off". "Not reached" means that nothing around the branch led to it.
 - The page is at depth 0, and only a motif adds to the depth.
-- The depth warning names the motif that would have gone deeper. The warnings about steps and range name the motif that was being expanded.
+- A limit is reached at the largest shape that was found and left out, at the copy that would have gone deeper, or for the steps and the range, at the branch that was being expanded. The copy that's too deep counts among those around the place, and one that's out of range doesn't. No warning is given twice, and its `!` line in the outline is under the motif that it names, even one that's not drawn.
 - Three dots in a range are a mistake, since `0...5` could end at 5 or at .5.
 - A number can't be beyond a billion, and branches nest at most 100 deep in the text. A branch that's moved or enlarged past 10^15 pixels is left out with a warning, and a repeat ends at the first copy that is.
 - Coordinates are written to a thousandth of a pixel, and `--min-size` is at least 0.01.

@@ -3,6 +3,7 @@
 // A drawing that runs into the shape limit keeps its largest shapes. The largest motif copy is
 // always expanded next, so expansion can stop once that has nothing larger to offer than a shape
 // that's been left out. The marks are put in source order afterward.
+import ./blame
 import ./chance { Dice }
 import ./keeper { Entry, Keeper, Rank, rank }
 import ./layers { Node, Span }
@@ -64,6 +65,10 @@ data Waiting { rank: Rank, node: Size, job: Box<Job> }
 
 data Found { branch_id: Size, mark: Mark }
 
+// Where a limit was reached: at the largest shape that was left out, or in the node that was being
+// expanded. For the depth, it's in the copy there that would have gone `deeper`.
+data Stop { limit: Limit, node: Size, deeper: MotifId? }
+
 type Expansion {
   sketch: ProofOnly<Sketch>,
   start: Dice,
@@ -77,12 +82,12 @@ type Expansion {
   nodes: List<Node> = [Node { parent: 0, is_shape: false }],
   copies: List<Instance> = [],
   waiting: Heap<Waiting> = Heap(),
-  reached: Set<Reached> = Set(),
+  stops: Set<Stop> = Set(),
   is_out_of_steps: Bool = false,
 }
   claim @steps_left >= 0
   claim @shapes.room == @limits.shapes
-  claim every each in @reached {
+  claim every each in @stops {
     if each.limit == :shapes { @shapes.largest_lost is not none }
   }
   claim if @is_out_of_steps { @is_at_a_limit() }
@@ -91,9 +96,9 @@ type Expansion {
   claim every entry in @shapes.kept() { entry.item.mark.comes_from(@sketch, @start) }
   claim every next in @waiting.items() { next.job.fits(@sketch, @start, @limits) }
 
-// The shape limit is reported last, once it's known which motif to name.
+// The shape limit is reported last, once it's known which lost shape is the largest.
 spec fn Expansion.is_at_a_limit(self) -> Bool {
-  @reached.size > 0 or @shapes.largest_lost is not none
+  @stops.size > 0 or @shapes.largest_lost is not none
 }
 
 spec fn is_within(site: Site, sketch: Sketch, start: Dice, limits: Limits) -> Bool {
@@ -140,14 +145,38 @@ pub fn expand(sketch: Sketch, seed: Int, limits: Limits) -> Drawing {
 
   expansion.run(sketch)
   spans = layers.spans(expansion.nodes)
+  reached = name_motifs(expansion.stops.keys(), expansion.nodes, sketch)
   var kept = expansion.shapes.into_kept()
   kept.sort_by_int(entry => spans[entry.number].start)
   Drawing {
     marks: kept.map(entry => entry.item.mark),
     copies: expansion.copies.map(instance => (instance, spans[instance.node])),
     tallies: expansion.tallies,
-    reached: expansion.reached,
+    reached,
   }
+}
+
+fn name_motifs(stops: [Stop], take nodes: List<Node>, sketch: Sketch) -> Set<Reached> {
+  claim every each in result {
+    any stop in stops { stop.limit == each.limit }
+  }
+
+  claim every stop in stops {
+    any each in result { each.limit == stop.limit }
+  }
+
+  places: List<Size> = stops.map(stop => {
+    if stop.deeper is none { return stop.node }
+    nodes.push(Node { parent: stop.node, is_shape: false, motif: stop.deeper })
+    nodes.size - 1
+  })
+
+  var reached = Set<Reached>()
+  for at, motif in blame.most_copied(nodes, places, sketch.motifs.size) {
+    reached.add(Reached { limit: stops[at].limit, motif })
+  }
+
+  reached
 }
 
 fn goes_first(a: Waiting, b: Waiting) -> Bool {
@@ -157,7 +186,7 @@ fn goes_first(a: Waiting, b: Waiting) -> Bool {
 fn Expansion.run(edit self, sketch: Sketch) {
   proved require identical(sketch, @sketch)
 
-  claim if @is_at_a_limit() { @reached.size > 0 }
+  claim if @is_at_a_limit() { @stops.size > 0 }
 
   @open(sketch, Site.of_page(sketch, @start))
   while @is_worth_going_on() and @waiting.pop(goes_first) is some(next) {
@@ -179,7 +208,7 @@ fn Expansion.run(edit self, sketch: Sketch) {
   }
 
   for entry in @shapes.kept() { @tallies[entry.item.branch_id].drawn += 1 }
-  if @shapes.largest_lost is some(lost) { @report(:shapes, lost.item.mark.motif) }
+  if @shapes.largest_lost is some(lost) { @report(:shapes, lost.number) }
 }
 
 fn Expansion.is_worth_going_on(self) -> Bool {
@@ -211,10 +240,10 @@ fn Expansion.place(edit self, branch: Branch, around: Site) {
 
   claim @work_left() <= (old self).work_left()
 
-  if not @take_step(around.motif) { return @cut_off(branch.id) }
+  if not @take_step(around.node) { return @cut_off(branch.id) }
   site = around.enter(branch)
   if not site.is_drawable() {
-    @report(:range, around.motif)
+    @report(:range, around.node)
     return @cut_off(branch.id)
   }
 
@@ -247,7 +276,7 @@ fn Expansion.repeat(edit self, branch_id: Size, repeat: Frozen<Repeat>, first: S
     invariant @work_left() + site.copy_number <= (old self).work_left() + first.copy_number
 
     if not site.is_drawable() {
-      @report(:range, site.motif)
+      @report(:range, site.node)
       return @cut_short(branch_id)
     }
 
@@ -262,7 +291,7 @@ fn Expansion.repeat(edit self, branch_id: Size, repeat: Frozen<Repeat>, first: S
       return @add_job(Job { branch_id, site, rest: repeat }, site.magnified(size))
     }
 
-    if not @take_step(site.motif) { return @cut_short(branch_id) }
+    if not @take_step(site.node) { return @cut_short(branch_id) }
     @place_all(repeat.branches, site)
     site = site.next_copy(repeat)
   }
@@ -302,7 +331,7 @@ fn Expansion.enqueue(edit self, branch_id: Size, site: Site) {
   size = @largest_shapes[site.motif]
   if not @limits.is_visible(size, site.frame()) { return @pass_over(branch_id, size) }
   if site.depth > @limits.depth {
-    @report(:depth, site.motif)
+    @report(:depth, site.node, deeper: site.motif)
     return @cut_off(branch_id)
   }
 
@@ -314,20 +343,21 @@ fn Expansion.add_job(edit self, take job: Job, size: F64) {
   proved require job.fits(@sketch, @start, @limits)
 
   node = @nodes.size
-  @nodes.push(Node { parent: job.site.node, is_shape: false })
+  motif: MotifId? = if job.rest is none { job.site.motif } else { none }
+  @nodes.push(Node { parent: job.site.node, is_shape: false, motif })
   job.site.node = node
   @waiting.push(Waiting { rank: rank(size), node, job: Box.of(job) }, goes_first)
 }
 
 // Returns false if there are none left.
-fn Expansion.take_step(edit self, motif: MotifId) -> Bool {
+fn Expansion.take_step(edit self, node: Size) -> Bool {
   if @steps_left > 0 {
     @steps_left -= 1
     @steps_in_turn += 1
     return true
   }
 
-  @report(:steps, motif)
+  @report(:steps, node)
   @is_out_of_steps = true
   false
 }
@@ -350,8 +380,8 @@ fn Expansion.cut_short(edit self, branch_id: Size) {
   @tallies[branch_id].cut_short += 1
 }
 
-fn Expansion.report(edit self, limit: Limit, motif: MotifId) {
+fn Expansion.report(edit self, limit: Limit, node: Size, deeper: MotifId? = none) {
   proved require limit != :shapes or @shapes.largest_lost is not none
 
-  @reached.add(Reached { limit, motif })
+  @stops.add(Stop { limit, node, deeper })
 }

@@ -1,9 +1,10 @@
 // Works out which shapes go over which. Expansion takes motif copies in any order that it likes,
 // and this puts what it made back in source order.
+import ./sketch { MotifId }
 
 // A shape, or a part of the drawing that may hold some. Node 0 is the page. Every other node comes
-// after its parent, and one parent's children are in source order.
-pub data Node { parent: Size, is_shape: Bool }
+// after its parent, and one parent's children are in source order. Only a motif copy has a `motif`.
+pub data Node { parent: Size, is_shape: Bool, motif: MotifId? = none }
 
 // The layers from `start` up to but not including `end`. Layer 0 is at the bottom.
 pub data Span { start: Int, end: Int }

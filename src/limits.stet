@@ -53,6 +53,5 @@ fn is_at_least(size: F64, smallest: F64) -> Bool { size >= smallest * (1.0 - 1e-
 // `range` is the range of coordinates that an SVG viewer can hold.
 pub type Limit = shapes | depth | steps | range
 
-// For the depth, this is the motif that would have gone deeper, and for the shapes, the one with
-// the largest shape that was left out. Otherwise, it's the one that was being expanded.
+// The motif is the one with the most copies around the place where the limit was reached.
 pub data Reached { limit: Limit, motif: MotifId }

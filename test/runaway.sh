@@ -20,6 +20,11 @@ expect_stop 'a; motif a { a move 0.001 0; circle }' \
   '1,000,000 shapes' 'motif a reached the depth limit of 1,000,000' \
   --max-depth 1000000 --max-shapes 1000000
 
+# Each of a million leaves reaches the range, and they're up to a million copies down.
+expect_stop 'a; motif a { a; leaf }; motif leaf { circle; nothing scale 1e9 scale 1e9 }' \
+  '999,999 shapes' 'motif a has parts that are too large' \
+  --max-depth 1000000 --max-shapes 1000000
+
 expect_stop 'a; motif a { a; a; choose { 1e9 nothing; 1e-9 circle } }' \
   '0 shapes' 'motif a reached the 3,000,000 steps'
 
