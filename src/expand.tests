@@ -161,6 +161,13 @@ test "a copy isn't too small if a motif that contains it in turn has a visible s
   expect xs(text, Limits(depth: 2, min_size: 20.0)).size == 1
 }
 
+test "a coarse smallest size only takes the small end off a growing spiral" {
+  text = `spiral scale 5; motif spiral { circle; spiral move 1 0 turn 30 scale 1.05 }`
+  limits = Limits(depth: 40, min_size: 20.0)
+  expect xs(text, limits) == xs(text, Limits(depth: 40))[29..]
+  expect limits_reached(text, limits) == [(:depth, "spiral")]
+}
+
 test "a copy that's too small doesn't count as reaching the depth limit" {
   expect limits_reached(`a; motif a { circle; a scale 0.5 }`, Limits(depth: 2)) == []
 }
