@@ -1,9 +1,10 @@
 // Compares the SVG, the outline and the warnings with the model's, on generated sketches.
 import ./limits { Limits }
 import ./model { Element, Seen, visible, visits }
+import ./model_growth { could_lead_to_growth, surely_grows }
 import ./model_outline { counted, most_copied, sections }
 import ./outputs { identified, output }
-import ./samples { any_sample }
+import ./samples { Sample, any_looped_sample, any_sample }
 
 type Depth = Int where 0 <= it <= 4
 
@@ -76,13 +77,54 @@ test "where motifs grow, a visible shape is only missed inside a motif that's in
 
 fn has_no_loop(shape: Seen) -> Bool { Set.of(shape.motifs).size == shape.motifs.size }
 
+test "every visible shape of a motif that surely grows is drawn, however small it starts" (
+  layout: u64,
+  seed: Int,
+) {
+  sample = any_looped_sample(layout, are_shared: true)
+  min_size = each(0.5, 8.0)
+  all = visible(visits(sample, seed, 3), min_size)
+  drawn =
+    identified(output(sample.text(), seed, Limits(depth: 3, min_size: min_size)).elements, all)
+  expect drawn.count(shape => is_owed(sample, shape)) == all.count(shape => is_owed(sample, shape))
+}
+
+// Below the last motif that surely grows, a shape can still hide in one that only might.
+fn is_owed(sample: Sample, shape: Seen) -> Bool {
+  last = shape.motifs.find_last_where(motif => surely_grows(sample, motif)) else return false
+  has_no_loop(Seen { ..shape, motifs: shape.motifs[last + 1..] })
+}
+
+test "a speck is followed to a limit just when it could lead to a motif that surely grows" (
+  layout: u64,
+) {
+  var sample = any_looped_sample(layout, are_shared: true)
+  sample.motifs[0] = []
+  motif = each(1..4)
+  got = output("{sample.text()}m{motif} scale 1e-30", 1, Limits(depth: 0))
+  expect got.warnings.has("motif m{motif} reached the depth limit of 0 (--max-depth)")
+    == could_lead_to_growth(sample, sample.motifs[motif])
+}
+
 test "the outline and the warnings are the model's, down to each row" (
   layout: u64,
   seed: Int,
   depth: Depth,
   detail: Detail,
 ) {
-  sample = any_sample(layout)
+  check_outline(any_sample(layout), seed, depth, detail)
+}
+
+test "the outline is the model's where a motif surely grows, only might, or is scaled to 0" (
+  layout: u64,
+  seed: Int,
+  depth: Depth,
+  detail: Detail,
+) {
+  check_outline(any_looped_sample(layout, are_shared: false), seed, depth, detail)
+}
+
+fn check_outline(sample: Sample, seed: Int, depth: Depth, detail: Detail) {
   got = output(sample.text(), seed, Limits(depth: depth, min_size: detail.min_size))
   expected = sections(sample, seed, depth, detail.min_size)
   expect got.sections == expected

@@ -141,7 +141,8 @@ fn Path.carry(self, point: (F64, F64), is_direction: Bool = false) -> (F64, F64)
 
 // What becomes of a circle with a radius of 1: the matrix [xx xy; xy yy] stretches it to that shape
 // without turning it. Unlike an ellipse's angle, those numbers don't jump when it's nearly round.
-pub data Oval { long: F64, short: F64, xx: F64, xy: F64, yy: F64 }
+// It's flat if it has been scaled to 0 in some direction.
+pub data Oval { long: F64, short: F64, xx: F64, xy: F64, yy: F64, is_flat: Bool }
 
 pub fn Path.oval(self) -> Oval {
   (a, b) = (@carry((1.0, 0.0), true), @carry((0.0, 1.0), true))
@@ -149,7 +150,15 @@ pub fn Path.oval(self) -> Oval {
   area = (a.0 * b.1 - a.1 * b.0).abs()
   long = ((xx + yy) / 2.0 + ((xx - yy) / 2.0).hypot(xy)).sqrt()
   sum = long + area / long
-  Oval { long, short: area / long, xx: (xx + area) / sum, xy: xy / sum, yy: (yy + area) / sum }
+  is_flat = @changes.any(change => change.verb is :scale | :stretch and change.numbers.has(0.0))
+  Oval {
+    long,
+    short: area / long,
+    xx: (xx + area) / sum,
+    xy: xy / sum,
+    yy: (yy + area) / sum,
+    is_flat,
+  }
 }
 
 fn corners(figure: Figure) -> List<(F64, F64)> {

@@ -1,6 +1,7 @@
 // What the outline of a sample should say, worked out from the model's visits. It's only for
-// samples whose motifs don't grow.
-import ./model { Lap, Visit, is_seen, is_visible, own_size, visits }
+// samples whose motifs don't enlarge each other, though one may enlarge itself.
+import ./model { Lap, Oval, Visit, is_seen, is_visible, own_size, visits }
+import ./model_growth { could_lead_to_growth }
 import ./samples { Part, Sample, Tweak }
 
 // What an outline says about one motif.
@@ -58,10 +59,18 @@ fn largest(sample: Sample, parts: [Part], inside: List<Int>) -> F64 {
 // Whether anything could be seen in this lap or a later one.
 fn is_worth_running(sample: Sample, lap: Lap, min_size: F64) -> Bool {
   :repeat(run) = lap.repeat.thing else panic("only a repeat has laps")
+  if not lap.zoom.is_flat and could_lead_to_growth(sample, lap.repeat.inner) { return true }
   size = largest(sample, lap.repeat.inner, [])
   List
     .filled_by(lap.left, index => size * most_enlarged(run.step).powi(index))
     .any(each => is_visible(each, lap.zoom, min_size))
+}
+
+// The largest shape that a motif could draw, and whether it could lead to one that surely grows.
+data Prospect { size: F64, has_growth: Bool }
+
+fn Prospect.is_too_small(self, zoom: Oval, min_size: F64) -> Bool {
+  (zoom.is_flat or not @has_growth) and not is_visible(@size, zoom, min_size)
 }
 
 // A visit that expansion has to make, because no motif copy or repeat around it is too small. It's
@@ -69,13 +78,17 @@ fn is_worth_running(sample: Sample, lap: Lap, min_size: F64) -> Bool {
 pub data Step { visit: Visit, owner: Int, owner_size: F64, outcome: Text }
 
 pub fn steps(sample: Sample, seed: Int, depth: Int, min_size: F64) -> List<Step> {
-  sizes = List.filled_by(sample.motifs.size, id => largest(sample, sample.motifs[id], [id]))
+  prospects = List.filled_by(sample.motifs.size, id => Prospect {
+    size: largest(sample, sample.motifs[id], [id]),
+    has_growth: could_lead_to_growth(sample, sample.motifs[id]),
+  })
+
   visits(sample, seed, depth).filter_map(visit => {
     path = visit.path
     var owner_size = F64.infinity()
     for at, motif in path.motifs {
-      owner_size = sizes[motif] * path.zooms[at].long
-      if not is_visible(sizes[motif], path.zooms[at], min_size) { return none }
+      owner_size = prospects[motif].size * path.zooms[at].long
+      if prospects[motif].is_too_small(path.zooms[at], min_size) { return none }
     }
 
     if not path.laps.all(lap => is_worth_running(sample, lap, min_size)) { return none }
@@ -83,8 +96,8 @@ pub fn steps(sample: Sample, seed: Int, depth: Int, min_size: F64) -> List<Step>
     zoom = path.oval()
     outcome: Text = match visit.thing {
       :shape(figure) if not is_seen(figure, path, min_size) => "too small"
-      :call(motif) if sizes[motif] == 0.0 => "with no shapes"
-      :call(motif) if not is_visible(sizes[motif], zoom, min_size) => "too small"
+      :call(motif) if prospects[motif].size == 0.0 => "with no shapes"
+      :call(motif) if prospects[motif].is_too_small(zoom, min_size) => "too small"
       :call(_) if path.motifs.size == depth => "cut off by a limit"
       :repeat(_) if laps_run == visit.laps.size => "drawn"
       :repeat(_) if laps_run > 0 => "drawn until too small"

@@ -36,6 +36,63 @@ pub fn any_sample(seed: u64, may_grow: Bool = false) -> Sample {
   Sample { motifs: List.filled_by(units.size, motif => generator.definition(motif)) }
 }
 
+// A sample with a few more motif copies, on ways that may or may not surely grow, and with copies
+// on its page that start too small to see. Unless loops `are_shared`, each new way is in one motif.
+pub fn any_looped_sample(seed: u64, are_shared: Bool) -> Sample {
+  var sample = any_sample(seed)
+  var generator = Generator { rng: random.new(seed +% 1), may_grow: true, ids: 1000 }
+  for motif in 0..units.size {
+    for _ in 0..generator.rng.between(1, 2) {
+      other = if motif == 0 or are_shared { generator.rng.between(1, 3) } else { motif }
+      factor = units[motif] / units[other] * if motif == 0 { 0.06 } else { 1.0 }
+      sample.motifs[motif].push(generator.way_to(other, factor))
+    }
+  }
+
+  sample
+}
+
+fn Generator.resized(edit self, thing: Thing, inner: List<Part>) -> Part {
+  @ids += 1
+  factors = [
+    fixed(0.0),
+    fixed(0.1),
+    fixed(1.0 / 3.0),
+    fixed(1.0),
+    fixed(1.0),
+    fixed(-2.0),
+    fixed(3.0),
+    fixed(10.0),
+    range(0.9, 1.2),
+    range(1.5, 3.0),
+    range(-4.0, -2.0),
+    range(-2.0, 3.0),
+  ]
+
+  resize = if @rng.chance(0.3) {
+    Tweak { verb: :stretch, ranges: [@one_of(factors), @one_of(factors)] }
+  } else {
+    Tweak { verb: :scale, ranges: [@one_of(factors)] }
+  }
+
+  Part { id: @ids, name: none, weight: none, thing, inner, tweaks: [apart(), resize] }
+}
+
+// A copy of the motif, by itself or in some kind of braces.
+fn Generator.way_to(edit self, motif: Int, factor: F64) -> Part {
+  var call = @resized(:call(motif), [])
+  call.tweaks.push(Tweak { verb: :scale, ranges: [fixed(factor)] })
+  match @rng.below(8) {
+    0..=1 => @resized(:group, [call])
+    2 => @resized(:choose, [Part { ..call, weight: @one_of([0.0, 3.0]) }, @resized(:blank, [])])
+    3 => {
+      (most, step) = (@rng.below(3), @resized(:blank, []).tweaks)
+      @resized(:repeat(Run { fewest: most, most, is_alike: false, step }), [call])
+    }
+    else => call
+  }
+}
+
 fn Generator.definition(edit self, motif: Int) -> List<Part> {
   (@motif, @calls_left) = (motif, most_calls_in_a_motif)
   List.filled_by(@rng.between(2, 4), _ => @part(nesting: 2, copies: 1, may_call: true))
@@ -71,10 +128,13 @@ fn Generator.tweak(edit self, may_enlarge: Bool) -> Tweak {
   Tweak { verb, ranges, color }
 }
 
-// It starts with a move by chance, so that a shape can be told from the others by its place.
+// A move by chance, so that a shape can be told from the others by its place.
+fn apart() -> Tweak {
+  Tweak { verb: :move, ranges: [range(1.0, 9.0), range(-9.0, 9.0)] }
+}
+
 fn Generator.tweaks(edit self, may_enlarge: Bool) -> List<Tweak> {
-  apart = Tweak { verb: :move, ranges: [range(1.0, 9.0), range(-9.0, 9.0)] }
-  [apart] + List.filled_by(@rng.below(3), _ => @tweak(may_enlarge))
+  [apart()] + List.filled_by(@rng.below(3), _ => @tweak(may_enlarge))
 }
 
 fn Generator.figure(edit self) -> Figure {
