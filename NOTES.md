@@ -1,12 +1,13 @@
 # Notes
 
 ## Open questions about the spec
+- **Should a growing motif go first at the shape limit?** It waits its turn by the size that it has reached. So if the drawing fills up with larger shapes first, it's cut off with the shape warning, though its later shapes would have been the largest. Letting it go first would let one runaway starve everything else.
+- **What counts as "scaled to 0"?** It's taken to be a factor of exactly 0 in either direction, so `stretch 0 1` counts, since nothing in it could be seen. A branch that's always scaled to 0 doesn't lead to a growing motif, and a shape that is can't be drawn.
 - **What is kept when the shape limit is reached?** The spec doesn't say. Stopping in source order would leave one twig of a tree, so the largest shapes are kept and the finest detail is lost. Sizes are compared to about seven digits, and among shapes of one size, those that were found first are kept. Where sizes come from ranges or stretches, the search for larger ones can use up the steps, and then both limits are reported. All branches share the limit, so in a drawing that reaches it, an edit to one can change how much of another is drawn, though never its choices.
 - **What stops a sketch that works without drawing?** A huge repeat or a motif that keeps branching, if it hardly ever draws, would run for years inside both limits. So the shape limit comes with an allowance of steps, which is reported like the other two. The work that could draw the largest shape is done first, and a long repeat makes way for it, so a runaway branch only starves those whose shapes are no larger than it *could* draw. That can still leave the page blank, with a warning: `repeat 1e9 scale 0.99..1.01 { dot }` could always grow, and three motifs that each repeat the next 130 times are expanded level by level, so the steps end before the first shape. Keeping some steps back to finish what's begun would draw a part of those, but a lopsided one.
 - **Is a long, very thin shape too small to see?** Only when it's flattened to under a thousandth of a pixel, since hairlines can add up to something visible. Until then a bar counts by its length, and a motif copy by its longer direction. So a motif with two copies of itself at `stretch 1/2 1` reaches a limit, and can push out smaller shapes that are easier to see. Applying `--min-size` to widths would end it sooner, but would drop deliberate hairlines.
 - **Does "another branch" include an unnamed one, or one inside the edited branch?** It's taken not to, in two cases. Taking the name off `oak: tree` renumbers the unnamed `tree`s after it, and putting a named branch's contents in a repeat gives them new choices. Requiring a name on every branch would close the first, and closing the second would change what existing seeds draw.
 - **Is reaching a limit an error?** It's taken as a warning: the drawing and the outline are written, and the exit code is 0.
-- **What about a motif that starts too small to see, and grows by containing itself?** It's left out with no warning of its own, and the outline counts it as too small. So a growing spiral is drawn if it starts at 0.5 pixels, and missing if it starts at 0.4. In the same way, the shape limit cuts one off if it starts smaller than the shapes that are kept. Following it would also mean following every motif with a range such as `scale 0.5..1.1` down to the depth limit. A shape that it reaches without meeting any motif twice always counts. Where three or more motifs contain each other, a few rounds of their growth may count too, since ruling that out would take exponential time.
 
 ## Rules that must always hold
 1. Editing one named branch never changes the random choices in another.
@@ -16,10 +17,13 @@
 5. When a limit leaves something out, I'm told which limit. The warning names the motif with the most copies around the place where it was reached.
 6. The outline's numbers are true of the drawing.
 7. A failed run never damages my last drawing, and no run overwrites the sketch that it reads.
+8. No visible shape of a motif that surely grows is left out without a limit warning.
 
 ## Other rules
-- A shape's size is the longer side of its box, times the most that it's stretched in any direction, but no more than the circle around its middle that holds it as it's drawn. Its pen's width is added to that. A motif copy is too small when the largest shape that it could draw would be, whichever way that lay.
-- Anything that's stretched so flat that its size, in the narrowest direction, is under a thousandth of a pixel is too small, however long it is.
+- Growth of less than a trillionth for each motif on the way is taken for rounding, so `scale 0.1 scale 0.1 scale 100` doesn't grow.
+- An alternative with a weight of 0, or a repeat of 0 copies, can't lead to a motif that surely grows.
+- A shape's size is the longer side of its box, times the most that it's stretched in any direction, but no more than the circle around its middle that holds it as it's drawn. Its pen's width is added to that. A motif copy is too small when the largest shape that it could draw would be, whichever way that lay. Every shape that it reaches without meeting any motif twice counts for that. Where three or more motifs that might grow contain each other, a few rounds of their growth may count too.
+- Anything that's stretched so flat that its size, in the narrowest direction, is under a thousandth of a pixel is too small, however long it is, unless it could lead to a motif that surely grows.
 - Shapes that are off the canvas or fully transparent are still written, and count toward the shape limit.
 - A line's pen is a twentieth of the longer side of its box unless it's given. A stretched pen stays round, and follows the narrower direction.
 - Colors are CSS names or hex codes, and have to be solid. Blends are made in Oklab.

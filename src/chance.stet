@@ -46,6 +46,10 @@ pub fn Amount.pick(self, dice: Dice) -> F64 {
 
 pub fn Amount.largest_magnitude(self) -> F64 { max(@low.abs(), @high.abs()) }
 
+pub fn Amount.smallest_magnitude(self) -> F64 {
+  if @low <= 0.0 <= @high { 0.0 } else { min(@low.abs(), @high.abs()) }
+}
+
 // The same for a whole number. The range includes both of its ends.
 pub data Count { low: Size, high: Size } where low <= high
 

@@ -2,9 +2,12 @@
 //
 // A drawing that runs into the shape limit keeps its largest shapes. The largest motif copy is
 // always expanded next, so expansion can stop once that has nothing larger to offer than a shape
-// that's been left out. The marks are put in source order afterward.
+// that's been left out. A motif that grows waits its turn by the size that it has reached, or it
+// would starve all the others. The marks are put in source order afterward.
 import ./blame
 import ./chance { Dice }
+import ./geometry { Frame }
+import ./growth
 import ./keeper { Entry, Keeper, Rank, rank }
 import ./layers { Node, Span }
 import ./limits { Limit, Limits, Reached }
@@ -75,6 +78,7 @@ type Expansion {
   limits: Limits,
   largest_shapes: List<F64>,                   // for each motif
   largest_in_repeats: Map<Size, F64> = Map(),  // in one copy, by branch, for those met so far
+  leads_to_growth: List<Bool>,                 // for each branch
   tallies: List<Tally>,
   steps_left: Int,
   steps_in_turn: Int = 0,  // since something was last taken from `waiting`
@@ -138,6 +142,7 @@ pub fn expand(sketch: Sketch, seed: Int, limits: Limits) -> Drawing {
     start: Dice(seed),
     limits,
     largest_shapes,
+    leads_to_growth: growth.growing_branches(sketch),
     tallies,
     steps_left: limits.steps,
     shapes,
@@ -281,7 +286,7 @@ fn Expansion.repeat(edit self, branch_id: Size, repeat: Frozen<Repeat>, first: S
     }
 
     size = in_a_copy * sizes.growth(repeat, count - site.copy_number)
-    if not @limits.is_visible(size, site.frame()) {
+    if not @could_be_seen(branch_id, size, site.frame()) {
       if site.copy_number == 0 { return @pass_over(branch_id, in_a_copy) }
       @tallies[branch_id].shrank_away += 1
       return
@@ -329,13 +334,18 @@ fn Expansion.enqueue(edit self, branch_id: Size, site: Site) {
   proved require site.is_drawable()
 
   size = @largest_shapes[site.motif]
-  if not @limits.is_visible(size, site.frame()) { return @pass_over(branch_id, size) }
+  if not @could_be_seen(branch_id, size, site.frame()) { return @pass_over(branch_id, size) }
   if site.depth > @limits.depth {
     @report(:depth, site.node, deeper: site.motif)
     return @cut_off(branch_id)
   }
 
   @add_job(Job { branch_id, site }, site.magnified(size))
+}
+
+// `size` is the largest shape in a motif copy or in the rest of a repeat, before any motif grows.
+fn Expansion.could_be_seen(self, branch_id: Size, size: F64, frame: Frame) -> Bool {
+  @limits.is_visible(size, frame) or (@leads_to_growth[branch_id] and not frame.is_flat)
 }
 
 // The job gets a node of its own, which keeps its place in the source order.

@@ -8,6 +8,9 @@ pub data Frame {
   origin: Point = Point { x: 0.0, y: 0.0 },
   across: Point = Point { x: 1.0, y: 0.0 },
   up: Point = Point { x: 0.0, y: 1.0 },
+
+  // Whether it has been scaled by 0 in some direction. Rounding keeps the axes from telling.
+  is_flat: Bool = false,
 }
 
 // What a frame makes of a circle with a radius of 1. The long axis is at `degrees` from the x axis.
@@ -33,7 +36,8 @@ pub fn Frame.turned(self, degrees: F64) -> Frame {
 }
 
 pub fn Frame.stretched(self, x: F64, y: F64) -> Frame {
-  Frame { ..self, across: @direction(x, 0.0), up: @direction(0.0, y) }
+  is_flat = @is_flat or x == 0.0 or y == 0.0
+  Frame { ..self, across: @direction(x, 0.0), up: @direction(0.0, y), is_flat }
 }
 
 pub fn Frame.scaled(self, factor: F64) -> Frame { @stretched(factor, factor) }

@@ -33,6 +33,12 @@ expect_stop 'repeat 1e9 { repeat 1e9 { nothing } }' '0 shapes' 'the drawing is e
 expect_stop 'repeat 1e9 { repeat 1e9 { choose { 1e9 nothing; 1e-9 circle } } }' \
   '0 shapes' 'the page reached the 3,000,000 steps'
 
+# Nothing that holds a growing motif ends by getting small, so the limits have to stop it.
+spiral='motif spiral { circle; spiral move 1 0 turn 30 scale 1.05 }'
+expect_stop "spiral scale 0.4; $spiral" '712 shapes' 'motif spiral has parts that are too large'
+expect_stop "repeat 1e9 scale 0.5 { spiral }; $spiral" \
+  '684 shapes' 'motif spiral reached the 3,000,000 steps' --max-depth 120
+
 # The frame comes last, and is kept because it's larger than the dots.
 expect_frame() {
   expect_stop "dots: $1; frame: square pen 0.02 scale 780" '100,000 shapes' "$2"

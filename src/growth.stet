@@ -1,0 +1,123 @@
+// Which branches can't be judged by how small they start, because of a motif that surely grows.
+//
+// That's a motif that can draw a shape, and contains itself by a way that passes through no choice
+// or repeat, and enlarges it however the ranges on that way turn out.
+import graph { Graph }
+import ./chance { Amount }
+import ./sketch { Adjustment, Branch, MotifId, Sketch }
+
+// A motif that's in every copy of another. Its `gain` is the logarithm of the least that it's
+// enlarged, since a product along a long way could overflow.
+data Link { motif: MotifId, gain: F64 }
+
+// Each link gives up this much gain, so that rounding can't make 0.1 × 0.1 × 100 come to over 1.
+const margin = 1e-12
+
+// What each motif and branch could lead to, without scaling it to 0. Its nodes are the branches by
+// their ids, and then the motifs.
+type Leads { first_motif: Size, next: List<List<Int>>, is_shape: List<Bool> }
+
+// Returns, for each branch, whether it is or could lead to a copy of a motif that surely grows.
+pub fn growing_branches(sketch: Sketch) -> List<Bool> {
+  first_motif = sketch.branch_count
+  count = first_motif + sketch.motifs.size
+  var leads = Leads {
+    first_motif,
+    next: List.filled(count, []),
+    is_shape: List.filled(count, false),
+  }
+
+  for id, motif in sketch.motifs { leads.add(first_motif + id, motif.branches) }
+  holds = Graph.of_lists(leads.next)
+  can_draw = holds.ancestors(leads.is_shape)
+
+  all_links = List.filled_by(sketch.motifs.size, id => {
+    if can_draw[first_motif + id] { links(sketch.motifs[id].branches, 0.0) } else { [] }
+  })
+
+  holds.ancestors(List.filled(first_motif, false) + enlarge_themselves(all_links))[..first_motif]
+}
+
+fn Leads.add(edit self, holder: Size, branches: [Branch]) {
+  for branch in branches {
+    if always_flatten(branch.adjustments) { continue }
+    @next[holder].push(branch.id)
+    match branch.content {
+      :shape(shape) => @is_shape[branch.id] = shape.size() > 0.0
+      :motif(motif) => @next[branch.id].push(@first_motif + motif)
+      :group(inner) => @add(branch.id, inner)
+      :choice(choice) => for at, odds in choice.odds {
+        if odds.weight > 0.0 { @add(branch.id, choice.branches[at..at + 1]) }
+      }
+      :repeat(repeat) => if repeat.count.high > 0 { @add(branch.id, repeat.branches) }
+    }
+  }
+}
+
+// Whether the adjustments always scale by 0, in one direction or both.
+fn always_flatten(adjustments: [Adjustment]) -> Bool {
+  adjustments.any(adjustment => smaller_factor(adjustment, Amount.largest_magnitude) == 0.0)
+}
+
+fn links(branches: [Branch], around: F64) -> List<Link> {
+  var found = List<Link>()
+  for branch in branches {
+    var gain = around
+    for adjustment in branch.adjustments {
+      gain += smaller_factor(adjustment, Amount.smallest_magnitude).ln()
+    }
+
+    match branch.content {
+      :motif(motif) => found.push(Link { motif, gain: gain - margin })
+      :group(inner) => found.append(links(inner, gain))
+      :shape(_) | :choice(_) | :repeat(_) => {}
+    }
+  }
+
+  found
+}
+
+fn smaller_factor(adjustment: Adjustment, magnitude: fn(Amount) -> F64) -> F64 {
+  match adjustment {
+    :scale(factor) => magnitude(factor)
+    :stretch(x, y) => min(magnitude(x), magnitude(y))
+    :move(_, _) | :turn(_) | :mirror | :flip | :color(_) | :blend(_, _) | :opacity(_) => 1.0
+  }
+}
+
+// Returns, for each motif, whether its links lead back to it with a gain.
+//
+// A family is a set of motifs that contain each other. If one loop in it gains, each member can go
+// round that often enough to come back larger. If none does, a best way meets no motif twice, so
+// the best gains stop rising before there has been a round for every member.
+fn enlarge_themselves(all_links: [List<Link>]) -> List<Bool> {
+  families = Graph
+    .of(all_links, (edges, its_links) => {
+      for link in its_links {
+        if link.gain > -F64.infinity() { edges.add(link.motif) }
+      }
+    })
+    .strongly_connected_components()
+
+  var best = List.filled(all_links.size, 0.0)
+  is_rising = families.to_lists().map(family => {
+    for _ in 0..family.size {
+      var has_risen = false
+      for motif in family {
+        for link in all_links[motif] {
+          gain = link.gain + best[link.motif]
+          if families.labels[link.motif] == families.labels[motif] and gain > best[motif] {
+            best[motif] = gain
+            has_risen = true
+          }
+        }
+      }
+
+      if not has_risen { return false }
+    }
+
+    true
+  })
+
+  families.labels.map(family => is_rising[family])
+}
