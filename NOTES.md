@@ -3,11 +3,6 @@
 ## Open questions about the spec
 - **Should a growing motif go first at the shape limit?** It waits its turn by the size that it has reached. So if the drawing fills up with larger shapes first, it's cut off with the shape warning, though its later shapes would have been the largest. Letting it go first would let one runaway starve everything else.
 - **What counts as "scaled to 0"?** It's taken to be a factor of exactly 0 in either direction, so `stretch 0 1` counts, since nothing in it could be seen. A branch that's always scaled to 0 doesn't lead to a growing motif, and a shape that is can't be drawn.
-- **What is kept when the shape limit is reached?** The spec doesn't say. Stopping in source order would leave one twig of a tree, so the largest shapes are kept and the finest detail is lost. Sizes are compared to about seven digits, and among shapes of one size, those that were found first are kept. Where sizes come from ranges or stretches, the search for larger ones can use up the steps, and then both limits are reported. All branches share the limit, so in a drawing that reaches it, an edit to one can change how much of another is drawn, though never its choices.
-- **What stops a sketch that works without drawing?** A huge repeat or a motif that keeps branching, if it hardly ever draws, would run for years inside both limits. So the shape limit comes with an allowance of steps, which is reported like the other two. The work that could draw the largest shape is done first, and a long repeat makes way for it, so a runaway branch only starves those whose shapes are no larger than it *could* draw. That can still leave the page blank, with a warning: `repeat 1e9 scale 0.99..1.01 { dot }` could always grow, and three motifs that each repeat the next 130 times are expanded level by level, so the steps end before the first shape. Keeping some steps back to finish what's begun would draw a part of those, but a lopsided one.
-- **Is a long, very thin shape too small to see?** Only when it's flattened to under a thousandth of a pixel, since hairlines can add up to something visible. Until then a bar counts by its length, and a motif copy by its longer direction. So a motif with two copies of itself at `stretch 1/2 1` reaches a limit, and can push out smaller shapes that are easier to see. Applying `--min-size` to widths would end it sooner, but would drop deliberate hairlines.
-- **Does "another branch" include an unnamed one, or one inside the edited branch?** It's taken not to, in two cases. Taking the name off `oak: tree` renumbers the unnamed `tree`s after it, and putting a named branch's contents in a repeat gives them new choices. Requiring a name on every branch would close the first, and closing the second would change what existing seeds draw.
-- **Is reaching a limit an error?** It's taken as a warning: the drawing and the outline are written, and the exit code is 0.
 
 ## Rules that must always hold
 1. Editing one named branch never changes the random choices in another.
@@ -20,15 +15,19 @@
 8. No visible shape of a motif that surely grows is left out without a limit warning.
 
 ## Other rules
+- Reaching a limit is a warning: the drawing and the outline are written, and the exit code is 0.
+- The largest shapes are kept at the shape limit. Sizes are compared to about seven digits, and among shapes of one size, those that were found first are kept. Where sizes come from ranges or stretches, the search for larger ones can use up the steps, and then both limits are reported. All branches share the limit, so in a drawing that reaches it, an edit to one can change how much of another is drawn, though never its choices.
+- The allowance of steps holds even where it leaves a blank page with a warning, as with `repeat 1e9 scale 0.99..1.01 { dot }`. The work that could draw the largest shape is done first, and a long repeat makes way for it, so a runaway branch only starves those whose shapes are no larger than it *could* draw.
 - Growth of less than a trillionth for each motif on the way is taken for rounding, so `scale 0.1 scale 0.1 scale 100` doesn't grow.
 - An alternative with a weight of 0, or a repeat of 0 copies, can't lead to a motif that surely grows.
 - A shape's size is the longer side of its box, times the most that it's stretched in any direction, but no more than the circle around its middle that holds it as it's drawn. Its pen's width is added to that. A motif copy is too small when the largest shape that it could draw would be, whichever way that lay. Every shape that it reaches without meeting any motif twice counts for that. Where three or more motifs that might grow contain each other, a few rounds of their growth may count too.
-- Anything that's stretched so flat that its size, in the narrowest direction, is under a thousandth of a pixel is too small, however long it is, unless it could lead to a motif that surely grows.
+- Too thin means under a thousandth of a pixel. Anything that's stretched so flat that its size, in the narrowest direction, is under that is too small, however long it is, unless it could lead to a motif that surely grows. Until then a bar counts by its length, and a motif copy by its longer direction, so a motif with two copies of itself at `stretch 1/2 1` reaches a limit.
 - Shapes that are off the canvas or fully transparent are still written, and count toward the shape limit.
 - A line's pen is a twentieth of the longer side of its box unless it's given. A stretched pen stays round, and follows the narrower direction.
 - Colors are CSS names or hex codes, and have to be solid. Blends are made in Oklab.
 - A name starts with a letter of any script, and goes on with letters, digits, `_` and `-`. A motif can't be named by a word of the notation, or `page`, but a branch can.
 - Two branches in one motif or named branch can't share a name, even in different unnamed braces. Moving a name into or out of a repeat, a motif or another named branch gives it new choices.
+- Putting a named branch's contents in a repeat gives them new choices.
 - Adding or removing an unnamed branch, or just its name, changes the choices of later unnamed branches that draw the same thing, and so of all that's in their motif copies.
 - A repeat ends when none of its remaining copies could be seen. The outline calls it "drawn until too small", or "too small" or "with no shapes" if that's so from the start. The rows inside it count only the copies that were made.
 - In the outline, a repeat that a limit kept from finishing is "cut short", and anything else that it left out is "cut off". "Not reached" means that nothing around the branch led to it.
