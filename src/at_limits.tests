@@ -34,9 +34,9 @@ test "the shape limit keeps the largest shapes, and names the most copied motif 
   expect warnings.size == min(lost.size, 1)
   for warning in warnings {
     expect lost.any(shape => {
+      named = title(most_copied(shape.motifs))
       shape.size >= largest * nearly
-        and warning
-          == "{title(most_copied(shape.motifs))} reached the shape limit of {limit} (--max-shapes)"
+        and warning == "{named} reached the shape limit of {limit.with_commas()} (--max-shapes)"
     })
   }
 }
@@ -110,7 +110,7 @@ fn copies(got: Output, motif: Int) -> Int {
   if motif == 0 {
     1
   } else {
-    got.sections[title(motif)].summary.cut(' ').0.to_int() else 0
+    got.sections[title(motif)].summary.cut(' ').0.replace(",", "").to_int() else 0
   }
 }
 
@@ -172,7 +172,7 @@ test "whichever limits are reached, the outline adds up and is true of the SVG" 
       if copies(got, motif) == 0 {
         "not drawn"
       } else {
-        "{counted(own, "shape", "shapes")} of its own, {inside} in all"
+        "{counted(own, "shape", "shapes")} of its own, {inside.with_commas()} in all"
       }
     )
   }
