@@ -1,8 +1,8 @@
 # Notes
 
 ## Open questions about the spec
-- **Should a growing motif go first at the shape limit?** It waits its turn by the size that it has reached. So if the drawing fills up with larger shapes first, it's cut off with the shape warning, though its later shapes would have been the largest. Letting it go first would let one runaway starve everything else.
-- **What counts as "scaled to 0"?** It's taken to be a factor of exactly 0 in either direction, so `stretch 0 1` counts, since nothing in it could be seen. A branch that's always scaled to 0 doesn't lead to a growing motif, and a shape that is can't be drawn.
+- **Does a motif that grows under a count wait its turn at the shape limit too?** It's taken to, like any growing motif. So a counted spiral that starts small is cut off, with the shape warning, if the drawing fills up first. Letting it go first would let a large count that branches starve everything else.
+- **Is a copy "ended" if its ending has no shapes, as with `ending { nothing }`?** It's taken to be left out and counted as "with no shapes", like any other copy that has none. With no ending at all it's "ended".
 
 ## Rules that must always hold
 1. Editing one named branch never changes the random choices in another.
@@ -13,19 +13,29 @@
 6. The outline's numbers are true of the drawing.
 7. A failed run never damages my last drawing, and no run overwrites the sketch that it reads.
 8. No visible shape of a motif that surely grows is left out without a limit warning.
+9. A count is exact. Every visible shape that it allows, in its endings too, is drawn or a limit is warned of, and nothing is drawn from a later generation.
+10. Adding, changing or removing a count, an `until` or an ending never changes the other random choices.
+11. A sketch with no count, `until` or ending keeps its SVG, outline and warnings, and about its speed, even if it has a motif named `ending`, `until` or `generations`.
 
 ## Other rules
 - Reaching a limit is a warning: the drawing and the outline are written, and the exit code is 0.
 - The largest shapes are kept at the shape limit. Sizes are compared to about seven digits, and among shapes of one size, those that were found first are kept. Where sizes come from ranges or stretches, the search for larger ones can use up the steps, and then both limits are reported. All branches share the limit, so in a drawing that reaches it, an edit to one can change how much of another is drawn, though never its choices.
 - The allowance of steps holds even where it leaves a blank page with a warning, as with `repeat 1e9 scale 0.99..1.01 { dot }`. The work that could draw the largest shape is done first, and a long repeat makes way for it, so a runaway branch only starves those whose shapes are no larger than it *could* draw.
+- A growing motif waits its turn at the shape limit, by the size that it has reached. If the drawing fills up with larger shapes first, it's cut off with the shape warning, though its later shapes would have been the largest.
+- "Scaled to 0" means a factor of exactly 0 in either direction, so `stretch 0 1` counts. A branch that's always scaled to 0 doesn't lead to a growing motif, and a shape that is can't be drawn.
 - Growth of less than a trillionth for each motif on the way is taken for rounding, so `scale 0.1 scale 0.1 scale 100` doesn't grow.
-- An alternative with a weight of 0, or a repeat of 0 copies, can't lead to a motif that surely grows.
-- A shape's size is the longer side of its box, times the most that it's stretched in any direction, but no more than the circle around its middle that holds it as it's drawn. Its pen's width is added to that. A motif copy is too small when the largest shape that it could draw would be, whichever way that lay. Every shape that it reaches without meeting any motif twice counts for that. Where three or more motifs that might grow contain each other, a few rounds of their growth may count too.
+- An alternative with a weight of 0, or a repeat of 0 copies, can't lead to a motif that surely grows. It's still written, so it counts for families, and for an ending that leads back to its motif.
+- Where a motif has no ending, a copy that ends is "ended" however small, deep or far away it would have been, and reaches no limit.
+- An ending makes its own random choices, even where its branches have the names of those in the motif's braces. It takes no step itself, though its branches do.
+- A unit that's within a billionth of an `until`'s size counts as exactly that size.
+- A copy under an `until` is judged too small as if it could end at any later generation. An `until` doesn't keep a motif from surely growing, so a shrinking motif that holds such a one runs to a limit.
+- If several endings lead back to their motifs, the first in the text is shown.
+- A shape's size is the longer side of its box, times the most that it's stretched in any direction, but no more than the circle around its middle that holds it as it's drawn. Its pen's width is added to that. A motif copy is too small when the largest shape that it could draw would be, whichever way that lay. Unless it's under a count, every shape that it reaches without meeting any motif twice counts for that. Where three or more motifs that might grow contain each other, a few rounds of their growth may count too.
 - Too thin means under a thousandth of a pixel. Anything that's stretched so flat that its size, in the narrowest direction, is under that is too small, however long it is, unless it could lead to a motif that surely grows. Until then a bar counts by its length, and a motif copy by its longer direction, so a motif with two copies of itself at `stretch 1/2 1` reaches a limit.
 - Shapes that are off the canvas or fully transparent are still written, and count toward the shape limit.
 - A line's pen is a twentieth of the longer side of its box unless it's given. A stretched pen stays round, and follows the narrower direction.
 - Colors are CSS names or hex codes, and have to be solid. Blends are made in Oklab.
-- A name starts with a letter of any script, and goes on with letters, digits, `_` and `-`. A motif can't be named by a word of the notation, or `page`, but a branch can.
+- A name starts with a letter of any script, and goes on with letters, digits, `_` and `-`. A motif can't be named `page`, or by a word of the notation other than `ending`, `until` and `generations`, but a branch can.
 - Two branches in one motif or named branch can't share a name, even in different unnamed braces. Moving a name into or out of a repeat, a motif or another named branch gives it new choices.
 - Putting a named branch's contents in a repeat gives them new choices.
 - Adding or removing an unnamed branch, or just its name, changes the choices of later unnamed branches that draw the same thing, and so of all that's in their motif copies.
