@@ -7,13 +7,12 @@
 import ./blame
 import ./chance { Dice }
 import ./geometry { Frame }
-import ./growth
 import ./keeper { Entry, Keeper, Rank, rank }
 import ./layers { Node, Span }
 import ./limits { Limit, Limits, Reached }
 import ./placement { Placement }
 import ./site { Site }
-import ./sizes
+import ./sizes { Prospect, Prospects }
 import ./sketch { Branch, MotifId, Repeat, Shape, Sketch }
 import ./ways { Way }
 
@@ -76,9 +75,8 @@ type Expansion {
   sketch: ProofOnly<Sketch>,
   start: Dice,
   limits: Limits,
-  largest_shapes: List<F64>,                   // for each motif
-  largest_in_repeats: Map<Size, F64> = Map(),  // in one copy, by branch, for those met so far
-  leads_to_growth: List<Bool>,                 // for each branch
+  prospects: Prospects,
+  in_repeats: Map<Size, Prospect> = Map(),  // for one copy, by branch, for those met so far
   tallies: List<Tally>,
   steps_left: Int,
   steps_in_turn: Int = 0,  // since something was last taken from `waiting`
@@ -134,15 +132,13 @@ pub fn expand(sketch: Sketch, seed: Int, limits: Limits) -> Drawing {
     if each.limit == :shapes { result.marks.size == limits.shapes }
   }
 
-  largest_shapes = sizes.largest_shapes(sketch)
   tallies = List.filled(sketch.branch_count, Tally {})
   shapes = Keeper<Found>(limits.shapes)
   var expansion = Expansion {
     sketch: proof_only(sketch),
     start: Dice(seed),
     limits,
-    largest_shapes,
-    leads_to_growth: growth.growing_branches(sketch),
+    prospects: Prospects(sketch),
     tallies,
     steps_left: limits.steps,
     shapes,
@@ -269,10 +265,7 @@ fn Expansion.repeat(edit self, branch_id: Size, repeat: Frozen<Repeat>, first: S
   claim @work_left() <= (old self).work_left()
 
   count = repeat.count.pick(first.spot.own)
-  in_a_copy = @largest_in_repeats.get_or_insert_by(
-    branch_id,
-    () => sizes.largest_in_a_copy(repeat, @largest_shapes),
-  )
+  in_a_copy = @in_repeats.get_or_insert_by(branch_id, () => @prospects.of_branches(repeat.branches))
   var site = first
   while site.copy_number < count {
     invariant @has(site) and site.is_in(repeat) and site.spot.own == first.spot.own
@@ -285,9 +278,9 @@ fn Expansion.repeat(edit self, branch_id: Size, repeat: Frozen<Repeat>, first: S
       return @cut_short(branch_id)
     }
 
-    size = in_a_copy * sizes.growth(repeat, count - site.copy_number)
-    if not @could_be_seen(branch_id, size, site.frame()) {
-      if site.copy_number == 0 { return @pass_over(branch_id, in_a_copy) }
+    size = in_a_copy.size * sizes.growth(repeat, count - site.copy_number)
+    if not @could_be_seen(Prospect { ..in_a_copy, size }, site.frame()) {
+      if site.copy_number == 0 { return @pass_over(branch_id, in_a_copy.size) }
       @tallies[branch_id].shrank_away += 1
       return
     }
@@ -333,19 +326,19 @@ fn Expansion.enqueue(edit self, branch_id: Size, site: Site) {
   proved require identical(site.way.sketch, @sketch), site.way.start == @start, site.is_at_top()
   proved require site.is_drawable()
 
-  size = @largest_shapes[site.motif]
-  if not @could_be_seen(branch_id, size, site.frame()) { return @pass_over(branch_id, size) }
+  prospect = @prospects.of_copy(site.motif)
+  if not @could_be_seen(prospect, site.frame()) { return @pass_over(branch_id, prospect.size) }
   if site.depth > @limits.depth {
     @report(:depth, site.node, deeper: site.motif)
     return @cut_off(branch_id)
   }
 
-  @add_job(Job { branch_id, site }, site.magnified(size))
+  @add_job(Job { branch_id, site }, site.magnified(prospect.size))
 }
 
-// `size` is the largest shape in a motif copy or in the rest of a repeat, before any motif grows.
-fn Expansion.could_be_seen(self, branch_id: Size, size: F64, frame: Frame) -> Bool {
-  @limits.is_visible(size, frame) or (@leads_to_growth[branch_id] and not frame.is_flat)
+// The prospect is that of a motif copy, or of the rest of a repeat.
+fn Expansion.could_be_seen(self, prospect: Prospect, frame: Frame) -> Bool {
+  @limits.is_visible(prospect.size, frame) or (prospect.has_growth and not frame.is_flat)
 }
 
 // The job gets a node of its own, which keeps its place in the source order.

@@ -1,4 +1,4 @@
-// Which branches can't be judged by how small they start, because of a motif that surely grows.
+// Finds the loops of a motif that surely grows, which can't be judged by how small it starts.
 //
 // That's a motif that can draw a shape, and contains itself by a way that passes through no choice
 // or repeat, and enlarges it however the ranges on that way turn out.
@@ -13,49 +13,13 @@ data Link { motif: MotifId, gain: F64 }
 // Each link gives up this much gain, so that rounding can't make 0.1 × 0.1 × 100 come to over 1.
 const margin = 1e-12
 
-// What each motif and branch could lead to, without scaling it to 0. Its nodes are the branches by
-// their ids, and then the motifs.
-type Leads { first_motif: Size, next: List<List<Int>>, is_shape: List<Bool> }
-
-// Returns, for each branch, whether it is or could lead to a copy of a motif that surely grows.
-pub fn growing_branches(sketch: Sketch) -> List<Bool> {
-  first_motif = sketch.branch_count
-  count = first_motif + sketch.motifs.size
-  var leads = Leads {
-    first_motif,
-    next: List.filled(count, []),
-    is_shape: List.filled(count, false),
-  }
-
-  for id, motif in sketch.motifs { leads.add(first_motif + id, motif.branches) }
-  holds = Graph.of_lists(leads.next)
-  can_draw = holds.ancestors(leads.is_shape)
-
-  all_links = List.filled_by(sketch.motifs.size, id => {
-    if can_draw[first_motif + id] { links(sketch.motifs[id].branches, 0.0) } else { [] }
-  })
-
-  holds.ancestors(List.filled(first_motif, false) + enlarge_themselves(all_links))[..first_motif]
-}
-
-fn Leads.add(edit self, holder: Size, branches: [Branch]) {
-  for branch in branches {
-    if always_flatten(branch.adjustments) { continue }
-    @next[holder].push(branch.id)
-    match branch.content {
-      :shape(shape) => @is_shape[branch.id] = shape.size() > 0.0
-      :motif(motif) => @next[branch.id].push(@first_motif + motif)
-      :group(inner) => @add(branch.id, inner)
-      :choice(choice) => for at, odds in choice.odds {
-        if odds.weight > 0.0 { @add(branch.id, choice.branches[at..at + 1]) }
-      }
-      :repeat(repeat) => if repeat.count.high > 0 { @add(branch.id, repeat.branches) }
-    }
-  }
+// Returns, for each motif, whether it has such a way back to itself.
+pub fn enlarging_motifs(sketch: Sketch) -> List<Bool> {
+  enlarge_themselves(sketch.motifs.map(motif => links(motif.branches, 0.0)))
 }
 
 // Whether the adjustments always scale by 0, in one direction or both.
-fn always_flatten(adjustments: [Adjustment]) -> Bool {
+pub fn always_flatten(adjustments: [Adjustment]) -> Bool {
   adjustments.any(adjustment => smaller_factor(adjustment, Amount.largest_magnitude) == 0.0)
 }
 

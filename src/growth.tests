@@ -1,9 +1,10 @@
 import ./expand { expand }
 import ./limits { Limits }
 import ./parse { parse }
+import ./sizes { Prospects }
 
 // Whether a copy of `a` is followed, however small it starts.
-fn is_followed(motifs: Str) -> Bool { growing_branches(parse("a; {motifs}"))[0] }
+fn is_followed(motifs: Str) -> Bool { Prospects(parse("a; {motifs}")).of_copy(1).has_growth }
 
 fn grows_by(way: Str) -> Bool { is_followed("motif a \{ circle; {way} }") }
 

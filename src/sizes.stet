@@ -2,46 +2,115 @@
 //
 // A motif's scale doesn't tell: one student draws in units of 1, and another in hundreds.
 import graph { Graph }
+import ./growth { always_flatten, enlarging_motifs }
 import ./sketch { Adjustment, Branch, MotifId, Repeat, Sketch }
 
-// What a motif holds directly: its largest shape, and each motif with the most that it's enlarged.
-data Contents { largest_shape: F64 = 0.0, motifs: List<(MotifId, F64)> = [] }
+// What some branches could come to, at any depth.
+pub data Prospect {
+  size: F64 = 0.0,           // of the largest shape, in their own units, or 0 if they have none
+  can_draw: Bool = false,    // whether they have a shape that isn't always scaled to 0
+  has_growth: Bool = false,  // whether they could lead to a motif that surely grows
+}
 
-// Returns, for each motif, the size in its own units of the largest shape that it can draw at any
-// depth. That's 0 if it has no shapes.
-//
-// A loop of motifs that enlarges would make the size infinite. Leaving out just the paths that meet
-// a motif twice takes exponential time, so among motifs that contain each other, this follows every
-// path that's no longer than one through all of them. That misses no path without a loop.
-pub fn largest_shapes(sketch: Sketch) -> List<F64> {
-  all_contents = sketch.motifs.map(motif => {
-    var contents = Contents {}
-    contents.add(motif.branches, 1.0)
-    contents
+// The most that something is enlarged, and whether it's always scaled to 0.
+data Zoom { factor: F64 = 1.0, is_flat: Bool = false }
+
+// A branch that draws a motif.
+data Call { motif: MotifId, zoom: Zoom }
+
+// What some branches hold directly.
+data Contents { shapes: Prospect = Prospect {}, calls: List<Call> = [] }
+
+pub type Prospects { bodies: List<Prospect> }
+
+pub fn Prospects.new(sketch: Sketch) -> Prospects {
+  bodies = sketch.motifs.map(motif => Contents.of(motif.branches))
+  enlarges = enlarging_motifs(sketch)
+  holds = Graph.of(bodies, (edges, body) => edges.add_all(body.calls.map(call => call.motif)))
+
+  // Each cluster is a set of motifs that can draw each other, and comes after all that it draws.
+  var prospects = Prospects { bodies: List.filled(bodies.size, Prospect {}) }
+  for cluster in holds.strongly_connected_components().to_lists() {
+    prospects.settle(cluster, bodies, enlarges)
+  }
+
+  prospects
+}
+
+pub fn Prospects.of_copy(self, motif: MotifId) -> Prospect { @bodies[motif] }
+
+pub fn Prospects.of_branches(self, branches: [Branch]) -> Prospect {
+  @of_contents(Contents.of(branches))
+}
+
+fn Prospects.of_contents(self, contents: Contents) -> Prospect {
+  var found = contents.shapes
+  for call in contents.calls { found = found.either(@of_copy(call.motif).zoomed(call.zoom)) }
+  found
+}
+
+// Works out the prospects of a cluster's motifs, which are empty until then.
+fn Prospects.settle(edit self, cluster: [Int], bodies: [Contents], enlarges: [Bool]) {
+  places = Map.of_pairs(List.filled_by(cluster.size, at => (cluster[at], at)))
+  direct = cluster.map(motif => @of_contents(bodies[motif]))
+  links = cluster.map(motif => bodies[motif].calls.filter_map(call => {
+    if call.motif == motif { none } else { (try places.get(call.motif), call.zoom) }
+  }))
+
+  leads = Graph.of(links, (edges, its_links) => {
+    for (other, zoom) in its_links {
+      if not zoom.is_flat { edges.add(other) }
+    }
   })
 
-  holds =
-    Graph.of(all_contents, (edges, contents) => edges.add_all(contents.motifs.map(each => each.0)))
+  can_draw = leads.ancestors(direct.map(each => each.can_draw))
+  has_growth = leads.ancestors(
+    List.filled_by(
+      cluster.size,
+      at => direct[at].has_growth or (enlarges[cluster[at]] and can_draw[at]),
+    )
+  )
 
-  // Each family is a set of motifs that contain each other, and comes after all that it contains.
-  var sizes = List.filled(all_contents.size, 0.0)
-  for family in holds.strongly_connected_components().to_lists() {
-    for _ in 0..family.size {
-      one_deeper = family.map(motif => all_contents[motif].largest(sizes, except: motif))
-      if one_deeper == family.map(motif => sizes[motif]) { break }
-      for at, motif in family { sizes[motif] = one_deeper[at] }
-    }
+  for at, size in spread(direct.map(each => each.size), links) {
+    @bodies[cluster[at]] = Prospect { size, can_draw: can_draw[at], has_growth: has_growth[at] }
+  }
+}
+
+// Passes the sizes of a cluster's motifs along the links between them.
+//
+// A loop of motifs that enlarges would make the size infinite. Leaving out just the paths that meet
+// a motif twice takes exponential time, so this follows every path that's no longer than one
+// through all of them. That misses no path without a loop.
+fn spread(direct: [F64], links: [List<(Int, Zoom)>]) -> List<F64> {
+  var sizes = copy direct
+  for _ in 1..direct.size {
+    one_deeper = List.filled_by(direct.size, at => {
+      var size = direct[at]
+      for (other, zoom) in links[at] { size = size.max_ignoring_nan(zoom.factor * sizes[other]) }
+      size
+    })
+
+    if one_deeper == sizes { break }
+    sizes = one_deeper
   }
 
   sizes
 }
 
-// Returns the size of the largest shape in one copy of a repeat, in that copy's units. `sizes` are
-// those of the motifs.
-pub fn largest_in_a_copy(repeat: Repeat, sizes: [F64]) -> F64 {
-  var contents = Contents {}
-  contents.add(repeat.branches, 1.0)
-  contents.largest(sizes)
+fn Prospect.either(self, other: Prospect) -> Prospect {
+  Prospect {
+    size: @size.max_ignoring_nan(other.size),
+    can_draw: @can_draw or other.can_draw,
+    has_growth: @has_growth or other.has_growth,
+  }
+}
+
+fn Prospect.zoomed(self, zoom: Zoom) -> Prospect {
+  Prospect {
+    size: zoom.factor * @size,
+    can_draw: @can_draw and not zoom.is_flat,
+    has_growth: @has_growth and not zoom.is_flat,
+  }
 }
 
 // The most that any of `count` copies is larger than the first.
@@ -49,28 +118,34 @@ pub fn growth(repeat: Repeat, count: Int) -> F64 {
   most_enlarged(repeat.step).powi(count - 1).max_ignoring_nan(1.0)
 }
 
-// The largest shape, given the `sizes` of the motifs.
-fn Contents.largest(self, sizes: [F64], except: MotifId? = none) -> F64 {
-  var size = @largest_shape
-  for (motif, factor) in @motifs {
-    if motif != except { size = size.max_ignoring_nan(factor * sizes[motif]) }
-  }
-
-  size
+fn Contents.of(branches: [Branch]) -> Contents {
+  var contents = Contents {}
+  contents.add(branches, Zoom {})
+  contents
 }
 
-fn Contents.add(edit self, branches: [Branch], around: F64) {
+fn Contents.add(edit self, branches: [Branch], around: Zoom) {
   for branch in branches {
-    factor = around * most_enlarged(branch.adjustments)
+    zoom = Zoom {
+      factor: around.factor * most_enlarged(branch.adjustments),
+      is_flat: around.is_flat or always_flatten(branch.adjustments),
+    }
+
     match branch.content {
-      :shape(shape) => @largest_shape = @largest_shape.max_ignoring_nan(factor * shape.size())
-      :motif(motif) => @motifs.push((motif, factor))
-      :group(inner) => @add(inner, factor)
+      :shape(shape) => {
+        own = Prospect { size: shape.size(), can_draw: shape.size() > 0.0 }
+        @shapes = @shapes.either(own.zoomed(zoom))
+      }
+      :motif(motif) => @calls.push(Call { motif, zoom })
+      :group(inner) => @add(inner, zoom)
       :choice(choice) => for at, odds in choice.odds {
-        if odds.weight > 0.0 { @add(choice.branches[at..at + 1], factor) }
+        if odds.weight > 0.0 { @add(choice.branches[at..at + 1], zoom) }
       }
       :repeat(repeat) => if repeat.count.high > 0 {
-        @add(repeat.branches, factor * growth(repeat, repeat.count.high))
+        @add(repeat.branches, Zoom {
+          ..zoom,
+          factor: zoom.factor * growth(repeat, repeat.count.high),
+        })
       }
     }
   }
