@@ -47,6 +47,7 @@ pub data Drawing {
 // What became of a branch. Each time that expansion comes to it is counted under one of these.
 pub data Tally {
   drawn: Int = 0,
+  ended: Int = 0,
   shrank_away: Int = 0,  // a repeat whose last copies were too small
   too_small: Int = 0,
   shapeless: Int = 0,
@@ -76,7 +77,7 @@ type Expansion {
   start: Dice,
   limits: Limits,
   prospects: Prospects,
-  in_repeats: Map<Size, Prospect> = Map(),  // for one copy, by branch, for those met so far
+  in_repeats: Map<(Size, Size?), Prospect> = Map(),  // for one copy, by branch and generations left
   tallies: List<Tally>,
   steps_left: Int,
   steps_in_turn: Int = 0,  // since something was last taken from `waiting`
@@ -196,7 +197,7 @@ fn Expansion.run(edit self, sketch: Sketch) {
     @steps_in_turn = 0
     job = next.job.value
     if job.rest is some(repeat) {
-      @repeat(job.branch_id, repeat, job.site)
+      @repeat(sketch, job.branch_id, repeat, job.site)
     } else {
       @tallies[job.branch_id].drawn += 1
       @open(sketch, job.site)
@@ -222,27 +223,36 @@ fn Expansion.open(edit self, sketch: Sketch, site: Site) {
   claim @work_left() <= (old self).work_left()
 
   @copies.push(Instance { motif: site.motif, depth: site.depth, node: site.node })
-  @place_all(sketch.motifs[site.motif].branches, site)
+  @place_all(sketch, sketch.motifs[site.motif].branches, site)
 }
 
-fn Expansion.place_all(edit self, branches: [Branch], site: Site) {
-  proved require @has(site), every branch in branches { site.leads_to(branch) }
+fn Expansion.place_all(edit self, sketch: Sketch, branches: [Branch], site: Site) {
+  proved require identical(sketch, @sketch),
+    @has(site),
+    every branch in branches { site.leads_to(branch) }
 
   // No steps are spent inside what's too large or too far away to draw.
   proved require site.is_drawable()
 
   claim @work_left() <= (old self).work_left()
 
-  for branch in branches { @place(branch, site) }
+  for branch in branches { @place(sketch, branch, site) }
 }
 
-fn Expansion.place(edit self, branch: Branch, around: Site) {
-  proved require @has(around), around.leads_to(branch)
+fn Expansion.place(edit self, sketch: Sketch, branch: Branch, around: Site) {
+  proved require identical(sketch, @sketch), @has(around), around.leads_to(branch)
 
   claim @work_left() <= (old self).work_left()
 
   if not @take_step(around.node) { return @cut_off(branch.id) }
-  site = around.enter(branch)
+  site = around.enter(sketch, branch)
+
+  // No copy is made, so it can't reach a limit.
+  if branch.content is :motif(_) and site.term.has_ended() {
+    @tallies[branch.id].ended += 1
+    return
+  }
+
   if not site.is_drawable() {
     @report(:range, around.node)
     return @cut_off(branch.id)
@@ -252,20 +262,30 @@ fn Expansion.place(edit self, branch: Branch, around: Site) {
   match branch.content {
     :shape(shape) => @draw(branch.id, shape, site)
     :motif(_) => @enqueue(branch.id, site)
-    :group(branches) => @place_all(branches, site)
-    :repeat(repeat) => @repeat(branch.id, repeat, site)
-    :choice(choice) => @place(choice.branches[chance.choose(choice.odds, site.spot.dice)], site)
+    :group(branches) => @place_all(sketch, branches, site)
+    :repeat(repeat) => @repeat(sketch, branch.id, repeat, site)
+    :choice(choice) =>
+      @place(sketch, choice.branches[chance.choose(choice.odds, site.spot.dice)], site)
   }
 }
 
 // A repeat can be long enough to use up every step, so it doesn't go on past the end of a turn.
-fn Expansion.repeat(edit self, branch_id: Size, repeat: Frozen<Repeat>, first: Site) {
-  proved require @has(first), first.is_in(repeat)
+fn Expansion.repeat(
+  edit self,
+  sketch: Sketch,
+  branch_id: Size,
+  repeat: Frozen<Repeat>,
+  first: Site,
+) {
+  proved require identical(sketch, @sketch), @has(first), first.is_in(repeat)
 
   claim @work_left() <= (old self).work_left()
 
   count = repeat.count.pick(first.spot.own)
-  in_a_copy = @in_repeats.get_or_insert_by(branch_id, () => @prospects.of_branches(repeat.branches))
+  in_a_copy = @in_repeats.get_or_insert_by(
+    (branch_id, first.term.left),
+    () => @prospects.of_branches(repeat.branches, first.motif, first.term),
+  )
   var site = first
   while site.copy_number < count {
     invariant @has(site) and site.is_in(repeat) and site.spot.own == first.spot.own
@@ -290,7 +310,7 @@ fn Expansion.repeat(edit self, branch_id: Size, repeat: Frozen<Repeat>, first: S
     }
 
     if not @take_step(site.node) { return @cut_short(branch_id) }
-    @place_all(repeat.branches, site)
+    @place_all(sketch, repeat.branches, site)
     site = site.next_copy(repeat)
   }
 
@@ -326,7 +346,7 @@ fn Expansion.enqueue(edit self, branch_id: Size, site: Site) {
   proved require identical(site.way.sketch, @sketch), site.way.start == @start, site.is_at_top()
   proved require site.is_drawable()
 
-  prospect = @prospects.of_copy(site.motif)
+  prospect = @prospects.of_copy(site.motif, site.term)
   if not @could_be_seen(prospect, site.frame()) { return @pass_over(branch_id, prospect.size) }
   if site.depth > @limits.depth {
     @report(:depth, site.node, deeper: site.motif)

@@ -268,3 +268,61 @@ test "copies of one size are expanded level by level, however they're turned" {
   text = `a scale 9; motif a { circle; a turn 1; a turn 2 }`
   expect expand(parse(text), 1, Limits(shapes: 1023)).marks.all(mark => mark.depth <= 10)
 }
+
+test "a count allows that many copies, and its end reaches no limit" {
+  count = each(0, 1, 2, 1000)
+  text = "a generations {count}; motif a \{ circle; a move 1 0 }"
+  expect xs(text) == List.filled_by(count, at => F64(at)) and limits_reached(text) == []
+  expect limits_reached(`a generations 1; motif a { circle; a scale 1e9 scale 1e9 }`) == []
+}
+
+test "a count governs a whole family, and no other" {
+  expect xs(`a generations 3; motif a { circle; b move 1 0 }; motif b { circle; a move 1 0 }`)
+    == [0.0, 1.0, 2.0]
+  expect xs(`a generations 1; motif a { b }; motif b { circle; b move 1 0 }`, Limits(depth: 4))
+    == [0.0, 1.0, 2.0]
+  expect xs(`a generations 1; motif a { circle; b }; motif b { circle; repeat 0 { a } }`).size == 1
+}
+
+test "of several counts, the first to run out ends a copy" {
+  (outer, inner) = (each(1..5), each(0..5))
+  expect xs("a generations {outer}; motif a \{ circle; a generations {inner} }").size
+    == min(outer, 1 + inner)
+}
+
+test "each copy of a branch takes its own count from a range" {
+  motif = `motif a { circle; a }`
+  all = xs("repeat 99 move 1 0 \{ a generations 1..3 }; {motif}")
+  expect Set.of(all.map(x => all.count(other => other == x))) == Set.of([1, 2, 3])
+  expect xs("repeat 99 alike \{ a generations 1..3 }; {motif}").size % 99 == 0
+}
+
+test "a counted motif is followed just when it could be seen within its count" {
+  way = each(
+    "a scale 2",
+    `choose { a scale 2 }`,
+    `repeat 1 { a scale 2 }`,
+    "a scale 2 generations 9",
+  )
+  motif = "motif a \{ circle; {way} }"
+  expect xs("a scale 1/64 generations 6; {motif}").size == 1
+  expect expand(parse("a scale 1/64 generations 5; {motif}"), 1, Limits()).tallies[0]
+    == Tally { too_small: 1 }
+}
+
+test "a shrinking motif or repeat that holds a counted spiral ends by itself" {
+  page = each("vine", `repeat 1e9 scale 1/2 { curl generations 3 }`)
+  text = """
+    {page}
+    motif vine \{ curl generations 3; vine scale 1/2 }
+    motif curl \{ circle; curl scale 2 }
+    """
+  expect xs(text).size == 3 + 3 + 2 + 1 and limits_reached(text) == []
+}
+
+test "a counted motif is followed to one that surely grows, if that's within its count" {
+  motifs = `motif a { b }; motif b { a; spiral }; motif spiral { circle; spiral scale 2 }`
+  expect limits_reached("a scale 1e-9 generations 2; {motifs}") == [(:range, "spiral")]
+  expect expand(parse("a scale 1e-9 generations 1; {motifs}"), 1, Limits()).tallies[0]
+    == Tally { shapeless: 1 }
+}

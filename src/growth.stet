@@ -1,7 +1,7 @@
 // Finds the loops of a motif that surely grows, which can't be judged by how small it starts.
 //
-// That's a motif that can draw a shape, and contains itself by a way that passes through no choice
-// or repeat, and enlarges it however the ranges on that way turn out.
+// That's a motif that can draw a shape, and contains itself by a way that passes through no choice,
+// repeat or count, and enlarges it however the ranges on that way turn out.
 import graph { Graph }
 import ./chance { Amount }
 import ./sketch { Adjustment, Branch, MotifId, Sketch }
@@ -32,7 +32,9 @@ fn links(branches: [Branch], around: F64) -> List<Link> {
     }
 
     match branch.content {
-      :motif(motif) => found.push(Link { motif, gain: gain - margin })
+      :motif(motif) => if branch.ends.count is none {
+        found.push(Link { motif, gain: gain - margin })
+      }
       :group(inner) => found.append(links(inner, gain))
       :shape(_) | :choice(_) | :repeat(_) => {}
     }

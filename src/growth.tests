@@ -2,9 +2,12 @@ import ./expand { expand }
 import ./limits { Limits }
 import ./parse { parse }
 import ./sizes { Prospects }
+import ./term { Term }
 
 // Whether a copy of `a` is followed, however small it starts.
-fn is_followed(motifs: Str) -> Bool { Prospects(parse("a; {motifs}")).of_copy(1).has_growth }
+fn is_followed(motifs: Str) -> Bool {
+  Prospects(parse("a; {motifs}")).of_copy(1, Term {}).has_growth
+}
 
 fn grows_by(way: Str) -> Bool { is_followed("motif a \{ circle; {way} }") }
 
@@ -17,6 +20,11 @@ test "a way counts by its least, whatever the signs" {
 test "a way can pass through braces, but through no choice or repeat" {
   expect grows_by(`{ a scale 1/2 } scale 3`)
   expect not grows_by(each(`choose { a scale 2 }`, `repeat 1 { a scale 2 }`))
+}
+
+test "a way can't pass through a count" {
+  expect not grows_by("a scale 2 generations 1000")
+  expect grows_by("a scale 2 generations 9; a scale 2")
 }
 
 test "the slightest growth counts, and rounding doesn't" {

@@ -331,3 +331,75 @@ test "whatever fails, the drawing is the earlier one or the new one" with scenar
 test "two runs at once act as if one ran after the other" with scenarios {
   with_sketch("circle", () => check_concurrent("in -o out.svg", "in -o out.svg"))
 }
+
+test "a fern's side shoots end by their own count or the fern's" with scenarios {
+  text = """
+    fern generations 4 scale 100
+    motif fern \{
+      stem: line 0,0 0,1
+      side: fern generations 2 move 0 1 turn 60 scale 0.5
+      tip: fern move 0 1 scale 0.8
+    }
+    """
+
+  with_sketch(text, () => {
+    expect run_command("in -o out.svg") == CommandResult {
+      stdout: """
+        Seed 1: 11 shapes on a canvas of 800 by 800
+
+        the page: 0 shapes of its own, 11 in all
+          fern  1 drawn
+
+        motif fern: 11 copies down to depth 4, 11 shapes of its own, 11 in all
+          stem: line  11 drawn
+          side: fern  5 drawn, 6 ended
+          tip: fern   5 drawn, 6 ended
+
+        """,
+    }
+  })
+}
+
+test "a counted spiral can start too small to see, and a vine of them ends by itself"
+    with scenarios {
+  text = """
+    spiral scale 0.4 generations 120
+    maybe scale 0.1 generations 6
+    vine scale 3
+    motif spiral \{ circle; spiral move 1 0 turn 30 scale 1.05 }
+    motif maybe \{ circle; choose \{ maybe move 1 0 scale 2 } }
+    motif vine \{ curl generations 3; vine move 1 0 scale 1/2 }
+    motif curl \{ circle; curl move 1 0 scale 2 }
+    """
+
+  with_sketch(text, () => {
+    expect run_command("in -o out.svg --max-depth 120") == CommandResult {
+      stdout: """
+        Seed 1: 130 shapes on a canvas of 800 by 800
+
+        the page: 0 shapes of its own, 130 in all
+          spiral  1 drawn
+          maybe   1 drawn
+          vine    1 drawn
+
+        motif spiral: 120 copies down to depth 120, 115 shapes of its own, 115 in all
+          circle  115 drawn, 5 too small
+          spiral  119 drawn, 1 ended
+
+        motif maybe: 6 copies down to depth 6, 3 shapes of its own, 3 in all
+          circle   3 drawn, 3 too small
+          choose   6 drawn
+            maybe  5 drawn, 1 ended
+
+        motif vine: 5 copies down to depth 5, 0 shapes of its own, 12 in all
+          curl  5 drawn
+          vine  4 drawn, 1 too small
+
+        motif curl: 15 copies down to depth 8, 12 shapes of its own, 12 in all
+          circle  12 drawn, 3 too small
+          curl    10 drawn, 5 ended
+
+        """,
+    }
+  })
+}

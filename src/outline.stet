@@ -79,6 +79,7 @@ fn outcomes(tally: Tally) -> Text {
   if tally == Tally {} { return "not reached" }
   counts = [
     (tally.drawn, "drawn"),
+    (tally.ended, "ended"),
     (tally.shrank_away, "drawn until too small"),
     (tally.too_small, "too small"),
     (tally.shapeless, "with no shapes"),

@@ -1,15 +1,15 @@
 // Reads the notation that README.md describes.
-part parse_shapes, parse_adjustments
+part parse_shapes, parse_adjustments, parse_ends
 
 import colors { Color }
 import ./chance { Amount, Count, Odds, Tag, Tagger }
 import ./geometry { Point }
 import ./ink { Ink }
 import ./sketch {
-  Adjustment, Branch, Canvas, Choice, Content, Form, Motif, MotifId, Pixels, Repeat, Shape, Sketch,
-  page,
+  Adjustment, Branch, Canvas, Choice, Content, Ends, Form, Motif, MotifId, Pixels, Repeat, Shape,
+  Sketch, find_families, page,
 }
-import ./tokens { Tokens }
+import ./tokens { Mistake, Tokens }
 
 const reserved_words: List<Text> = """
   canvas background motif page repeat alike choose nothing
@@ -63,7 +63,8 @@ fn Parser.sketch(edit self) -> Sketch {
   }
 
   @definitions["page"] = branches
-  Sketch { canvas, motifs: @motifs(), branch_count: @branch_count }
+  motifs = @motifs()
+  Sketch { canvas, motifs, families: find_families(motifs), branch_count: @branch_count }
 }
 
 fn Parser.motifs(self) -> List<Motif> {
@@ -155,16 +156,26 @@ fn Parser.branch(edit self) -> Branch {
   word = @tokens.peek()
   tag = if name is some(text) { Tag(text) } else { @scope.unnamed.next(word) }
   var content = if name is none { @content() } else { @content_in_own_scope() }
-  var adjustments = List<Adjustment>(), tagger = Tagger()
+  var adjustments = List<Adjustment>(), ends = Ends {}, tagger = Tagger()
   while not @tokens.is_at_line_end() {
     if @tokens.peek() == "pen" {
       @pen(edit content)
+    } else if @is_at_end() {
+      @end(content, edit ends)
     } else {
       adjustments.push(@adjustment(edit tagger))
     }
   }
 
-  Branch { id, name, word: if word == `{` { "group" } else { word }, tag, content, adjustments }
+  Branch {
+    id,
+    name,
+    word: if word == `{` { "group" } else { word },
+    tag,
+    content,
+    adjustments,
+    ends,
+  }
 }
 
 fn Parser.branch_name(edit self) -> Text? {
@@ -201,6 +212,7 @@ fn Parser.repeat(edit self) -> Repeat {
   (low, high) = @tokens.whole_range("how many copies to draw")
   var is_alike = false, step = List<Adjustment>(), tagger = Tagger()
   while @tokens.peek() != `{` and not @tokens.is_at_line_end() {
+    if @is_at_end() { fail @misplaced_end() }
     if @tokens.eat("alike") { is_alike = true } else { step.push(@adjustment(edit tagger)) }
   }
 

@@ -119,3 +119,37 @@ test "a doubled dot or sign in a range is a mistake, and not other numbers" {
   if range[at] is not '.' | '-' | '+' { return }
   expect mistake_in("circle turn {range[..at + 1]}{range[at..]}").starts_with("1:13: ")
 }
+
+test "a count can be anywhere among the adjustments of a branch that draws a motif" {
+  branch = parse(`a turn 5 generations 0..1000 flip; motif a {}`).motifs[page].branches[0]
+  expect branch.ends.count == Count { low: 0, high: 1000 }
+  expect branch.adjustments is [:turn(_), :flip]
+}
+
+test "a mistake in a count is pointed out" {
+  expect mistake_in("a generations {each("1001", "0..1001")}")
+    == "1:15: a count can't be over 1,000 generations"
+  expect mistake_in("a generations 2.5")
+    == "1:15: expected a whole number, 0 or more, but found `2.5`"
+  expect mistake_in("a generations -1")
+    == "1:15: expected a whole number, 0 or more, but found `-1`"
+  expect mistake_in("a generations")
+    == "1:14: expected how many generations to draw, but found the end of the file"
+  expect mistake_in("a generations 2 flip generations 2")
+    == "1:22: this branch already has `generations`"
+}
+
+test "only a branch that draws a motif can say where it ends" {
+  before = each("circle", "nothing", `{ a }`, "repeat 2", `repeat 2 { a }`, `choose { a }`)
+  word = "generations"
+  expect mistake_in("{before} {word} 2")
+    == "1:{before.size + 2}: only a branch that draws a motif can have `{word}`"
+}
+
+test "motifs that contain each other as written are a family" {
+  way = each("a", `repeat 0 { a }`, `choose { 0 a; circle }`, "a scale 0")
+  expect parse("a; motif a \{ b }; motif b \{ c; {way} }; motif c \{ c }").families
+      is [top, a, b, c]
+    and a == b
+    and Set.of([top, a, c]).size == 3
+}

@@ -4,10 +4,12 @@ import ./chance { Dice }
 import ./geometry { Frame }
 import ./placement { Placement }
 import ./sketch { Branch, MotifId, Repeat, Shape, Sketch, page }
+import ./term { Term }
 import ./ways { Leg, Spot, Way }
 
 pub type Site {
   pub readonly motif: MotifId,  // the innermost
+  pub readonly term: Term,      // of the innermost motif copy
   pub readonly depth: Size,
   pub readonly spot: Spot,
   pub readonly copy_number: Size,  // if it's inside a repeat's braces
@@ -24,6 +26,7 @@ pub fn Site.of_page(sketch: Sketch, dice: Dice) -> Site {
   spot = Spot { placement: Placement {}, own: dice, scope: dice, dice }
   Site {
     motif: page,
+    term: Term {},
     depth: 0,
     spot,
     copy_number: 0,
@@ -49,8 +52,8 @@ pub spec fn Site.is_in(self, repeat: Frozen<Repeat>) -> Bool {
 }
 
 // The site inside a branch, or if it's a repeat, inside its first copy.
-pub fn Site.enter(self, branch: Branch) -> Site {
-  proved require @leads_to(branch)
+pub fn Site.enter(self, sketch: Sketch, branch: Branch) -> Site {
+  proved require identical(sketch, @way.sketch), @leads_to(branch)
 
   own = @spot.dice.for_tag(branch.tag)
   placement = @spot.placement.adjusted(branch.adjustments, own)
@@ -58,7 +61,9 @@ pub fn Site.enter(self, branch: Branch) -> Site {
     proof_only(Way { ..@way, legs: @way.legs + [Leg { branch, copy_number: 0 }] })
   if branch.content is :motif(motif) {
     spot = Spot { placement, own, scope: own, dice: own }
-    return Site { ..self, motif, depth: @depth + 1, spot, copy_number: 0, way }
+    var term = @term.passed_on(sketch.families[motif] == sketch.families[@motif])
+    if branch.ends.count is some(count) { term = term.counted(count.pick(own)) }
+    return Site { ..self, motif, term, depth: @depth + 1, spot, copy_number: 0, way }
   }
 
   // Branches in braces with no name stay in the scope around them, as they do for the parser.

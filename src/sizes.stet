@@ -3,7 +3,8 @@
 // A motif's scale doesn't tell: one student draws in units of 1, and another in hundreds.
 import graph { Graph }
 import ./growth { always_flatten, enlarging_motifs }
-import ./sketch { Adjustment, Branch, MotifId, Repeat, Sketch }
+import ./sketch { Adjustment, Branch, Ends, MotifId, Repeat, Sketch, mentioned }
+import ./term { Term }
 
 // What some branches could come to, at any depth.
 pub data Prospect {
@@ -16,45 +17,95 @@ pub data Prospect {
 data Zoom { factor: F64 = 1.0, is_flat: Bool = false }
 
 // A branch that draws a motif.
-data Call { motif: MotifId, zoom: Zoom }
+data Call { motif: MotifId, ends: Ends, zoom: Zoom }
 
 // What some branches hold directly.
 data Contents { shapes: Prospect = Prospect {}, calls: List<Call> = [] }
 
-pub type Prospects { bodies: List<Prospect> }
+// A long count can shrink a size past the smallest float, and that mustn't pass for no shapes.
+const least_size = 1e-100
+
+pub type Prospects {
+  families: List<Int>,
+  bodies: List<List<Prospect>>,  // for each motif, with no count and then by the generations left
+}
 
 pub fn Prospects.new(sketch: Sketch) -> Prospects {
   bodies = sketch.motifs.map(motif => Contents.of(motif.branches))
   enlarges = enlarging_motifs(sketch)
   holds = Graph.of(bodies, (edges, body) => edges.add_all(body.calls.map(call => call.motif)))
+  longest = longest_counts(sketch)
+  var prospects = Prospects {
+    families: sketch.families,
+    bodies: sketch.families.map(family => List.filled(1 + longest[family], Prospect {})),
+  }
 
   // Each cluster is a set of motifs that can draw each other, and comes after all that it draws.
-  var prospects = Prospects { bodies: List.filled(bodies.size, Prospect {}) }
+  // Unlike a family, it leaves out the branches that are switched off.
   for cluster in holds.strongly_connected_components().to_lists() {
+    for left in 1..=longest[sketch.families[cluster[0]]] {
+      for motif in cluster {
+        prospects.settle_counted(motif, bodies[motif], Term { left })
+      }
+    }
+
     prospects.settle(cluster, bodies, enlarges)
   }
 
   prospects
 }
 
-pub fn Prospects.of_copy(self, motif: MotifId) -> Prospect { @bodies[motif] }
+// For each family, the most generations that any count gives it.
+fn longest_counts(sketch: Sketch) -> List<Size> {
+  var longest = List<Size>.filled(sketch.motifs.size, 0)
+  for holder in sketch.motifs {
+    for (motif, ends) in mentioned(holder.branches) {
+      edit most = longest[sketch.families[motif]]
+      if ends.count is some(count) { most = max(most, count.high) }
+    }
+  }
 
-pub fn Prospects.of_branches(self, branches: [Branch]) -> Prospect {
-  @of_contents(Contents.of(branches))
+  longest
 }
 
-fn Prospects.of_contents(self, contents: Contents) -> Prospect {
+pub fn Prospects.of_copy(self, motif: MotifId, term: Term) -> Prospect {
+  if term.has_ended() { Prospect {} } else { @bodies[motif][term.left else 0] }
+}
+
+// The branches are in a copy of `holder` that has this term.
+pub fn Prospects.of_branches(self, branches: [Branch], holder: MotifId, term: Term) -> Prospect {
+  @of_contents(Contents.of(branches), holder, term)
+}
+
+fn Prospects.of_contents(self, contents: Contents, holder: MotifId, term: Term) -> Prospect {
   var found = contents.shapes
-  for call in contents.calls { found = found.either(@of_copy(call.motif).zoomed(call.zoom)) }
+  for call in contents.calls {
+    inherited = term.passed_on(@families[call.motif] == @families[holder])
+    found = found.either(@of_call(call, inherited).zoomed(call.zoom))
+  }
+
   found
 }
 
-// Works out the prospects of a cluster's motifs, which are empty until then.
+fn Prospects.of_call(self, call: Call, inherited: Term) -> Prospect {
+  count = call.ends.count else return @of_copy(call.motif, inherited)
+  @of_copy(call.motif, inherited.counted(count.high))
+}
+
+// Works out a motif's prospect from those of its family with fewer generations left.
+fn Prospects.settle_counted(edit self, motif: MotifId, body: Contents, term: Term) {
+  var found = @of_contents(body, motif, term)
+  if found.can_draw { found.size = max(found.size, least_size) }
+  @bodies[motif][term.left else 0] = found
+}
+
+// Works out the prospects of a cluster's motifs with no count, which are empty until then.
 fn Prospects.settle(edit self, cluster: [Int], bodies: [Contents], enlarges: [Bool]) {
   places = Map.of_pairs(List.filled_by(cluster.size, at => (cluster[at], at)))
-  direct = cluster.map(motif => @of_contents(bodies[motif]))
+  direct = cluster.map(motif => @of_contents(bodies[motif], motif, Term {}))
   links = cluster.map(motif => bodies[motif].calls.filter_map(call => {
-    if call.motif == motif { none } else { (try places.get(call.motif), call.zoom) }
+    if call.motif == motif or call.ends.count is not none { return none }
+    (try places.get(call.motif), call.zoom)
   }))
 
   leads = Graph.of(links, (edges, its_links) => {
@@ -72,7 +123,7 @@ fn Prospects.settle(edit self, cluster: [Int], bodies: [Contents], enlarges: [Bo
   )
 
   for at, size in spread(direct.map(each => each.size), links) {
-    @bodies[cluster[at]] = Prospect { size, can_draw: can_draw[at], has_growth: has_growth[at] }
+    @bodies[cluster[at]][0] = Prospect { size, can_draw: can_draw[at], has_growth: has_growth[at] }
   }
 }
 
@@ -136,7 +187,7 @@ fn Contents.add(edit self, branches: [Branch], around: Zoom) {
         own = Prospect { size: shape.size(), can_draw: shape.size() > 0.0 }
         @shapes = @shapes.either(own.zoomed(zoom))
       }
-      :motif(motif) => @calls.push(Call { motif, zoom })
+      :motif(motif) => @calls.push(Call { motif, ends: branch.ends, zoom })
       :group(inner) => @add(inner, zoom)
       :choice(choice) => for at, odds in choice.odds {
         if odds.weight > 0.0 { @add(choice.branches[at..at + 1], zoom) }

@@ -1,10 +1,16 @@
 // A sketch as it was written, before anything is expanded.
 import colors { Color }
+import graph { Graph }
 import ./chance { Amount, Count, Odds, Tag }
 import ./geometry { Frame, Point }
 import ./ink { Ink }
 
-pub data Sketch { canvas: Canvas, motifs: List<Motif>, branch_count: Size }
+pub data Sketch {
+  canvas: Canvas,
+  motifs: List<Motif>,
+  families: List<Int>,  // for each motif, a number that's below the number of motifs
+  branch_count: Size,
+}
 
 // A position in `Sketch.motifs`.
 pub type MotifId = Size
@@ -30,7 +36,11 @@ pub data Branch {
   tag: Tag,    // from its name if it has one
   content: Content,
   adjustments: List<Adjustment>,
+  ends: Ends = Ends {},  // only if it draws a motif
 }
+
+// Where a branch says that its motif's family ends.
+pub data Ends { count: Count? = none }
 
 pub type Content =
   | shape(Frozen<Shape>)  // It's shared by all the marks that are made from it.
@@ -96,6 +106,24 @@ pub fn Content.branches(self) -> [Branch] {
     :repeat(repeat) => repeat.branches
     :choice(choice) => choice.branches
   }
+}
+
+// Each motif that's written among the branches, even if it could never be drawn.
+pub fn mentioned(branches: [Branch]) -> List<(MotifId, Ends)> {
+  branches.flat_map(branch => {
+    if branch.content is :motif(motif) {
+      [(motif, branch.ends)]
+    } else {
+      mentioned(branch.content.branches())
+    }
+  })
+}
+
+// Motifs that contain each other as written get the same number.
+pub fn find_families(motifs: [Motif]) -> List<Int> {
+  holds =
+    Graph.of(motifs, (edges, motif) => edges.add_all(mentioned(motif.branches).map(each => each.0)))
+  holds.strongly_connected_components().labels.map(label => Int(label))
 }
 
 // How a motif is named in a message.
