@@ -199,7 +199,8 @@ fn Expansion.run(edit self, sketch: Sketch) {
     if job.rest is some(repeat) {
       @repeat(sketch, job.branch_id, repeat, job.site)
     } else {
-      @tallies[job.branch_id].drawn += 1
+      edit tally = @tallies[job.branch_id]
+      if job.site.term.has_ended() { tally.ended += 1 } else { tally.drawn += 1 }
       @open(sketch, job.site)
     }
   }
@@ -223,7 +224,10 @@ fn Expansion.open(edit self, sketch: Sketch, site: Site) {
   claim @work_left() <= (old self).work_left()
 
   @copies.push(Instance { motif: site.motif, depth: site.depth, node: site.node })
-  @place_all(sketch, sketch.motifs[site.motif].branches, site)
+  motif = sketch.motifs[site.motif]
+  if not site.term.has_ended() { return @place_all(sketch, motif.branches, site) }
+  ending = motif.ending else panic("no copy is made of a motif that ends with no ending")
+  @go_into(sketch, ending, site)
 }
 
 fn Expansion.place_all(edit self, sketch: Sketch, branches: [Branch], site: Site) {
@@ -244,11 +248,21 @@ fn Expansion.place(edit self, sketch: Sketch, branch: Branch, around: Site) {
 
   claim @work_left() <= (old self).work_left()
 
-  if not @take_step(around.node) { return @cut_off(branch.id) }
+  if @take_step(around.node) { @go_into(sketch, branch, around) } else { @cut_off(branch.id) }
+}
+
+fn Expansion.go_into(edit self, sketch: Sketch, branch: Branch, around: Site) {
+  proved require identical(sketch, @sketch), @has(around), around.leads_to(branch)
+
+  // If it queues a motif copy, that's paid for by the branch's step.
+  claim @work_left() <= (old self).work_left() + if branch.content is :motif(_) { 1 } else { 0 }
+
   site = around.enter(sketch, branch)
 
-  // No copy is made, so it can't reach a limit.
-  if branch.content is :motif(_) and site.term.has_ended() {
+  // With no ending, no copy is made, so it can't reach a limit.
+  if branch.content is :motif(motif)
+      and site.term.has_ended()
+      and sketch.motifs[motif].ending is none {
     @tallies[branch.id].ended += 1
     return
   }

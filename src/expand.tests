@@ -326,3 +326,45 @@ test "a counted motif is followed to one that surely grows, if that's within its
   expect expand(parse("a scale 1e-9 generations 1; {motifs}"), 1, Limits()).tallies[0]
     == Tally { shapeless: 1 }
 }
+
+test "a copy that ends draws its ending, with its own place, paint and order" {
+  motif = `motif a { circle; a move 1 0 opacity 0.5 blend red 0.5; circle move 9 0 }`
+  marks = expand(parse("a generations 2; {motif} ending \{ square }"), 1, Limits()).marks
+  expect marks.map(mark => mark.placement.frame.origin.x) == [0.0, 1.0, 2.0, 10.0, 9.0]
+  expect marks[2].shape.form != :circle and marks[2].depth == 3
+  expect marks[2].placement
+    == expand(parse("a generations 3; {motif}"), 1, Limits()).marks[2].placement
+}
+
+test "an ending isn't drawn where a copy is too small or too deep, or if nothing ends it" {
+  motif = `motif a { circle; a scale 0.5 } ending { square move 1 0 scale 999 }`
+  expect xs("a; {motif}") == [0.0, 0.0]
+  expect xs("a generations 2; {motif}", Limits(depth: 2)) == [0.0, 0.0]
+  expect xs("a generations 11; {motif}") == [0.0, 0.0]
+}
+
+test "a speck is followed to a large ending, by whichever count it might take" {
+  motif = `motif a { a scale 0.1 } ending { b }; motif b { circle scale 1e6 }`
+  expect xs("a generations 6; {motif}").size == 1
+  expect xs("repeat 99 \{ c }; motif c \{ a generations 6..9 }; {motif}").size > 9
+}
+
+test "an ending is followed to a motif that surely grows" {
+  text = `a scale 1e-9 generations 2; motif a { a } ending { b }; motif b { circle; b scale 2 }`
+  expect limits_reached(text) == [(:range, "b")]
+}
+
+test "an ending that a long count shrinks past any float is too small, and not shapeless" {
+  text = `a generations 1000; motif a { a scale 1/3 } ending { circle }`
+  expect expand(parse(text), 1, Limits()).tallies[0] == Tally { too_small: 1 }
+}
+
+test "the shape limit keeps a large ending that's behind small shapes" {
+  text = `repeat 9 { circle scale 5 }; a generations 3; motif a { circle; a move 1 0 } ending { circle scale 9 }`
+  expect xs(text, Limits(shapes: 1)) == [3.0]
+}
+
+test "an ending makes its own choices" {
+  motif = `motif a { x: circle move 0..99 0 } ending { x: circle move 0..99 0 }`
+  expect xs("a generations 0; {motif}") != xs("a generations 1; {motif}")
+}

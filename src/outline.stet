@@ -3,7 +3,7 @@ import unicode
 import ./expand { Drawing, Instance, Tally }
 import ./layers { Span }
 import ./limits { Limits }
-import ./sketch { Branch, MotifId, Sketch, page }
+import ./sketch { Branch, Motif, MotifId, Sketch, page }
 import ./warnings
 
 // What all the copies of one motif add up to.
@@ -19,9 +19,7 @@ pub fn outline(sketch: Sketch, seed: Int, limits: Limits, drawing: Drawing) -> T
     }
 
     if not contribution.copies.is_empty() {
-      rows =
-        sketch.motifs[id].branches.flat_map(branch => branch_rows(branch, "  ", drawing.tallies))
-      text.add(unicode.format_table(rows, []))
+      text.add(unicode.format_table(motif_rows(sketch.motifs[id], drawing.tallies), []))
     }
   }
 
@@ -65,6 +63,13 @@ fn layers_covered(spans: [Span]) -> Int {
 
 fn shapes(count: Int) -> Text {
   "{count.with_commas()} {if count == 1 { "shape" } else { "shapes" }}"
+}
+
+fn motif_rows(motif: Motif, tallies: [Tally]) -> List<List<Text>> {
+  var rows = motif.branches.flat_map(branch => branch_rows(branch, "  ", tallies))
+  if motif.ending is some(ending) { rows.push(["  ending", outcomes(tallies[ending.id])]) }
+  for branch in motif.ending_branches() { rows.append(branch_rows(branch, "    ", tallies)) }
+  rows
 }
 
 // A row for the branch, and then one for each branch in its braces.

@@ -7,7 +7,7 @@ import ./geometry { Point }
 import ./ink { Ink }
 import ./sketch {
   Adjustment, Branch, Canvas, Choice, Content, Ends, Form, Motif, MotifId, Pixels, Repeat, Shape,
-  Sketch, find_families, page,
+  Sketch, find_families, mentioned, page,
 }
 import ./tokens { Mistake, Tokens }
 
@@ -31,7 +31,8 @@ type Parser {
   branch_count: Size = 0,
   settings_seen: Set<Text> = Set(),
   mentions: Map<Text, Mention> = Map.of_pairs([("page", Mention { id: page, offset: 0 })]),
-  definitions: Map<Text, List<Branch>> = Map(),
+  definitions: Map<Text, Motif> = Map(),
+  ending_offsets: Map<MotifId, Size> = Map(),
 }
 
 // Fails with a Mistake.
@@ -62,16 +63,17 @@ fn Parser.sketch(edit self) -> Sketch {
     @end_line()
   }
 
-  @definitions["page"] = branches
+  @definitions["page"] = Motif { name: "page", branches, ending: none }
   motifs = @motifs()
-  Sketch { canvas, motifs, families: find_families(motifs), branch_count: @branch_count }
+  families = find_families(motifs)
+  @check_endings(motifs, families)
+  Sketch { canvas, motifs, families, branch_count: @branch_count }
 }
 
 fn Parser.motifs(self) -> List<Motif> {
   @mentions.map((name, mention) => {
-    branches = @definitions.get(name)
+    @definitions.get(name)
       else fail @tokens.mistake_at(mention.offset, "there's no shape or motif named `{name}`")
-    Motif { name, branches }
   })
 }
 
@@ -85,11 +87,12 @@ fn Parser.definition(edit self) {
     fail @tokens.mistake("`{name}` is a word of the notation, so it can't name a motif")
   }
 
-  _ = @mention("a name for the motif")
+  id = @mention("a name for the motif")
   page_scope = replace(edit @scope, Scope {})
   branches = @block()
+  ending = @ending(id)
   @scope = page_scope
-  @definitions[name] = branches
+  @definitions[name] = Motif { name, branches, ending }
 }
 
 fn Parser.mention(edit self, what: Str) -> MotifId {
@@ -205,7 +208,13 @@ fn Parser.content(edit self) -> Content {
   if @tokens.eat("repeat") { return :repeat(Frozen.of(@repeat())) }
   if @tokens.eat("choose") { return :choice(@choice()) }
   if @tokens.eat("nothing") { return :group([]) }
-  :motif(@mention("a shape or a motif"))
+  is_ending = @tokens.peek() == "ending"
+  motif = @mention("a shape or a motif")
+  if is_ending and @tokens.peek() == `{` {
+    fail @tokens.mistake("an ending has to follow its motif's closing brace, on the same line")
+  }
+
+  :motif(motif)
 }
 
 fn Parser.repeat(edit self) -> Repeat {

@@ -153,3 +153,22 @@ test "motifs that contain each other as written are a family" {
     and a == b
     and Set.of([top, a, c]).size == 3
 }
+
+test "an ending follows its motif's brace, and has names of its own" {
+  expect mistake_in(`x: a; motif a { x: circle } ending { x: b }; motif b {} ending {}`)
+    == "no mistake"
+  expect mistake_in(`motif a {} ending { x: circle; x: square }`)
+    == "1:32: there's already a branch named `x` in this motif or named branch"
+  expect mistake_in("motif a \{}\nending \{ circle }")
+    == "2:8: an ending has to follow its motif's closing brace, on the same line"
+  expect mistake_in(`motif a {} ending circle`) == "1:19: expected `\{`, but found `circle`"
+  expect mistake_in(`motif a {} ending {} ending {}`)
+    == "1:22: expected the end of the line, but found `ending`"
+}
+
+test "an ending can't lead back to its motif, even by a way that's never drawn" {
+  way = each("a generations 0", `repeat 0 { a }`, `choose { 0 a; circle }`, "b", "c")
+  text =
+    "motif b \{ a } ending \{ circle }\nmotif a \{} ending \{ {way} }\nmotif c \{} ending \{ b }"
+  expect mistake_in(text) == "2:12: this ending leads back to its own motif, `a`"
+}

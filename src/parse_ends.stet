@@ -1,9 +1,9 @@
-// Reads where a motif ends.
+// Reads where a motif ends, and its ending. These words aren't reserved, since older sketches may
+// have motifs of the same names.
 part of parse
 
 const most_generations = 1000
 
-// These words aren't reserved, since older sketches may have motifs of the same names.
 fn Parser.is_at_end(self) -> Bool { @tokens.peek() == "generations" }
 
 fn Parser.end(edit self, content: Content, edit ends: Ends) {
@@ -29,4 +29,30 @@ fn Parser.generations(edit self) -> Count {
   }
 
   Count { low, high }
+}
+
+const ending_tag = Tag("#ending")
+
+fn Parser.ending(edit self, motif: MotifId) -> Branch? {
+  start = @tokens.offset()
+  if not @tokens.eat("ending") { return none }
+  @ending_offsets[motif] = start
+  id = @branch_count
+  @branch_count += 1
+  @scope = Scope {}
+  content = Content.group(@block())
+  Branch { id, name: "ending", word: "group", tag: ending_tag, content, adjustments: [] }
+}
+
+// A motif contains what's in its ending, so whatever leads back from there is of its family.
+fn Parser.check_endings(self, motifs: [Motif], families: [Int]) {
+  for id, offset in @ending_offsets {
+    if mentioned(motifs[id].ending_branches())
+        .any(((other, _)) => families[other] == families[id]) {
+      fail @tokens.mistake_at(
+        offset,
+        "this ending leads back to its own motif, `{motifs[id].name}`",
+      )
+    }
+  }
 }

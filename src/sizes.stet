@@ -3,7 +3,7 @@
 // A motif's scale doesn't tell: one student draws in units of 1, and another in hundreds.
 import graph { Graph }
 import ./growth { always_flatten, enlarging_motifs }
-import ./sketch { Adjustment, Branch, Ends, MotifId, Repeat, Sketch, mentioned }
+import ./sketch { Adjustment, Branch, Ends, MotifId, Repeat, Sketch }
 import ./term { Term }
 
 // What some branches could come to, at any depth.
@@ -27,22 +27,32 @@ const least_size = 1e-100
 
 pub type Prospects {
   families: List<Int>,
+  endings: List<Prospect>,
   bodies: List<List<Prospect>>,  // for each motif, with no count and then by the generations left
 }
 
 pub fn Prospects.new(sketch: Sketch) -> Prospects {
   bodies = sketch.motifs.map(motif => Contents.of(motif.branches))
+  endings = sketch.motifs.map(motif => Contents.of(motif.ending_branches()))
   enlarges = enlarging_motifs(sketch)
-  holds = Graph.of(bodies, (edges, body) => edges.add_all(body.calls.map(call => call.motif)))
+  holds = Graph.filled_by(bodies.size, (edges, motif) => {
+    edges.add_all((bodies[motif].calls + endings[motif].calls).map(call => call.motif))
+  })
+
   longest = longest_counts(sketch)
   var prospects = Prospects {
     families: sketch.families,
+    endings: List.filled(endings.size, Prospect {}),
     bodies: sketch.families.map(family => List.filled(1 + longest[family], Prospect {})),
   }
 
   // Each cluster is a set of motifs that can draw each other, and comes after all that it draws.
   // Unlike a family, it leaves out the branches that are switched off.
   for cluster in holds.strongly_connected_components().to_lists() {
+    for motif in cluster {
+      prospects.endings[motif] = prospects.of_contents(endings[motif], motif, Term {})
+    }
+
     for left in 1..=longest[sketch.families[cluster[0]]] {
       for motif in cluster {
         prospects.settle_counted(motif, bodies[motif], Term { left })
@@ -59,7 +69,7 @@ pub fn Prospects.new(sketch: Sketch) -> Prospects {
 fn longest_counts(sketch: Sketch) -> List<Size> {
   var longest = List<Size>.filled(sketch.motifs.size, 0)
   for holder in sketch.motifs {
-    for (motif, ends) in mentioned(holder.branches) {
+    for (motif, ends) in holder.mentioned() {
       edit most = longest[sketch.families[motif]]
       if ends.count is some(count) { most = max(most, count.high) }
     }
@@ -69,7 +79,7 @@ fn longest_counts(sketch: Sketch) -> List<Size> {
 }
 
 pub fn Prospects.of_copy(self, motif: MotifId, term: Term) -> Prospect {
-  if term.has_ended() { Prospect {} } else { @bodies[motif][term.left else 0] }
+  if term.has_ended() { @endings[motif] } else { @bodies[motif][term.left else 0] }
 }
 
 // The branches are in a copy of `holder` that has this term.
@@ -89,7 +99,15 @@ fn Prospects.of_contents(self, contents: Contents, holder: MotifId, term: Term) 
 
 fn Prospects.of_call(self, call: Call, inherited: Term) -> Prospect {
   count = call.ends.count else return @of_copy(call.motif, inherited)
-  @of_copy(call.motif, inherited.counted(count.high))
+
+  // The fewest generations may draw the largest shape, by reaching an ending sooner.
+  most = min(count.high, inherited.left else count.high)
+  var found = Prospect {}
+  for left in min(count.low, most)..=most {
+    found = found.either(@of_copy(call.motif, inherited.counted(left)))
+  }
+
+  found
 }
 
 // Works out a motif's prospect from those of its family with fewer generations left.

@@ -18,7 +18,16 @@ pub type MotifId = Size
 // The branches outside any motif make up the first one.
 pub const page: MotifId = 0
 
-pub data Motif { name: Text, branches: List<Branch> }
+// The `ending` is a named group, so the branches in it have names and choices of their own.
+pub data Motif { name: Text, branches: List<Branch>, ending: Branch? }
+
+pub fn Motif.ending_branches(self) -> [Branch] {
+  if @ending is some(ending) { ending.content.branches() } else { [] }
+}
+
+pub fn Motif.mentioned(self) -> List<(MotifId, Ends)> {
+  mentioned(@branches) + mentioned(@ending_branches())
+}
 
 pub type Pixels = Int where it >= 1
 
@@ -121,8 +130,7 @@ pub fn mentioned(branches: [Branch]) -> List<(MotifId, Ends)> {
 
 // Motifs that contain each other as written get the same number.
 pub fn find_families(motifs: [Motif]) -> List<Int> {
-  holds =
-    Graph.of(motifs, (edges, motif) => edges.add_all(mentioned(motif.branches).map(each => each.0)))
+  holds = Graph.of(motifs, (edges, motif) => edges.add_all(motif.mentioned().map(each => each.0)))
   holds.strongly_connected_components().labels.map(label => Int(label))
 }
 
