@@ -77,7 +77,7 @@ type Expansion {
   start: Dice,
   limits: Limits,
   prospects: Prospects,
-  in_repeats: Map<(Size, Size?), Prospect> = Map(),  // for one copy, by branch and generations left
+  in_repeats: Map<(Size, Size), Prospect> = Map(),  // for one copy, by branch and `sizes.slot`
   tallies: List<Tally>,
   steps_left: Int,
   steps_in_turn: Int = 0,  // since something was last taken from `waiting`
@@ -297,7 +297,7 @@ fn Expansion.repeat(
 
   count = repeat.count.pick(first.spot.own)
   in_a_copy = @in_repeats.get_or_insert_by(
-    (branch_id, first.term.left),
+    (branch_id, sizes.slot(first.term)),
     () => @prospects.of_branches(repeat.branches, first.motif, first.term),
   )
   var site = first

@@ -368,3 +368,37 @@ test "an ending makes its own choices" {
   motif = `motif a { x: circle move 0..99 0 } ending { x: circle move 0..99 0 }`
   expect xs("a generations 0; {motif}") != xs("a generations 1; {motif}")
 }
+
+test "at exactly an until's size a copy goes on, however it's turned or stretched" {
+  size = each("scale 81", "stretch 81 1", "stretch 1 -81")
+  text = "a until 9 {size} turn {each(0..90)}; motif a \{ circle; a turn 17 scale 1/3 }"
+  expect xs(text).size == 3
+  expect xs(text.replace("until 9", "until 9.000001")).size == 2
+}
+
+test "the largest until around a copy ends it, within its family alone" {
+  (outer, inner) = each((4, 1), (1, 4))
+  expect xs("a scale 16 until {outer}; motif a \{ circle; a scale 1/2 until {inner} }").size == 3
+  expect xs(`a scale 16 until 16; motif a { b }; motif b { circle; b scale 1/2 }`).size == 6
+}
+
+test "an until draws the endings that a long count makes too small" {
+  motif = `motif a { repeat 2 { a scale 1/2 } } ending { circle }`
+  expect xs("a scale 16 generations 9; {motif}").size == 0
+  expect xs("a scale 16 generations 9 until 2; {motif}").size == 16
+  expect xs("b; motif b \{ a scale 16 until 2 }; {motif}").size == 16
+}
+
+test "a motif that surely grows is followed under an until, to its shapes or its endings" {
+  expect limits_reached(`a scale 0.01 until 0.001; motif a { circle; a scale 2 }`)
+    == [(:range, "a")]
+  text = `a scale 0.01 until 0.001; motif a { a scale 2; choose { a scale 0 } } ending { circle }`
+  expect limits_reached(text) == [(:range, "a")]
+}
+
+test "the words for ends can still name motifs and branches" {
+  name = each("ending", "until", "generations")
+  motif = "motif {name} \{ {name}: circle; {name} move 1 0 scale 1/2 }"
+  expect xs("{motif}\n{name}\n{name} scale 1/2; {name}") == [0.0, 1.0, 0.0, 0.0, 1.0]
+  expect xs("{motif} ending \{ square }; {name} until 1 generations 1") == [0.0, 1.0]
+}

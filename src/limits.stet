@@ -48,7 +48,7 @@ pub fn Limits.visible_size(self, shape: Shape, frame: Frame) -> F64? {
 
 // Turning a shape changes the last digits of its size. Without the margin, a symmetric pattern with
 // details of exactly the smallest size would keep some of them and lose others.
-fn is_at_least(size: F64, smallest: F64) -> Bool { size >= smallest * (1.0 - 1e-9) }
+pub fn is_at_least(size: F64, smallest: F64) -> Bool { size >= smallest * (1.0 - 1e-9) }
 
 // `range` is the range of coordinates that an SVG viewer can hold.
 pub type Limit = shapes | depth | steps | range

@@ -550,3 +550,37 @@ test "an ending that leads back to its motif is shown as a mistake" with scenari
     }
   })
 }
+
+test "an until ends each tile by its size, unless a count does first" with scenarios {
+  text = """
+    even: tile turn 17 scale 81 until 27
+    few: tile move 200 0 scale 81 until 27 generations 2
+    flat: tile move -200 0 stretch 27 1 until 27
+    motif tile \{
+      third: tile turn 40 scale 1/3
+      half: tile move 1/2 0 scale 1/2
+      most: tile move 0 1/2 scale 3/4
+    } ending \{ square }
+    """
+
+  with_sketch(text, () => {
+    expect run_command("in -o out.svg") == CommandResult {
+      stdout: """
+        Seed 1: 29 shapes on a canvas of 800 by 800
+
+        the page: 0 shapes of its own, 29 in all
+          even: tile  1 drawn
+          few: tile   1 drawn
+          flat: tile  1 drawn
+
+        motif tile: 42 copies down to depth 5, 29 shapes of its own, 29 in all
+          third: tile  2 drawn, 11 ended
+          half: tile   3 drawn, 10 ended
+          most: tile   5 drawn, 8 ended
+          ending       29 drawn
+            square     29 drawn
+
+        """,
+    }
+  })
+}

@@ -139,9 +139,15 @@ test "a mistake in a count is pointed out" {
     == "1:22: this branch already has `generations`"
 }
 
+test "a mistake in an until is pointed out" {
+  expect mistake_in("a until {each("0", "-1", "1e-999")}") == "1:9: this size has to be more than 0"
+  expect mistake_in("a until 1..2") == "1:9: expected a size in pixels, but found `1..2`"
+  expect mistake_in("a until 1/2 generations 2 until 3") == "1:27: this branch already has `until`"
+}
+
 test "only a branch that draws a motif can say where it ends" {
   before = each("circle", "nothing", `{ a }`, "repeat 2", `repeat 2 { a }`, `choose { a }`)
-  word = "generations"
+  word = each("generations", "until")
   expect mistake_in("{before} {word} 2")
     == "1:{before.size + 2}: only a branch that draws a motif can have `{word}`"
 }

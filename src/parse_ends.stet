@@ -4,14 +4,15 @@ part of parse
 
 const most_generations = 1000
 
-fn Parser.is_at_end(self) -> Bool { @tokens.peek() == "generations" }
+fn Parser.is_at_end(self) -> Bool { @tokens.peek() is "generations" | "until" }
 
 fn Parser.end(edit self, content: Content, edit ends: Ends) {
   if content is not :motif(_) { fail @misplaced_end() }
   word = @tokens.peek()
-  if ends.count is not none { fail @tokens.mistake("this branch already has `{word}`") }
+  is_repeated = if word == "until" { ends.until is not none } else { ends.count is not none }
+  if is_repeated { fail @tokens.mistake("this branch already has `{word}`") }
   _ = @tokens.next()
-  ends.count = @generations()
+  if word == "until" { ends.until = @until() } else { ends.count = @generations() }
 }
 
 fn Parser.misplaced_end(self) -> Mistake {
@@ -29,6 +30,16 @@ fn Parser.generations(edit self) -> Count {
   }
 
   Count { low, high }
+}
+
+fn Parser.until(edit self) -> F64 {
+  start = @tokens.offset()
+  pixels = @tokens.number("a size in pixels")
+  if pixels <= 0.0 {
+    fail @tokens.mistake_at(start, "this size has to be more than 0")
+  }
+
+  pixels
 }
 
 const ending_tag = Tag("#ending")

@@ -63,6 +63,7 @@ pub fn Site.enter(self, sketch: Sketch, branch: Branch) -> Site {
     spot = Spot { placement, own, scope: own, dice: own }
     var term = @term.passed_on(sketch.families[motif] == sketch.families[@motif])
     if branch.ends.count is some(count) { term = term.counted(count.pick(own)) }
+    term = term.with_until(branch.ends.until).in_frame(placement.frame)
     return Site { ..self, motif, term, depth: @depth + 1, spot, copy_number: 0, way }
   }
 

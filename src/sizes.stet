@@ -28,7 +28,13 @@ const least_size = 1e-100
 pub type Prospects {
   families: List<Int>,
   endings: List<Prospect>,
-  bodies: List<List<Prospect>>,  // for each motif, with no count and then by the generations left
+  bodies: List<List<Prospect>>,  // for each motif, by `slot`
+}
+
+// Tells apart the terms that give a motif's branches different prospects. The size of an `until`
+// doesn't matter, since it's taken that any copy under one might end.
+pub fn slot(term: Term) -> Size {
+  2 * (term.left else 0) + if term.until is none { 0 } else { 1 }
 }
 
 pub fn Prospects.new(sketch: Sketch) -> Prospects {
@@ -39,11 +45,11 @@ pub fn Prospects.new(sketch: Sketch) -> Prospects {
     edges.add_all((bodies[motif].calls + endings[motif].calls).map(call => call.motif))
   })
 
-  longest = longest_counts(sketch)
+  widest = widest_terms(sketch)
   var prospects = Prospects {
     families: sketch.families,
     endings: List.filled(endings.size, Prospect {}),
-    bodies: sketch.families.map(family => List.filled(1 + longest[family], Prospect {})),
+    bodies: sketch.families.map(family => List.filled(1 + slot(widest[family]), Prospect {})),
   }
 
   // Each cluster is a set of motifs that can draw each other, and comes after all that it draws.
@@ -53,33 +59,39 @@ pub fn Prospects.new(sketch: Sketch) -> Prospects {
       prospects.endings[motif] = prospects.of_contents(endings[motif], motif, Term {})
     }
 
-    for left in 1..=longest[sketch.families[cluster[0]]] {
-      for motif in cluster {
-        prospects.settle_counted(motif, bodies[motif], Term { left })
+    // Going inward, a family can gain an `until` or a count, and never loses one.
+    most = widest[sketch.families[cluster[0]]]
+    untils: List<F64?> = if most.until is none { [none] } else { [most.until, none] }
+    for until in untils {
+      for left in 1..=(most.left else 0) {
+        for motif in cluster {
+          prospects.settle_counted(motif, bodies[motif], Term { left, until })
+        }
       }
-    }
 
-    prospects.settle(cluster, bodies, enlarges)
+      prospects.settle(cluster, bodies, enlarges, Term { until })
+    }
   }
 
   prospects
 }
 
-// For each family, the most generations that any count gives it.
-fn longest_counts(sketch: Sketch) -> List<Size> {
-  var longest = List<Size>.filled(sketch.motifs.size, 0)
+// For each family, the longest count that any branch gives it, and an `until` if any gives it one.
+fn widest_terms(sketch: Sketch) -> List<Term> {
+  var widest = List.filled(sketch.motifs.size, Term {})
   for holder in sketch.motifs {
     for (motif, ends) in holder.mentioned() {
-      edit most = longest[sketch.families[motif]]
-      if ends.count is some(count) { most = max(most, count.high) }
+      edit term = widest[sketch.families[motif]]
+      term = term.with_until(ends.until)
+      if ends.count is some(count) { term.left = max(term.left else 0, count.high) }
     }
   }
 
-  longest
+  widest
 }
 
 pub fn Prospects.of_copy(self, motif: MotifId, term: Term) -> Prospect {
-  if term.has_ended() { @endings[motif] } else { @bodies[motif][term.left else 0] }
+  if term.has_ended() { @endings[motif] } else { @bodies[motif][slot(term)] }
 }
 
 // The branches are in a copy of `holder` that has this term.
@@ -98,13 +110,14 @@ fn Prospects.of_contents(self, contents: Contents, holder: MotifId, term: Term) 
 }
 
 fn Prospects.of_call(self, call: Call, inherited: Term) -> Prospect {
-  count = call.ends.count else return @of_copy(call.motif, inherited)
+  term = inherited.with_until(call.ends.until)
+  var found = if term.until is none { Prospect {} } else { @endings[call.motif] }
+  count = call.ends.count else return found.either(@of_copy(call.motif, term))
 
   // The fewest generations may draw the largest shape, by reaching an ending sooner.
-  most = min(count.high, inherited.left else count.high)
-  var found = Prospect {}
+  most = min(count.high, term.left else count.high)
   for left in min(count.low, most)..=most {
-    found = found.either(@of_copy(call.motif, inherited.counted(left)))
+    found = found.either(@of_copy(call.motif, Term { ..term, left }))
   }
 
   found
@@ -114,15 +127,16 @@ fn Prospects.of_call(self, call: Call, inherited: Term) -> Prospect {
 fn Prospects.settle_counted(edit self, motif: MotifId, body: Contents, term: Term) {
   var found = @of_contents(body, motif, term)
   if found.can_draw { found.size = max(found.size, least_size) }
-  @bodies[motif][term.left else 0] = found
+  @bodies[motif][slot(term)] = found
 }
 
 // Works out the prospects of a cluster's motifs with no count, which are empty until then.
-fn Prospects.settle(edit self, cluster: [Int], bodies: [Contents], enlarges: [Bool]) {
+fn Prospects.settle(edit self, cluster: [Int], bodies: [Contents], enlarges: [Bool], term: Term) {
   places = Map.of_pairs(List.filled_by(cluster.size, at => (cluster[at], at)))
-  direct = cluster.map(motif => @of_contents(bodies[motif], motif, Term {}))
+  direct = cluster.map(motif => @of_contents(bodies[motif], motif, term))
   links = cluster.map(motif => bodies[motif].calls.filter_map(call => {
-    if call.motif == motif or call.ends.count is not none { return none }
+    has_same_slot = call.ends.count is none and slot(term.with_until(call.ends.until)) == slot(term)
+    if call.motif == motif or not has_same_slot { return none }
     (try places.get(call.motif), call.zoom)
   }))
 
@@ -141,7 +155,11 @@ fn Prospects.settle(edit self, cluster: [Int], bodies: [Contents], enlarges: [Bo
   )
 
   for at, size in spread(direct.map(each => each.size), links) {
-    @bodies[cluster[at]][0] = Prospect { size, can_draw: can_draw[at], has_growth: has_growth[at] }
+    @bodies[cluster[at]][slot(term)] = Prospect {
+      size,
+      can_draw: can_draw[at],
+      has_growth: has_growth[at],
+    }
   }
 }
 

@@ -49,7 +49,7 @@ pub data Branch {
 }
 
 // Where a branch says that its motif's family ends.
-pub data Ends { count: Count? = none }
+pub data Ends { count: Count? = none, until: F64? = none }
 
 pub type Content =
   | shape(Frozen<Shape>)  // It's shared by all the marks that are made from it.

@@ -1,8 +1,12 @@
 // How much longer a motif copy's family goes on.
+import ./geometry { Frame }
+import ./limits { is_at_least }
 
-// It has all the counts that govern a copy, as the one that runs out first. `left` is how many
-// copies that allows one inside another, including this one.
-pub data Term { left: Size? = none }
+// Of the counts and the `until`s that govern a copy, the one of each kind that ends it first.
+pub data Term {
+  left: Size? = none,  // how many copies may be one inside another, including this one
+  until: F64? = none,  // in pixels
+}
 
 pub fn Term.has_ended(self) -> Bool { @left == 0 }
 
@@ -14,4 +18,16 @@ pub fn Term.passed_on(self, is_same_family: Bool) -> Term {
 
 pub fn Term.counted(self, count: Size) -> Term {
   Term { ..self, left: min(@left else count, count) }
+}
+
+pub fn Term.with_until(self, until: F64?) -> Term {
+  pixels = until else return self
+  Term { ..self, until: max(@until else pixels, pixels) }
+}
+
+// Ends the copy if its unit is too short in that frame.
+pub fn Term.in_frame(self, frame: Frame) -> Term {
+  pixels = @until else return self
+  unit = frame.magnification()
+  if unit.is_nan() or is_at_least(unit, pixels) { self } else { @counted(0) }
 }
