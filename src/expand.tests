@@ -402,3 +402,26 @@ test "the words for ends can still name motifs and branches" {
   expect xs("{motif}\n{name}\n{name} scale 1/2; {name}") == [0.0, 1.0, 0.0, 0.0, 1.0]
   expect xs("{motif} ending \{ square }; {name} until 1 generations 1") == [0.0, 1.0]
 }
+
+test "a motif that grows under a count waits its turn at the shape limit" {
+  weeds = each("weed generations 99", `repeat 1e9 { weed generations 99 }`, "bed")
+  text = """
+    {weeds}
+    sun move 9 0
+    motif sun \{ circle scale 1e6 }
+    motif bed \{ bed; bed; weed generations 99 }
+    motif weed \{ circle; weed scale 1.2; weed scale 1.2 }
+    """
+  expect xs(text, Limits { shapes: 5000, depth: 99, steps: 3000 }).last() == 9.0
+
+  crowded = `a generations 9; repeat 4 move 1 0 { circle scale 5 }; motif a { circle; a scale 2 }`
+  expect xs(crowded, Limits(shapes: 3)) == [0.0, 1.0, 2.0]
+  expect limits_reached(crowded, Limits(shapes: 3)) == [(:shapes, "page")]
+}
+
+test "rounding doesn't decide whether a long count is too thin to follow" {
+  motif = `motif a { circle; a stretch 1 10 }`
+  expect xs("a stretch 1 1e-30 generations 31; {motif}").size == 4
+  flat = "\{ a turn 20 generations 99 } turn {each(0..90)} stretch 0 1 turn 7; {motif}"
+  expect xs(flat) == [] and limits_reached(flat) == []
+}

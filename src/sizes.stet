@@ -25,7 +25,11 @@ data Contents { shapes: Prospect = Prospect {}, calls: List<Call> = [] }
 // A long count can shrink a size past the smallest float, and that mustn't pass for no shapes.
 const least_size = 1e-100
 
+// For an `until` whose size doesn't matter.
+const any_size = 1.0
+
 pub type Prospects {
+  heeds_counts: Bool,
   families: List<Int>,
   endings: List<Prospect>,
   bodies: List<List<Prospect>>,  // for each motif, by `slot`
@@ -37,16 +41,19 @@ pub fn slot(term: Term) -> Size {
   2 * (term.left else 0) + if term.until is none { 0 } else { 1 }
 }
 
-pub fn Prospects.new(sketch: Sketch) -> Prospects {
-  bodies = sketch.motifs.map(motif => Contents.of(motif.branches))
-  endings = sketch.motifs.map(motif => Contents.of(motif.ending_branches()))
+// Unless it heeds counts, it takes each for an `until`. Then a size has the endings that a count
+// could bring, but not the growth that it allows.
+pub fn Prospects.new(sketch: Sketch, heeds_counts: Bool = true) -> Prospects {
+  bodies = sketch.motifs.map(motif => Contents.of(motif.branches, heeds_counts))
+  endings = sketch.motifs.map(motif => Contents.of(motif.ending_branches(), heeds_counts))
   enlarges = enlarging_motifs(sketch)
   holds = Graph.filled_by(bodies.size, (edges, motif) => {
     edges.add_all((bodies[motif].calls + endings[motif].calls).map(call => call.motif))
   })
 
-  widest = widest_terms(sketch)
+  widest = widest_terms(sketch).map(term => if heeds_counts { term } else { without_count(term) })
   var prospects = Prospects {
+    heeds_counts,
     families: sketch.families,
     endings: List.filled(endings.size, Prospect {}),
     bodies: sketch.families.map(family => List.filled(1 + slot(widest[family]), Prospect {})),
@@ -90,13 +97,19 @@ fn widest_terms(sketch: Sketch) -> List<Term> {
   widest
 }
 
+fn without_count(term: Term) -> Term {
+  if term.left is none { term } else { Term { until: any_size } }
+}
+
 pub fn Prospects.of_copy(self, motif: MotifId, term: Term) -> Prospect {
-  if term.has_ended() { @endings[motif] } else { @bodies[motif][slot(term)] }
+  if term.has_ended() { return @endings[motif] }
+  @bodies[motif][slot(if @heeds_counts { term } else { without_count(term) })]
 }
 
 // The branches are in a copy of `holder` that has this term.
 pub fn Prospects.of_branches(self, branches: [Branch], holder: MotifId, term: Term) -> Prospect {
-  @of_contents(Contents.of(branches), holder, term)
+  contents = Contents.of(branches, @heeds_counts)
+  @of_contents(contents, holder, if @heeds_counts { term } else { without_count(term) })
 }
 
 fn Prospects.of_contents(self, contents: Contents, holder: MotifId, term: Term) -> Prospect {
@@ -205,9 +218,13 @@ pub fn growth(repeat: Repeat, count: Int) -> F64 {
   most_enlarged(repeat.step).powi(count - 1).max_ignoring_nan(1.0)
 }
 
-fn Contents.of(branches: [Branch]) -> Contents {
+fn Contents.of(branches: [Branch], heeds_counts: Bool) -> Contents {
   var contents = Contents {}
   contents.add(branches, Zoom {})
+  for edit call in contents.calls {
+    if not heeds_counts and call.ends.count is not none { call.ends = Ends { until: any_size } }
+  }
+
   contents
 }
 

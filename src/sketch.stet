@@ -134,6 +134,10 @@ pub fn find_families(motifs: [Motif]) -> List<Int> {
   holds.strongly_connected_components().labels.map(label => Int(label))
 }
 
+pub fn Sketch.has_counts(self) -> Bool {
+  @motifs.any(motif => motif.mentioned().any(((_, ends)) => ends.count is not none))
+}
+
 // How a motif is named in a message.
 pub fn Sketch.title(self, motif: MotifId) -> Text {
   if motif == page { "the page" } else { "motif {@motifs[motif].name}" }
