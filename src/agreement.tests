@@ -1,6 +1,7 @@
 // Compares the SVG, the outline and the warnings with the model's, on generated sketches.
 import ./limits { Limits }
 import ./model { Element, Seen, visible, visits }
+import ./model_ends { Kind }
 import ./model_growth { could_lead_to_growth, surely_grows }
 import ./model_outline { counted, most_copied, sections }
 import ./outputs { identified, output }
@@ -20,7 +21,7 @@ test "the SVG has every visible shape within the depth limit, in source order" (
   depth: Depth,
   detail: Detail,
 ) {
-  sample = any_sample(layout)
+  sample = any_sample(layout, has_ends: each(false, true))
   got = output(sample.text(), seed, Limits(depth: depth, min_size: detail.min_size))
   all = visible(visits(sample, seed, depth), detail.min_size)
   expect identified(got.elements, all).size == all.size
@@ -91,7 +92,8 @@ test "every visible shape of a motif that surely grows is drawn, however small i
 
 // Below the last motif that surely grows, a shape can still hide in one that only might.
 fn is_owed(sample: Sample, shape: Seen) -> Bool {
-  last = shape.motifs.find_last_where(motif => surely_grows(sample, motif)) else return false
+  last =
+    shape.motifs.find_last_where(motif => surely_grows(sample, Kind { motif })) else return false
   has_no_loop(Seen { ..shape, motifs: shape.motifs[last + 1..] })
 }
 
@@ -122,6 +124,24 @@ test "the outline is the model's where a motif surely grows, only might, or is s
   detail: Detail,
 ) {
   check_outline(any_looped_sample(layout, are_shared: false), seed, depth, detail)
+}
+
+test "the outline is the model's where motifs end" (
+  layout: u64,
+  seed: Int,
+  depth: Depth,
+  detail: Detail,
+) {
+  check_outline(any_sample(layout, has_ends: true), seed, depth, detail)
+}
+
+test "the outline is the model's where motifs both end and grow" (
+  layout: u64,
+  seed: Int,
+  depth: Depth,
+  detail: Detail,
+) {
+  check_outline(any_looped_sample(layout, are_shared: false, has_ends: true), seed, depth, detail)
 }
 
 fn check_outline(sample: Sample, seed: Int, depth: Depth, detail: Detail) {

@@ -3,6 +3,7 @@
 import colors
 import fnv
 import splitmix
+import ./model_ends { Kind, Order, kind_of_last, parts_of }
 import ./samples { Figure, Part, Sample, Thing, Tweak, Verb }
 
 // A hash of the seed and of a path. Students keep their seeds, so this has to stay as it is.
@@ -14,6 +15,10 @@ fn Luck.numbered(self, number: u64) -> Luck {
 
 fn Luck.named(self, name: Str) -> Luck { @numbered(fnv.hash_64(name)) }
 fn Luck.share(self) -> F64 { (F64(@state >> 12) + 0.5) / F64(1 << 52) }
+
+fn Luck.count(self, fewest: Int, most: Int) -> Int {
+  fewest + Int(@named("#count").state % u64(most - fewest + 1))
+}
 
 // Gives each part its name, or for an unnamed one, what it draws and a count, as in "circle#2".
 fn find_keys(parts: [Part], edit counts: Map<Text, Int>, edit keys: Map<Int, Text>) {
@@ -47,26 +52,28 @@ fn picked(tweaks: [Tweak], luck: Luck) -> List<Change> {
   })
 }
 
-// One copy in a repeat, how many are left with it, and how much it's magnified.
-pub data Lap { repeat: Frozen<Part>, left: Int, zoom: Oval }
+// One copy in a repeat, how many are left with it, how much it's magnified, and what it's in.
+pub data Lap { repeat: Frozen<Part>, left: Int, zoom: Oval, holder: Kind }
 
 // Every change from the page down to a part, the motifs that it's inside, with how much each of
-// those is magnified, and the repeats that it's inside.
+// those is magnified and what governs it, and the repeats that it's inside.
 pub data Path {
   changes: List<Change> = [],
   motifs: List<Int> = [],
   zooms: List<Oval> = [],
+  orders: List<Order> = [],
+  kinds: List<Kind> = [],
   laps: List<Lap> = [],
 }
 
-// One copy of a part. Only a repeat has laps.
-pub data Visit { id: Int, thing: Thing, path: Path, laps: List<Lap> = [] }
+// One copy of a part. Only a repeat has laps, and only a motif's copy has a kind.
+pub data Visit { id: Int, thing: Thing, path: Path, laps: List<Lap> = [], kind: Kind = Kind {} }
 
 type Walk { keys: Map<Int, Text>, depth_limit: Int, visits: List<Visit> = [] }
 
 pub fn visits(sample: Sample, seed: Int, depth_limit: Int) -> List<Visit> {
   var keys = Map<Int, Text>()
-  for parts in sample.motifs {
+  for parts in sample.motifs + sample.endings.values() {
     var counts = Map<Text, Int>()
     find_keys(parts, edit counts, edit keys)
   }
@@ -84,17 +91,34 @@ fn Walk.add(edit self, sample: Sample, parts: [Part], above: Path, scope: Luck) 
     @visits.push(Visit { id: part.id, thing: part.thing, path })
     match part.thing {
       :shape(_) | :blank => {}
-      :call(motif) => if path.motifs.size < @depth_limit {
+      :call(motif) => {
+        count = part.count.map(((fewest, most)) => own.count(fewest, most))
+        path.orders.push(Order { motif, count, until: part.until })
+        kind = kind_of_last(sample, path.orders, path.oval().long)
+        @visits[@visits.size - 1].kind = kind
+        if path.motifs.size == @depth_limit { continue }
         path.motifs.push(motif)
         path.zooms.push(path.oval())
-        @add(sample, sample.motifs[motif], path, own)
+        path.kinds.push(kind)
+        @add(
+          sample,
+          parts_of(sample, kind),
+          path,
+          if kind.left == 0 { own.named("#ending") } else { own },
+        )
       }
       :group => @add(sample, part.inner, path, inside)
       :repeat(run) => {
-        extra = own.named("#count").state % u64(run.most - run.fewest + 1)
-        (count, visit, repeat) = (run.fewest + Int(extra), @visits.size - 1, Frozen.of(part))
+        (count, visit, repeat) =
+          (own.count(run.fewest, run.most), @visits.size - 1, Frozen.of(part))
         for index in 0..count {
-          lap = Lap { repeat, left: count - index, zoom: path.oval() }
+          lap = Lap {
+            repeat,
+            left: count - index,
+            zoom: path.oval(),
+            holder: path.kinds.last() else Kind {},
+          }
+
           @visits[visit].laps.push(lap)
           number = if run.is_alike { u64(0) } else { u64(index) }
           @add(

@@ -1,6 +1,7 @@
 // What the outline of a sample should say, worked out from the model's visits. It's only for
 // samples whose motifs don't enlarge each other, though one may enlarge itself.
 import ./model { Lap, Oval, Visit, is_seen, is_visible, own_size, visits }
+import ./model_ends { Kind, kinds_made, parts_of }
 import ./model_growth { could_lead_to_growth }
 import ./samples { Part, Sample, Tweak }
 
@@ -36,18 +37,22 @@ fn most_enlarged(tweaks: [Tweak]) -> F64 {
   product
 }
 
-// The largest shape that the parts could draw, by every path that meets no motif twice.
-fn largest(sample: Sample, parts: [Part], inside: List<Int>) -> F64 {
+// The largest shape that the parts could draw, by every path that meets no kind of copy twice.
+// Under a count that's every path, since each generation is another kind.
+fn largest(sample: Sample, parts: [Part], holder: Kind, inside: List<Kind>) -> F64 {
   sizes = parts.filter(part => part.weight != 0.0).map(part => {
     size = match part.thing {
       :shape(figure) => own_size(figure)
-      :call(motif) if inside.has(motif) => 0.0
-      :call(motif) => largest(sample, sample.motifs[motif], inside + [motif])
+      :call(_) => kinds_made(sample, part, holder)
+          .filter(kind => not inside.has(kind))
+          .map(kind => largest(sample, parts_of(sample, kind), kind, inside + [kind]))
+          .max()
+        else 0.0
       :repeat(run) => {
         growths = List.filled_by(run.most, index => most_enlarged(run.step).powi(index))
-        (growths.max() else 0.0) * largest(sample, part.inner, inside)
+        (growths.max() else 0.0) * largest(sample, part.inner, holder, inside)
       }
-      :group | :choose | :blank => largest(sample, part.inner, inside)
+      :group | :choose | :blank => largest(sample, part.inner, holder, inside)
     }
 
     size * most_enlarged(part.tweaks)
@@ -59,8 +64,11 @@ fn largest(sample: Sample, parts: [Part], inside: List<Int>) -> F64 {
 // Whether anything could be seen in this lap or a later one.
 fn is_worth_running(sample: Sample, lap: Lap, min_size: F64) -> Bool {
   :repeat(run) = lap.repeat.thing else panic("only a repeat has laps")
-  if not lap.zoom.is_flat and could_lead_to_growth(sample, lap.repeat.inner) { return true }
-  size = largest(sample, lap.repeat.inner, [])
+  if not lap.zoom.is_flat and could_lead_to_growth(sample, lap.repeat.inner, lap.holder) {
+    return true
+  }
+
+  size = largest(sample, lap.repeat.inner, lap.holder, [])
   List
     .filled_by(lap.left, index => size * most_enlarged(run.step).powi(index))
     .any(each => is_visible(each, lap.zoom, min_size))
@@ -78,17 +86,24 @@ fn Prospect.is_too_small(self, zoom: Oval, min_size: F64) -> Bool {
 pub data Step { visit: Visit, owner: Int, owner_size: F64, outcome: Text }
 
 pub fn steps(sample: Sample, seed: Int, depth: Int, min_size: F64) -> List<Step> {
-  prospects = List.filled_by(sample.motifs.size, id => Prospect {
-    size: largest(sample, sample.motifs[id], [id]),
-    has_growth: could_lead_to_growth(sample, sample.motifs[id]),
-  })
+  all = visits(sample, seed, depth)
+  prospects = Map.of(
+    Set.of(all.map(visit => visit.kind)).keys(),
+    kind => (
+      kind,
+      Prospect {
+        size: largest(sample, parts_of(sample, kind), kind, [kind]),
+        has_growth: could_lead_to_growth(sample, parts_of(sample, kind), kind),
+      },
+    ),
+  )
 
-  visits(sample, seed, depth).filter_map(visit => {
+  all.filter_map(visit => {
     path = visit.path
     var owner_size = F64.infinity()
-    for at, motif in path.motifs {
-      owner_size = prospects[motif].size * path.zooms[at].long
-      if prospects[motif].is_too_small(path.zooms[at], min_size) { return none }
+    for at, kind in path.kinds {
+      owner_size = prospects[kind].size * path.zooms[at].long
+      if prospects[kind].is_too_small(path.zooms[at], min_size) { return none }
     }
 
     if not path.laps.all(lap => is_worth_running(sample, lap, min_size)) { return none }
@@ -96,12 +111,15 @@ pub fn steps(sample: Sample, seed: Int, depth: Int, min_size: F64) -> List<Step>
     zoom = path.oval()
     outcome: Text = match visit.thing {
       :shape(figure) if not is_seen(figure, path, min_size) => "too small"
-      :call(motif) if prospects[motif].size == 0.0 => "with no shapes"
-      :call(motif) if prospects[motif].is_too_small(zoom, min_size) => "too small"
+      :call(motif) if visit.kind.left == 0 and not sample.endings.has(motif) => "ended"
+      :call(_) if prospects[visit.kind].size == 0.0 => "with no shapes"
+      :call(_) if prospects[visit.kind].is_too_small(zoom, min_size) => "too small"
       :call(_) if path.motifs.size == depth => "cut off by a limit"
+      :call(_) if visit.kind.left == 0 => "ended"
       :repeat(_) if laps_run == visit.laps.size => "drawn"
       :repeat(_) if laps_run > 0 => "drawn until too small"
-      :repeat(_) if largest(sample, visit.laps[0].repeat.inner, []) == 0.0 => "with no shapes"
+      :repeat(_) if largest(sample, visit.laps[0].repeat.inner, visit.laps[0].holder, []) == 0.0 =>
+        "with no shapes"
       :repeat(_) => "too small"
       else => "drawn"
     }
@@ -122,12 +140,25 @@ fn rows(parts: [Part], level: Int, all: [Step]) -> List<Row> {
   })
 }
 
-fn summary(motif: Int, all: [Step]) -> Text {
+// The steps that drew the motif's ending.
+fn endings(sample: Sample, motif: Int, all: [Step]) -> List<Step> {
+  if not sample.endings.has(motif) { return [] }
+  all.filter(step => step.outcome == "ended" and step.visit.thing == :call(motif))
+}
+
+fn ending_rows(sample: Sample, motif: Int, all: [Step]) -> List<Row> {
+  parts = sample.endings.get(motif) else return []
+  var counts = Map<Text, Int>()
+  for _ in endings(sample, motif, all) { counts.increment("drawn") }
+  [Row { label: "ending", level: 1, counts }] + rows(parts, 2, all)
+}
+
+fn summary(sample: Sample, motif: Int, all: [Step]) -> Text {
   drawn = all.filter(step => step.outcome == "drawn")
   shapes = drawn.filter(step => step.visit.thing is :shape(_))
   own = "{counted(shapes.count(step => step.owner == motif), "shape", "shapes")} of its own"
   if motif == 0 { return "{own}, {shapes.size.with_commas()} in all" }
-  copies = drawn.filter(step => step.visit.thing == :call(motif))
+  copies = drawn.filter(step => step.visit.thing == :call(motif)) + endings(sample, motif, all)
   deepest = copies.map(step => step.visit.path.motifs.size + 1).max() else return "not drawn"
   inside = shapes.count(step => step.visit.path.motifs.has(motif)).with_commas()
   "{counted(copies.size, "copy", "copies")} down to depth {deepest}, {own}, {inside} in all"
@@ -146,8 +177,11 @@ pub fn sections(sample: Sample, seed: Int, depth: Int, min_size: F64) -> Map<Tex
 
   var found = Map<Text, Section>()
   for motif, parts in sample.motifs {
-    var section = Section { summary: summary(motif, all), limits: Set(), rows: [] }
-    if section.summary != "not drawn" { section.rows = rows(parts, 1, all) }
+    var section = Section { summary: summary(sample, motif, all), limits: Set(), rows: [] }
+    if section.summary != "not drawn" {
+      section.rows = rows(parts, 1, all) + ending_rows(sample, motif, all)
+    }
+
     if too_deep.has(motif) {
       section.limits.add("reached the depth limit of {depth} (--max-depth)")
     }

@@ -17,10 +17,16 @@ pub data Part {
   thing: Thing,
   inner: List<Part>,
   tweaks: List<Tweak>,
+  count: (Int, Int)? = none,  // the fewest and the most generations
+  until: F64? = none,
 }
 
 // Motif 0 is the page, and the others are named m1, m2 and m3.
-pub data Sample { motifs: List<List<Part>> }
+pub data Sample { motifs: List<List<Part>>, endings: Map<Int, List<Part>> = Map() }
+
+pub fn Sample.ending(self, motif: Int) -> [Part] {
+  if @endings.get(motif) is some(parts) { parts } else { [] }
+}
 
 // Each motif is drawn in units of its own, so its scale doesn't tell how large its shapes are.
 const units = [1.0, 0.25, 8.0, 1.0]
@@ -28,20 +34,63 @@ const units = [1.0, 0.25, 8.0, 1.0]
 // This keeps the model quick.
 const most_calls_in_a_motif = 5
 
-type Generator { rng: Rng, may_grow: Bool, motif: Int = 0, ids: Int = 0, calls_left: Int = 0 }
+type Generator {
+  rng: Rng,
+  may_grow: Bool,
+  has_ends: Bool,
+  motif: Int = 0,
+  first_callable: Int = 1,
+  ids: Int = 0,
+  calls_left: Int = 0,
+}
 
 // Unless it may grow, no motif is ever inside a smaller copy of itself.
-pub fn any_sample(seed: u64, may_grow: Bool = false) -> Sample {
-  var generator = Generator { rng: random.new(seed), may_grow }
+pub fn any_sample(seed: u64, may_grow: Bool = false, has_ends: Bool = false) -> Sample {
+  var generator = Generator { rng: random.new(seed), may_grow, has_ends }
+  if has_ends { return generator.sample_with_endings() }
   Sample { motifs: List.filled_by(units.size, motif => generator.definition(motif)) }
+}
+
+// No motif draws one that's before its `first`, so an ending can draw those that can't lead back.
+fn Generator.sample_with_endings(edit self) -> Sample {
+  firsts = @one_of([[1, 1, 1, 1], [1, 1, 2, 2], [1, 1, 1, 3], [1, 1, 2, 3]])
+  var sample = Sample { motifs: [] }
+  for motif, first in firsts {
+    @first_callable = first
+    sample.motifs.push(@definition(motif))
+    if motif == 0 or @rng.chance(0.3) { continue }
+    @first_callable = firsts.find_where(other => other > motif) else units.size
+    @calls_left = 2
+    may_call = @first_callable < units.size
+    sample.endings[motif] =
+      List.filled_by(@rng.below(3), _ => @part(nesting: 1, copies: 1, may_call: may_call))
+  }
+
+  sample
+}
+
+// The sizes are among those that halves and doubles reach, so some copies are exactly at them.
+fn Generator.with_ends(edit self, take part: Part) -> Part {
+  if not @has_ends or part.thing is not :call(_) { return part }
+  share = if @motif == 0 { 0.6 } else { 0.25 }
+  if @rng.chance(share) {
+    part.count = @one_of([(0, 0), (1, 1), (2, 2), (3, 3), (0, 2), (1, 3)])
+  }
+
+  if @rng.chance(share / 2.0) { part.until = @one_of([0.03125, 0.125, 0.5, 1.0, 2.0]) }
+  part
 }
 
 // A sample with a few more motif copies, on ways that may or may not surely grow, and with copies
 // on its page that start too small to see. Unless loops `are_shared`, each new way is in one motif.
-pub fn any_looped_sample(seed: u64, are_shared: Bool) -> Sample {
-  var sample = any_sample(seed)
-  var generator = Generator { rng: random.new(seed +% 1), may_grow: true, ids: 1000 }
+pub fn any_looped_sample(seed: u64, are_shared: Bool, has_ends: Bool = false) -> Sample {
+  // A new way to another motif could make an ending lead back.
+  require not (are_shared and has_ends)
+
+  var sample = any_sample(seed, has_ends: has_ends)
+  var generator = Generator { rng: random.new(seed +% 1), may_grow: true, has_ends, ids: 1000 }
   for motif in 0..units.size {
+    generator.motif = motif
     for _ in 0..generator.rng.between(1, 2) {
       other = if motif == 0 or are_shared { generator.rng.between(1, 3) } else { motif }
       factor = units[motif] / units[other] * if motif == 0 { 0.06 } else { 1.0 }
@@ -80,7 +129,7 @@ fn Generator.resized(edit self, thing: Thing, inner: List<Part>) -> Part {
 
 // A copy of the motif, by itself or in some kind of braces.
 fn Generator.way_to(edit self, motif: Int, factor: F64) -> Part {
-  var call = @resized(:call(motif), [])
+  var call = @with_ends(@resized(:call(motif), []))
   call.tweaks.push(Tweak { verb: :scale, ranges: [fixed(factor)] })
   match @rng.below(8) {
     0..=1 => @resized(:group, [call])
@@ -161,7 +210,7 @@ fn Generator.part(edit self, nesting: Int, copies: Int, may_call: Bool) -> Part 
   thing: Thing = match @rng.below(if nesting > 0 { 16 } else { 10 }) {
     0..=4 if can_call and copies <= @calls_left => {
       @calls_left -= copies
-      other = @rng.between(1, 3)
+      other = @rng.between(@first_callable, 3)
       tweaks.push(Tweak { verb: :scale, ranges: [fixed(units[@motif] / units[other])] })
       :call(other)
     }
@@ -187,7 +236,7 @@ fn Generator.part(edit self, nesting: Int, copies: Int, may_call: Bool) -> Part 
   }
 
   name: Text? = if @rng.chance(0.4) { "n{id}" } else { none }
-  Part { id, name, weight: none, thing, inner, tweaks }
+  @with_ends(Part { id, name, weight: none, thing, inner, tweaks })
 }
 
 // What the outline calls it.
@@ -228,7 +277,9 @@ fn Part.text(self) -> Text {
   }
 
   weight = @weight.map(weight => "{weight} ") else ""
-  "{weight}{@name.map(name => "{name}: ") else ""}{thing} {tweaks_text(@tweaks)}\n"
+  count = @count.map(((fewest, most)) => "generations {fewest}..{most}") else ""
+  until = @until.map(pixels => "until {pixels}") else ""
+  "{weight}{@name.map(name => "{name}: ") else ""}{thing} {until} {tweaks_text(@tweaks)} {count}\n"
 }
 
 fn parts_text(parts: [Part]) -> Text { parts.map(part => part.text()).join("") }
@@ -236,7 +287,8 @@ fn parts_text(parts: [Part]) -> Text { parts.map(part => part.text()).join("") }
 pub fn Sample.text(self) -> Text {
   var text = "canvas 300 200\nbackground none\n"
   for motif in 1..@motifs.size {
-    text.add("motif m{motif} \{\n{parts_text(@motifs[motif])}}\n")
+    ending = @endings.get(motif).map(parts => " ending \{\n{parts_text(parts)}}") else ""
+    text.add("motif m{motif} \{\n{parts_text(@motifs[motif])}}{ending}\n")
   }
 
   text + parts_text(@motifs[0])
