@@ -97,6 +97,23 @@ fn is_owed(sample: Sample, shape: Seen) -> Bool {
   has_no_loop(Seen { ..shape, motifs: shape.motifs[last + 1..] })
 }
 
+test "a count is exact, however its motifs enlarge each other and however small they start" (
+  layout: u64,
+  seed: Int,
+) {
+  (sample, min_size) = (any_sample(layout, may_grow: true, has_ends: true), each(0.5, 4.0, 16.0))
+  work = visits(sample, seed, 4)
+  all = visible(work, min_size)
+  drawn =
+    identified(output(sample.text(), seed, Limits(depth: 4, min_size: min_size)).elements, all)
+
+  // Only a motif that's inside itself with no count can hide a shape.
+  for shape in all {
+    uncounted = work[shape.position].path.kinds.filter(kind => kind.left is none)
+    expect drawn.has(shape) or Set.of(uncounted).size < uncounted.size
+  }
+}
+
 test "a speck is followed to a limit just when it could lead to a motif that surely grows" (
   layout: u64,
 ) {

@@ -19,7 +19,7 @@ test "the shape limit keeps the largest shapes, and names the most copied motif 
   pick: u16,
   turn: Turn,
 ) {
-  sample = any_sample(layout)
+  sample = any_sample(layout, has_ends: each(false, true))
   all = visible(visits(sample, seed, depth), 0.5)
   limit = 1 + Int(pick) % (all.size + 1)
   got = output(sample.text(), seed, Limits { ..Limits(shapes: limit, depth: depth), turn })
@@ -49,10 +49,11 @@ test "the steps run out just when they're too few, in the largest copy that's un
   seed: Int,
   pick: u16,
 ) {
-  sample = any_sample(layout)
+  sample = any_sample(layout, has_ends: each(false, true))
 
   // Each copy of a repeat is a step too, which comes just before its first branch.
-  repeats = flattened(sample.motifs.join([])).filter(part => part.thing is :repeat(_))
+  repeats = flattened((sample.motifs + sample.endings.values()).join([]))
+    .filter(part => part.thing is :repeat(_))
   firsts = repeats.map(part => part.inner[0].id)
   needed = steps(sample, seed, depth, 0.5)
     .flat_map(step => List.filled(if firsts.has(step.visit.id) { 2 } else { 1 }, step))
@@ -77,7 +78,7 @@ test "a part that's out of range is told of once for each motif that's the most 
   seed: Int,
   turn: Turn,
 ) {
-  var sample = any_sample(layout)
+  var sample = any_sample(layout, has_ends: each(false, true))
   huge = List.filled(4, Tweak { verb: :scale, ranges: [Range { low: 1e9, high: 1e9 }] })
   far = Part { id: 0, name: "far", weight: none, thing: :blank, inner: [], tweaks: huge }
   sample.motifs[each(0..4)].push(far)
@@ -98,7 +99,7 @@ test "putting repeats aside changes nothing in a drawing that fits" (
   seed: Int,
   turn: Turn,
 ) {
-  (text, limits) = (any_sample(layout, may_grow).text(), Limits(depth: depth))
+  (text, limits) = (any_sample(layout, may_grow, each(false, true)).text(), Limits(depth: depth))
   (usual, got) = (output(text, seed, limits), output(text, seed, Limits { ..limits, turn }))
   expect got.elements == usual.elements and got.sections == usual.sections
 }
@@ -140,7 +141,7 @@ test "whichever limits are reached, the outline adds up and is true of the SVG" 
   picks: (u16, u16),
   turn: Turn,
 ) {
-  sample = any_sample(layout, may_grow)
+  sample = any_sample(layout, may_grow, each(false, true))
   work = visits(sample, seed, depth)
   all = visible(work, 0.5)
   limits = Limits {
@@ -153,19 +154,32 @@ test "whichever limits are reached, the outline adds up and is true of the SVG" 
   got = output(sample.text(), seed, limits)
   shapes = identified(got.elements, all)
   var rows = Map<Int, Row>(), calls = List.filled(sample.motifs.size, 0)
+  var ended = copy calls, endings = copy calls
   for motif, parts in sample.motifs {
     if copies(got, motif) == 0 { continue }
-    for at, part in flattened(parts) {
-      rows[part.id] = got.sections[title(motif)].rows[at]
-      if part.thing is :call(other) { calls[other] += rows[part.id].count("drawn") }
+    var listed = copy got.sections[title(motif)].rows
+    if sample.endings.has(motif) {
+      ending = listed.remove(flattened(parts).size)
+      expect ending.label == "ending" and ending.total() == ending.count("drawn")
+      endings[motif] = ending.total()
     }
 
-    expect parts.all(part => rows[part.id].total() == copies(got, motif))
-    for part in flattened(parts) { check_row(part, rows, shapes) }
+    written = flattened(parts + sample.ending(motif))
+    for at, part in written {
+      rows[part.id] = listed[at]
+      :call(other) = part.thing else continue
+      calls[other] += rows[part.id].count("drawn")
+      if sample.endings.has(other) { ended[other] += rows[part.id].count("ended") }
+    }
+
+    expect parts.all(part => rows[part.id].total() == copies(got, motif) - endings[motif])
+    expect sample.ending(motif).all(part => rows[part.id].total() == endings[motif])
+    for part in written { check_row(part, rows, shapes) }
   }
 
+  expect ended == endings
   for motif in 0..sample.motifs.size {
-    expect motif == 0 or calls[motif] == copies(got, motif)
+    expect motif == 0 or calls[motif] + ended[motif] == copies(got, motif)
     own = shapes.count(shape => (shape.motifs.last() else 0) == motif)
     inside = shapes.count(shape => motif == 0 or shape.motifs.has(motif))
     expect got.sections[title(motif)].summary.ends_with(

@@ -4,6 +4,7 @@ import random { Rng }
 import ./expand { Mark, expand }
 import ./limits { Limits }
 import ./parse { parse }
+import ./samples { Part, Sample, any_sample }
 
 // Writes random branches, whose names start with `prefix`.
 type Writer { rng: Rng, names: Int = 0, prefix: Text }
@@ -105,12 +106,44 @@ test "at the shape limit or out of steps, an edit changes no choice outside it" 
 
   drawing = expand(after, seed, limits)
   expect drawing.reached.any(each => each.limit is :shapes | :steps)
+  check_among(drawing.marks.filter(mark => mark.placement.opacity == 1.0), before)
+}
+
+// Each of the marks has to be among `all`, in the same order.
+fn check_among(marks: [Mark], all: [Mark]) {
   var next = 0
-  for mark in drawing.marks.filter(mark => mark.placement.opacity == 1.0) {
-    skipped = before[next..].find_where(other => is_same([other], [mark]))
+  for mark in marks {
+    skipped = all[next..].find_where(other => is_same([other], [mark]))
     expect skipped is not none
     next += (skipped else 0) + 1
   }
+}
+
+fn without_ends(parts: [Part]) -> List<Part> {
+  parts.map(part => Part { ..part, inner: without_ends(part.inner), count: none, until: none })
+}
+
+fn marks_of(sample: Sample, seed: Int) -> List<Mark> {
+  expand(parse(sample.text()), seed, Limits(depth: 4, min_size: 0.01)).marks
+}
+
+test "counts and untils only take shapes away, and endings only add them" (layout: u64, seed: Int) {
+  sample = any_sample(layout, has_ends: true)
+  with_no_endings = marks_of(Sample { motifs: sample.motifs }, seed)
+  check_among(with_no_endings, marks_of(sample, seed))
+
+  endless = sample.motifs.map(parts => without_ends(parts))
+  plain = marks_of(Sample { motifs: endless }, seed)
+  check_among(with_no_endings, plain)
+  expect is_same(marks_of(Sample { ..sample, motifs: endless }, seed), plain)
+}
+
+test "a tree keeps its branches when it's given another generation" (seed: Int) {
+  tree = `motif tree { line 0 0 0 1; repeat 1..3 { tree move 0 1 turn -40..40 scale 0.6..0.8 } }`
+  count = each(1..5)
+  younger = expand(parse("tree generations {count} scale 99; {tree}"), seed, Limits()).marks
+  older = expand(parse("tree scale 99 generations {count + 1}; {tree}"), seed, Limits()).marks
+  expect is_same(younger, older.filter(mark => mark.depth <= count)) and older.size > younger.size
 }
 
 test "adding or removing a named branch changes nothing outside it" (
