@@ -6,8 +6,8 @@ import ./chance { Amount, Count, Odds, Tag, Tagger }
 import ./geometry { Point }
 import ./ink { Ink }
 import ./sketch {
-  Adjustment, Branch, Canvas, Choice, Content, Ends, Form, Motif, MotifId, Pixels, Repeat, Shape,
-  Sketch, find_families, mentioned, page,
+  Adjustment, Branch, Canvas, Choice, Content, Ending, Ends, Form, Motif, MotifId, Pixels, Repeat,
+  Shape, Sketch, find_families, mentioned, page,
 }
 import ./tokens { Mistake, Tokens }
 

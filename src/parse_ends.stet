@@ -44,7 +44,7 @@ fn Parser.until(edit self) -> F64 {
 
 const ending_tag = Tag("#ending")
 
-fn Parser.ending(edit self, motif: MotifId) -> Branch? {
+fn Parser.ending(edit self, motif: MotifId) -> Ending? {
   start = @tokens.offset()
   if not @tokens.eat("ending") { return none }
   @ending_offsets[motif] = start

@@ -19,6 +19,7 @@ pub type Site {
   claim ways.is_real(@way.sketch, @way.start, @way.legs)
   claim identical(@spot, ways.spot(@way.start, @way.legs))
   claim @motif == ways.motif(@way.legs)
+  claim identical(@term, ways.governing(@way.sketch, @way.start, @way.legs))
   claim @depth == @way.legs.count(ways.is_call)
   claim if @way.legs.last() is some(leg) { leg.copy_number == @copy_number }
 
@@ -61,9 +62,8 @@ pub fn Site.enter(self, sketch: Sketch, branch: Branch) -> Site {
     proof_only(Way { ..@way, legs: @way.legs + [Leg { branch, copy_number: 0 }] })
   if branch.content is :motif(motif) {
     spot = Spot { placement, own, scope: own, dice: own }
-    var term = @term.passed_on(sketch.families[motif] == sketch.families[@motif])
-    if branch.ends.count is some(count) { term = term.counted(count.pick(own)) }
-    term = term.with_until(branch.ends.until).in_frame(placement.frame)
+    inherited = @term.passed_on(sketch.families[motif] == sketch.families[@motif])
+    term = inherited.with_ends(branch.ends, own, placement.frame)
     return Site { ..self, motif, term, depth: @depth + 1, spot, copy_number: 0, way }
   }
 

@@ -18,8 +18,10 @@ pub type MotifId = Size
 // The branches outside any motif make up the first one.
 pub const page: MotifId = 0
 
-// The `ending` is a named group, so the branches in it have names and choices of their own.
-pub data Motif { name: Text, branches: List<Branch>, ending: Branch? }
+pub data Motif { name: Text, branches: List<Branch>, ending: Ending? }
+
+// It's kept as a named group, so that the branches in it have names and choices of their own.
+pub type Ending = Branch where it.content is :group(_)
 
 pub fn Motif.ending_branches(self) -> [Branch] {
   if @ending is some(ending) { ending.content.branches() } else { [] }
@@ -119,13 +121,18 @@ pub fn Content.branches(self) -> [Branch] {
 
 // Each motif that's written among the branches, even if it could never be drawn.
 pub fn mentioned(branches: [Branch]) -> List<(MotifId, Ends)> {
-  branches.flat_map(branch => {
-    if branch.content is :motif(motif) {
-      [(motif, branch.ends)]
-    } else {
-      mentioned(branch.content.branches())
+  var found = List<(MotifId, Ends)>()
+  for branch in branches {
+    match branch.content {
+      :shape(_) => {}
+      :motif(motif) => found.push((motif, branch.ends))
+      :group(inner) => found.append(mentioned(inner))
+      :repeat(repeat) => found.append(mentioned(repeat.branches))
+      :choice(choice) => found.append(mentioned(choice.branches))
     }
-  })
+  }
+
+  found
 }
 
 // Motifs that contain each other as written get the same number.

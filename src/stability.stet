@@ -48,14 +48,6 @@ pub proof fn choices_stay_put(
   }
 
   ways.only_the_lines_on_the_way_matter(start, a[..at + 1], b[..at + 1])
-  each_leg_is_led_to(before, start, a, at + 1)
-  each_leg_is_led_to(after, start, b, at + 1)
-}
-
-proof fn each_leg_is_led_to(sketch: Sketch, start: Dice, legs: [Leg], at: Int) {
-  require ways.is_real(sketch, start, legs), 0 <= at < legs.size
-
-  claim ways.leads_to(sketch, start, legs[..at], legs[at].branch)
-
-  if at < legs.size - 1 { each_leg_is_led_to(sketch, start, legs[..legs.size - 1], at) }
+  ways.each_leg_is_led_to(before, start, a, at + 1)
+  ways.each_leg_is_led_to(after, start, b, at + 1)
 }

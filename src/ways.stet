@@ -5,6 +5,7 @@
 import ./chance { Dice }
 import ./placement { Placement }
 import ./sketch { Branch, MotifId, Repeat, Sketch, page }
+import ./term { Term }
 
 // A branch that a way goes into, and if it's a repeat, which copy of it.
 pub data Leg { branch: Branch, copy_number: Size }
@@ -45,12 +46,30 @@ pub spec fn motif(legs: [Leg]) -> MotifId {
   if leg.branch.content is :motif(id) { id } else { motif(legs[..legs.size - 1]) }
 }
 
-// Whether a way can go on into `next`. It has to be written there, and chance has to allow it.
+pub spec fn are_family(sketch: Sketch, a: MotifId, b: MotifId) -> Bool {
+  sketch.families.get(a) == sketch.families.get(b)
+}
+
+// The term of the innermost motif copy. Unlike a spot, it only decides where the way can go on.
+pub spec fn governing(sketch: Sketch, start: Dice, legs: [Leg]) -> Term {
+  leg = legs.last() else return Term {}
+  before = legs[..legs.size - 1]
+  around = governing(sketch, start, before)
+  :motif(id) = leg.branch.content else return around
+  is_family = are_family(sketch, id, motif(before))
+  if is_family and around.has_ended() { return around }
+  here = spot(start, legs)
+  around.passed_on(is_family).with_ends(leg.branch.ends, here.own, here.placement.frame)
+}
+
+// Whether a way can go on into `next`. It has to be written there, and chance and the ends around
+// it have to allow it.
 pub spec fn leads_to(sketch: Sketch, start: Dice, legs: [Leg], next: Branch) -> Bool {
   leg = legs.last() else return is_in_motif(sketch, page, next)
   here = spot(start, legs)
   match leg.branch.content {
     :shape(_) => false
+    :motif(id) if governing(sketch, start, legs).has_ended() => is_ending(sketch, id, next)
     :motif(id) => is_in_motif(sketch, id, next)
     :group(branches) => is_among(branches, next)
     :repeat(repeat) =>
@@ -67,13 +86,26 @@ pub spec fn is_in_motif(sketch: Sketch, id: MotifId, branch: Branch) -> Bool {
   id < sketch.motifs.size and is_among(sketch.motifs[id].branches, branch)
 }
 
+pub spec fn is_ending(sketch: Sketch, id: MotifId, branch: Branch) -> Bool {
+  id < sketch.motifs.size and sketch.motifs[id].ending is some(ending) and identical(ending, branch)
+}
+
 pub spec fn is_real(sketch: Sketch, start: Dice, legs: [Leg]) -> Bool {
   leg = legs.last() else return true
   before = legs[..legs.size - 1]
   is_real(sketch, start, before) and leads_to(sketch, start, before, leg.branch)
 }
 
-// Whether two branches have the same tag and adjustments, whatever is in their braces or motifs.
+pub proof fn each_leg_is_led_to(sketch: Sketch, start: Dice, legs: [Leg], at: Int) {
+  require is_real(sketch, start, legs), 0 <= at < legs.size
+
+  claim leads_to(sketch, start, legs[..at], legs[at].branch)
+
+  if at < legs.size - 1 { each_leg_is_led_to(sketch, start, legs[..legs.size - 1], at) }
+}
+
+// Whether two branches have the same tag and adjustments, whatever is in their braces or motifs,
+// and whatever counts and `until`s they have.
 pub spec fn is_same_line(a: Branch, b: Branch) -> Bool {
   a.tag == b.tag
     and (a.name is none) == (b.name is none)
