@@ -13,9 +13,12 @@ data Link { motif: MotifId, gain: F64 }
 // Each link gives up this much gain, so that rounding can't make 0.1 × 0.1 × 100 come to over 1.
 const margin = 1e-12
 
-// Returns, for each motif, whether it has such a way back to itself.
-pub fn enlarging_motifs(sketch: Sketch) -> List<Bool> {
-  enlarge_themselves(sketch.motifs.map(motif => links(motif.branches, 0.0)))
+// Returns, for each motif, whether it has such a way back to itself. The search can be slow, so it
+// leaves out the motifs that lead to no shape.
+pub fn enlarging_motifs(sketch: Sketch, leads_to_shape: [Bool]) -> List<Bool> {
+  enlarge_themselves(List.filled_by(sketch.motifs.size, id => {
+    if leads_to_shape[id] { links(sketch.motifs[id].branches, 0.0) } else { [] }
+  }))
 }
 
 // Whether the adjustments always scale by 0, in one direction or both.

@@ -46,11 +46,13 @@ pub fn slot(term: Term) -> Size {
 pub fn Prospects.new(sketch: Sketch, heeds_counts: Bool = true) -> Prospects {
   bodies = sketch.motifs.map(motif => Contents.of(motif.branches, heeds_counts))
   endings = sketch.motifs.map(motif => Contents.of(motif.ending_branches(), heeds_counts))
-  enlarges = enlarging_motifs(sketch)
   holds = Graph.filled_by(bodies.size, (edges, motif) => {
     edges.add_all((bodies[motif].calls + endings[motif].calls).map(call => call.motif))
   })
 
+  has_shape =
+    List.filled_by(bodies.size, id => bodies[id].shapes.can_draw or endings[id].shapes.can_draw)
+  enlarges = enlarging_motifs(sketch, holds.ancestors(has_shape))
   widest = widest_terms(sketch).map(term => if heeds_counts { term } else { without_count(term) })
   var prospects = Prospects {
     heeds_counts,
