@@ -7,9 +7,10 @@ import ./svg
 import ./tokens { Mistake }
 
 const sample = """
-  canvas 90 60 ; background ivory ; top: a scale 20 color teal ;
+  canvas 90 60 ; background ivory ; top: a scale 20 color teal ; a generations 1..3 until 2 scale 9 ;
   motif a \{ line 0 0 1 1 pen 0.1 ; ring: repeat 2..3 alike turn 360/7 scale 1 \{ a scale 0.2..0.5 } ;
-    choose \{ 2 circle stretch 1 2 opacity 0.5 ; b: polygon 0 0 1 0 0 1 blend red 0..1 flip } }
+    choose \{ 2 circle stretch 1 2 opacity 0.5 ; b: polygon 0 0 1 0 0 1 blend red 0..1 flip }
+  } ending \{ ring: square }
   """
 
 const odd_words: List<Text> = [

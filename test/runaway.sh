@@ -39,6 +39,20 @@ expect_stop "spiral scale 0.4; $spiral" '712 shapes' 'motif spiral has parts tha
 expect_stop "repeat 1e9 scale 0.5 { spiral }; $spiral" \
   '684 shapes' 'motif spiral reached the 3,000,000 steps' --max-depth 120
 
+# The longest count is no way past the limits, and it's quick to judge however it branches.
+expect_stop 'a generations 1000; motif a { circle; a; a } ending { square }' \
+  '100,000 shapes' 'motif a reached the shape limit of 100,000'
+expect_stop 'a generations 1000; motif a { a; a } ending { square }' \
+  '0 shapes' 'motif a reached the 3,000,000 steps'
+expect_stop 'a generations 1000 scale 600; motif a { a scale 1/3; a scale 1/3 } ending { square }' \
+  '0 shapes' 'the drawing is empty'
+
+ring=$(for n in $(seq 0 199); do
+  echo "motif m$n { circle; m$(((n + 1) % 200)) generations 1000 until 0.1 } ending { square }"
+  echo "m$n generations 0..1000 scale 0.01"
+done)
+expect_stop "m0 generations 1000; $ring" '1,000 shapes' 'motif m0 reached the depth limit'
+
 # The frame comes last, and is kept because it's larger than the dots.
 expect_frame() {
   expect_stop "dots: $1; frame: square pen 0.02 scale 780" '100,000 shapes' "$2"
