@@ -3,6 +3,7 @@
 ## Open questions about the spec
 - **Does a motif that grows under a count wait its turn at the shape limit too?** It's taken to, like any growing motif. So a counted spiral that starts small is cut off, with the shape warning, if the drawing fills up first. Letting it go first would let a large count that branches starve everything else.
 - **Is a copy "ended" if its ending has no shapes, as with `ending { nothing }`?** It's taken to be left out and counted as "with no shapes", like any other copy that has none. With no ending at all it's "ended".
+- **Should a repeat count copies that end with no ending?** If that's all that it holds, nothing in it could be seen, so the repeat is "with no shapes" and the rows inside it count nothing. So the ticket's tree, without its ending, shows no "ended". Running such a repeat just to count them could use up the steps, and give a warning.
 
 ## Rules that must always hold
 1. Editing one named branch never changes the random choices in another.
