@@ -1,9 +1,7 @@
 # Notes
 
 ## Open questions about the spec
-- **Does a motif that grows under a count wait its turn at the shape limit too?** It's taken to, like any growing motif. So a counted spiral that starts small is cut off, with the shape warning, if the drawing fills up first. Letting it go first would let a large count that branches starve everything else.
-- **Is a copy "ended" if its ending has no shapes, as with `ending { nothing }`?** It's taken to be left out and counted as "with no shapes", like any other copy that has none. With no ending at all it's "ended".
-- **Should a repeat count copies that end with no ending?** If that's all that it holds, nothing in it could be seen, so the repeat is "with no shapes" and the rows inside it count nothing. So the ticket's tree, without its ending, shows no "ended". Running such a repeat just to count them could use up the steps, and give a warning.
+- **Should a run whose outline can't be saved still replace the drawing?** It's taken to, as when printing fails: the drawing is saved, the outline is printed, the warnings are given, and the exit code is 2. So after such a run, or a crash between the two saves, the new drawing can lie beside an old outline.
 
 ## Rules that must always hold
 1. Editing one named branch never changes the random choices in another.
@@ -17,16 +15,20 @@
 9. A count is exact. Every visible shape that it allows, in its endings too, is drawn or a limit is warned of, and nothing is drawn from a later generation.
 10. Adding, changing or removing a count, an `until` or an ending never changes the other random choices.
 11. A sketch with no count, `until` or ending keeps its SVG, outline and warnings, and about its speed, even if it has a motif named `ending`, `until` or `generations`.
+12. After a run that exits with 0, the saved outline is the printed one, byte for byte.
+13. Without `--outline`, a run writes only the drawing, and nothing that it does depends on that option.
 
 ## Other rules
 - Reaching a limit is a warning: the drawing and the outline are written, and the exit code is 0.
 - The largest shapes are kept at the shape limit. Sizes are compared to about seven digits, and among shapes of one size, those that were found first are kept. Where sizes come from ranges or stretches, the search for larger ones can use up the steps, and then both limits are reported. All branches share the limit, so in a drawing that reaches it, an edit to one can change how much of another is drawn, though never its choices.
 - The allowance of steps holds even where it leaves a blank page with a warning, as with `repeat 1e9 scale 0.99..1.01 { dot }`. The work that could draw the largest shape is done first, and a long repeat makes way for it, so a runaway branch only starves those whose shapes are no larger than it *could* draw.
-- A growing motif waits its turn at the shape limit, by the size that it has reached. If the drawing fills up with larger shapes first, it's cut off with the shape warning, though its later shapes would have been the largest.
+- A growing motif waits its turn at the shape limit, by the size that it has reached, even under a count. If the drawing fills up with larger shapes first, it's cut off with the shape warning, though its later shapes would have been the largest.
 - "Scaled to 0" means a factor of exactly 0 in either direction, so `stretch 0 1` counts. A branch that's always scaled to 0 doesn't lead to a growing motif, and a shape that is can't be drawn.
 - Growth of less than a trillionth for each motif on the way is taken for rounding, so `scale 0.1 scale 0.1 scale 100` doesn't grow.
 - An alternative with a weight of 0, or a repeat of 0 copies, can't lead to a motif that surely grows. It's still written, so it counts for families, and for an ending that leads back to its motif.
 - Where a motif has no ending, a copy that ends is "ended" however small, deep or far away it would have been, and reaches no limit.
+- A copy whose ending has no shapes, as with `ending { nothing }`, is left out and counted as "with no shapes", and not as "ended".
+- A repeat that holds only copies that end with no ending is "with no shapes" too, and the rows inside it count nothing.
 - An ending makes its own random choices, even where its branches have the names of those in the motif's braces. It takes no step itself, though its branches do.
 - A unit that's within a billionth of an `until`'s size counts as exactly that size.
 - A copy under an `until` is judged too small as if it could end at any later generation. An `until` doesn't keep a motif from surely growing, so a shrinking motif that holds such a one runs to a limit.
@@ -48,3 +50,5 @@
 - A number can't be beyond a billion, and branches nest at most 100 deep in the text. A branch that's moved or enlarged past 10^15 pixels is left out with a warning, and a repeat ends at the first copy that is.
 - Coordinates are written to a thousandth of a pixel, and `--min-size` is at least 0.01.
 - The drawing is saved before the outline is printed, so it's there, and its warnings are given, even if printing fails.
+- The outline is saved after the drawing, and before it's printed. If the drawing can't be saved, the outline's file is left as it was. If both saving and printing the outline fail, each gets a message.
+- An `--outline` that names the sketch or the drawing, by any path or link, is a wrong option, and nothing is written. Where that only shows once the drawing exists, as with a link to a drawing that isn't there yet, it counts as an outline that can't be saved.
