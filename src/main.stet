@@ -1,4 +1,4 @@
-// sketchbook SKETCH --out DRAWING
+// sketchbook SKETCH --out DRAWING [--outline FILE]
 //
 // The only module that touches files or the terminal.
 import cli
@@ -16,6 +16,7 @@ import ./warnings
 data Options {
   sketch: cli.File,
   out: cli.File,  // where to write the SVG drawing
+  outline: cli.File?,  // where to save the outline, as well as printing it
   seed: Int = 1,  // which variation to draw
   min_size: limits.MinSize = limits.default_min_size,  // leave out details under this many pixels
   max_shapes: limits.ShapeCount = limits.default_shapes,  // stop at this many shapes
@@ -23,14 +24,17 @@ data Options {
 }
 
 Options is cli.Cli {
-  sketch as "SKETCH", out as "-o --out DRAWING", seed as "-s --seed"
+  sketch as "SKETCH", out as "-o --out DRAWING", outline as "--outline FILE", seed as "-s --seed"
 }
 
 type OverwritesSketch {}
+type OutlineOverwrites { file: Path, target: Target }
+type Target = sketch | drawing
 
-// The only change to any file is one all-or-nothing save, and never over the sketch that was read.
-claim never uses files except [files.read, io.save_with]
+// The only changes to any file are all-or-nothing saves.
+claim never uses files except [files.read, io.save_with, io.save]
 
+// The drawing is saved once, and never over the sketch that was read.
 claim before io.save_with(path, _, _) {
   not io.save_with called
     and any io.read_text(source, _) returned _ { io.is_same_file(source, path) returned false }
@@ -46,20 +50,54 @@ fn run(options: Options) {
   claim after io.save_with(_, _, _) returned _ { warn called }
 
   (source, out) = (options.sketch.path(), options.out.path())
+  outline_file = options.outline?.path()
   sketch = parse.parse(io.read_text(source))
   if io.is_same_file(source, out) { fail OverwritesSketch {} }
+  if outline_file is some(file) {
+    if io.is_same_file(source, file) { fail OutlineOverwrites { file, target: :sketch } }
+    if is_same_place(out, file) { fail OutlineOverwrites { file, target: :drawing } }
+  }
+
   bounds = Limits(options.max_shapes, options.max_depth, options.min_size)
   drawing = expand.expand(sketch, options.seed, bounds)
   io.save_with(out, add => svg.write(sketch.canvas, drawing.marks, add))
 
   // The warnings come last, so that a long outline doesn't scroll them away.
   lines = warnings.warnings(sketch, bounds, drawing)
-  io.write_stdout(outline.outline(sketch, options.seed, bounds, drawing)) catch e {
+  text = outline.outline(sketch, options.seed, bounds, drawing)
+  write_outline(text, outline_file, out) catch e {
     warn(lines)
     fail e
   }
 
   warn(lines)
+}
+
+// Unlike io.is_same_file, this also knows two names for a file that isn't there yet.
+fn is_same_place(first: Path, second: Path) -> Bool {
+  if io.is_same_file(first, second) { return true }
+
+  // A path that can't be followed can't be saved to either, and that save will say why.
+  (io.is_within(first, second) and io.is_within(second, first)) catch _ { false }
+}
+
+// Saves the outline if that's asked for, and prints it. Each is tried even if the other fails.
+fn write_outline(text: Str, outline_file: Path?, out: Path) {
+  // The save comes first, since printing can wait for ever on a reader such as a pager.
+  if outline_file is some(file) {
+    save_outline(text, file, out) catch unsaved {
+      io.write_stdout(text) catch unprinted { _ = report(2, "sketchbook: {unprinted}") }
+      fail unsaved
+    }
+  }
+
+  io.write_stdout(text)
+}
+
+fn save_outline(text: Str, file: Path, out: Path) {
+  // A link, or a name on a disk that ignores case, may lead to the drawing now that it exists.
+  if io.is_same_file(out, file) { fail OutlineOverwrites { file, target: :drawing } }
+  io.save(file, text)
 }
 
 fn warn(lines: [Text]) {
@@ -75,6 +113,7 @@ fn main() -> u8 {
     return match failure {
       Mistake(e) => report(1, "{options.sketch.text()}:{e.line}:{e.column}: {e.message}")
       OverwritesSketch(_) => report(2, "sketchbook: --out names the sketch itself")
+      OutlineOverwrites(e) => report(2, "sketchbook: --outline {e.file} is the {e.target} itself")
       io.Error(e) => report(2, "sketchbook: {e}")
     }
   }
