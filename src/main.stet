@@ -75,7 +75,9 @@ fn run(options: Options) {
 
 // Unlike io.is_same_file, this also knows two names for a file that isn't there yet.
 fn is_same_place(first: Path, second: Path) -> Bool {
-  if io.is_same_file(first, second) { return true }
+  // Between two lookups, another run can replace one file, and the disk can give its inode to the
+  // other. So a match is confirmed by a second look, which compares sizes and times too.
+  if io.is_same_file(first, second) and io.stat(first) == io.stat(second) { return true }
 
   // A path that can't be followed can't be saved to either, and that save will say why.
   (io.is_within(first, second) and io.is_within(second, first)) catch _ { false }
@@ -96,7 +98,7 @@ fn write_outline(text: Str, outline_file: Path?, out: Path) {
 
 fn save_outline(text: Str, file: Path, out: Path) {
   // A link, or a name on a disk that ignores case, may lead to the drawing now that it exists.
-  if io.is_same_file(out, file) { fail OutlineOverwrites { file, target: :drawing } }
+  if is_same_place(out, file) { fail OutlineOverwrites { file, target: :drawing } }
   io.save(file, text)
 }
 

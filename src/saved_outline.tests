@@ -1,5 +1,5 @@
 // These tests run the real main with --outline, on a simulated machine.
-import server/scenarios { CommandResult, read_file, run_command }
+import server/scenarios { CommandResult, check_concurrent, read_file, run_command }
 import ./main
 
 const dot = "circle scale 10"
@@ -157,4 +157,26 @@ test "the outline never takes the place of the sketch or the drawing" with scena
     expect read_file("in") == dot
     expect read_file("out.svg") == earlier and read_file("new.svg") is none
   })
+}
+
+test "whatever fails, each file is whole, and the outline is no newer than the drawing"
+    with scenarios {
+  with_sketch(weed, () => {
+    expect run_command("in -o new.svg {weed_options}").exit_code == 0
+    new_drawing = read_file("new.svg")
+
+    run = simulate(() => run_command("in -o out.svg --outline notes/old.txt {weed_options}"))
+
+    (drawing, outline) = (read_file("out.svg"), read_file("notes/old.txt"))
+    expect drawing == earlier or drawing == new_drawing
+    expect outline == earlier or (outline == weed_outline and drawing == new_drawing)
+    if run.exit_code == 0 {
+      expect outline == weed_outline and run.stdout == weed_outline
+    }
+  })
+}
+
+test "two runs can save one outline at once" with scenarios {
+  command = "in -o out.svg --outline notes/old.txt"
+  with_sketch(dot, () => check_concurrent(command, command))
 }
