@@ -41,6 +41,14 @@ claim before io.save_with(path, _, _) {
     and parse.parse returned _
 }
 
+// The outline is saved once, after the drawing, and never over that or the sketch.
+claim before io.save(path, _, _) {
+  not io.save called
+    and any io.read_text(source, _) returned _ { io.is_same_file(source, path) returned false }
+    and io.save_with returned _
+    and after io.save_with(out, _, _) returned _ { is_same_place(out, path) returned false }
+}
+
 // The same sketch, seed and options have to give the same drawing.
 claim never uses Random
 claim never uses Clock
@@ -48,6 +56,19 @@ claim never uses Clock
 fn run(options: Options) {
   // Whatever else fails, a drawing that's saved comes with its warnings.
   claim after io.save_with(_, _, _) returned _ { warn called }
+
+  // An outline is only saved where --outline says.
+  claim before io.save(path, _, _) {
+    options.outline is some(file) and path.bytes == file.path().bytes
+  }
+
+  // After a run that succeeds, the saved outline is all that was printed, byte for byte.
+  claim if succeeds and options.outline is not none {
+    any io.save(_, saved, _) returned _ { io.write_stdout(saved) returned _ }
+  }
+
+  claim io.write_stdout.calls.size <= 1
+  claim never uses Stdout except [io.write_stdout]
 
   (source, out) = (options.sketch.path(), options.out.path())
   outline_file = options.outline?.path()
