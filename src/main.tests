@@ -433,6 +433,33 @@ test "a tree has a leaf at each tip" with scenarios {
   })
 }
 
+test "a counted tree with no ending has last repeats with no shapes" with scenarios {
+  text = """
+    tree generations 3 scale 100
+    motif tree \{
+      line 0,0 0,1
+      repeat 2 mirror \{ tree move 0 1 turn 25 scale 0.7 }
+    }
+    """
+
+  with_sketch(text, () => {
+    expect run_command("in -o out.svg") == CommandResult {
+      stdout: """
+        Seed 1: 7 shapes on a canvas of 800 by 800
+
+        the page: 0 shapes of its own, 7 in all
+          tree  1 drawn
+
+        motif tree: 7 copies down to depth 3, 7 shapes of its own, 7 in all
+          line    7 drawn
+          repeat  3 drawn, 4 with no shapes
+            tree  6 drawn
+
+        """,
+    }
+  })
+}
+
 test "an ending is a copy of its motif for the depth limit" with scenarios {
   text = """
     tree generations 3 scale 100
