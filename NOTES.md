@@ -52,3 +52,4 @@
 - The drawing is saved before the outline is printed, so it's there, and its warnings are given, even if printing fails.
 - The outline is saved after the drawing, and before it's printed. If the drawing can't be saved, the outline's file is left as it was. If both saving and printing the outline fail, each gets a message.
 - An `--outline` that names the sketch or the drawing, by any path or link, is a wrong option, and nothing is written. Where that only shows once the drawing exists, as with a link to a drawing that isn't there yet, it counts as an outline that can't be saved.
+- If the outline's path can't be looked up to compare it with the sketch, as with a loop of links, the run names it and exits with 2 before anything is written or printed.
