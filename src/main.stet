@@ -49,6 +49,10 @@ claim before io.save(path, _, _) {
     and after io.save_with(out, _, _) returned _ { is_same_place(out, path) returned false }
 }
 
+// Nothing is saved under a sketch's name, whichever option it came from.
+claim before io.save_with(path, _, _) { not is_sketch_name(path.bytes) }
+claim before io.save(path, _, _) { not is_sketch_name(path.bytes) }
+
 // The same sketch, seed and options have to give the same drawing.
 claim never uses Random
 claim never uses Clock
@@ -93,6 +97,8 @@ fn run(options: Options) {
 
   warn(lines)
 }
+
+fn is_sketch_name(name: [u8]) -> Bool { name.lower_ascii().ends_with(".sketch") }
 
 // Unlike io.is_same_file, this also knows two names for a file that isn't there yet.
 fn is_same_place(first: Path, second: Path) -> Bool {
