@@ -1,7 +1,7 @@
 # Notes
 
 ## Open questions about the spec
-- **Should a run whose outline can't be saved still replace the drawing?** It's taken to, as when printing fails: the drawing is saved, the outline is printed, the warnings are given, and the exit code is 2. So after such a run, or a crash between the two saves, the new drawing can lie beside an old outline.
+- **Should an output that's a link to another sketch be refused?** Only the name that's given is checked for `.sketch`, so a link such as `a.svg` that leads to `b.sketch` is still followed, unless that's the sketch being read.
 
 ## Rules that must always hold
 1. Editing one named branch never changes the random choices in another.
@@ -17,6 +17,7 @@
 11. A sketch with no count, `until` or ending keeps its SVG, outline and warnings, and about its speed, even if it has a motif named `ending`, `until` or `generations`.
 12. After a run that exits with 0, the saved outline is the printed one, byte for byte.
 13. Without `--outline`, a run writes only the drawing, and nothing that it does depends on that option.
+14. No run saves to a name that ends in `.sketch`, in any letter case.
 
 ## Other rules
 - Reaching a limit is a warning: the drawing and the outline are written, and the exit code is 0.
@@ -51,5 +52,7 @@
 - Coordinates are written to a thousandth of a pixel, and `--min-size` is at least 0.01.
 - The drawing is saved before the outline is printed, so it's there, and its warnings are given, even if printing fails.
 - The outline is saved after the drawing, and before it's printed. If the drawing can't be saved, the outline's file is left as it was. If both saving and printing the outline fail, each gets a message.
+- An output's name that ends in `.sketch` is refused before the sketch is read, so the exit code is 2 even if the sketch has a mistake.
+- A run whose outline can't be saved still replaces the drawing, prints the outline and gives the warnings, and exits with 2. So the new drawing can lie beside an old outline.
 - An `--outline` that names the sketch or the drawing, by any path or link, is a wrong option, and nothing is written. Where that only shows once the drawing exists, as with a link to a drawing that isn't there yet, it counts as an outline that can't be saved.
 - If the outline's path can't be looked up to compare it with the sketch, as with a loop of links, the run names it and exits with 2 before anything is written or printed.

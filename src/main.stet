@@ -27,6 +27,7 @@ Options is cli.Cli {
   sketch as "SKETCH", out as "-o --out DRAWING", outline as "--outline FILE", seed as "-s --seed"
 }
 
+type NamedLikeSketch { option: Text, file: Path }
 type OverwritesSketch {}
 type OutlineOverwrites { file: Path, target: Target }
 type Target = sketch | drawing
@@ -76,6 +77,9 @@ fn run(options: Options) {
 
   (source, out) = (options.sketch.path(), options.out.path())
   outline_file = options.outline?.path()
+  refuse_sketch_name("--out", out)
+  if outline_file is some(file) { refuse_sketch_name("--outline", file) }
+
   sketch = parse.parse(io.read_text(source))
   if io.is_same_file(source, out) { fail OverwritesSketch {} }
   if outline_file is some(file) {
@@ -99,6 +103,13 @@ fn run(options: Options) {
 }
 
 fn is_sketch_name(name: [u8]) -> Bool { name.lower_ascii().ends_with(".sketch") }
+
+fn refuse_sketch_name(option: Str, file: Path) {
+  claim if succeeds { not is_sketch_name(file.bytes) }
+
+  // `display` would hide the end of a path that isn't valid.
+  if is_sketch_name(file.encoded()) { fail NamedLikeSketch { option, file } }
+}
 
 // Unlike io.is_same_file, this also knows two names for a file that isn't there yet.
 fn is_same_place(first: Path, second: Path) -> Bool {
@@ -141,6 +152,8 @@ fn main() -> u8 {
   run(options) catch failure {
     return match failure {
       Mistake(e) => report(1, "{options.sketch.text()}:{e.line}:{e.column}: {e.message}")
+      NamedLikeSketch(e) =>
+        report(2, "sketchbook: {e.option} {e.file} ends in .sketch, which is only for sketches")
       OverwritesSketch(_) => report(2, "sketchbook: --out names the sketch itself")
       OutlineOverwrites(e) => report(2, "sketchbook: --outline {e.file} is the {e.target} itself")
       io.Error(e) => report(2, "sketchbook: {e}")
