@@ -1,4 +1,5 @@
 // Stretches can undo each other, so their largest factors don't tell how large a shape will be.
+import random { Rng }
 import ./expand { expand }
 import ./limits { Limits }
 import ./outline { outline }
@@ -81,4 +82,81 @@ test "ovals that are made with a count end by themselves" {
       beads   525 drawn, 15 ended
 
     """
+}
+
+// Shapes that are each a `step` on from the last, with adjustments `around` them all and `inside`
+// each. With no count, they go on until they're too small.
+data Series { around: Text, step: Text, inside: Text, count: Int? }
+
+// No series without a count has a visible shape after this many.
+const longest = 50
+
+// A stretch in some direction, and another that undoes it.
+fn any_stretch(edit rng: Rng) -> (Text, Text) {
+  (degrees, factor) = (rng.below(4) * 35, [1, 2, 7, 40][rng.below(4)])
+  ("turn {degrees} stretch {factor} 1", "stretch 1/{factor} 1 turn -{degrees}")
+}
+
+fn any_series(seed: u64, is_counted: Bool) -> Series {
+  var rng = random.new(seed)
+  ((there, back), (around, undone)) = (any_stretch(edit rng), any_stretch(edit rng))
+  factor = rng.between(1, 9)
+  step = [
+    "{there} turn {rng.below(360)} {back}",
+    "{there} turn {rng.below(360)} mirror {back}",
+    "turn 90 stretch {factor} 1/{factor}",
+  ][rng.below(3)]
+
+  scale = if is_counted { [0.8, 1.0, 1.0, 1.05][rng.below(4)] } else { 0.3 + 0.4 * rng.float() }
+  Series {
+    around: "{around} scale {0.001 * 10_000.0.pow(rng.float())}",
+    step: "move 1 0 {step} scale {scale}",
+    inside: if rng.chance(0.5) { undone } else { any_stretch(edit rng).1 },
+    count: if is_counted { rng.between(1, longest) } else { none },
+  }
+}
+
+fn Series.as_repeat(self) -> Text {
+  "motif series \{ repeat {@count else 1_000_000_000} {@step} \{ circle {@inside} } {@around} }"
+}
+
+fn Series.as_motif(self) -> Text {
+  """
+    motif series \{ m {@count.map(count => "generations {count}") else ""} {@around} }
+    motif m \{ circle {@inside}; m {@step} }
+    """
+}
+
+// Draws ever smaller copies of the series. They have to match the same shapes written out one by
+// one, where nothing is judged ahead, and they get only the steps that reach the last visible ones.
+fn check_exact(series: Series, definition: Str) {
+  var places = List<F64>(), steps = 1
+  for level in 0..7 {
+    lines = List.filled_by(series.count else longest, at => {
+      "circle scale 1e-{level} {series.around} {"{series.step} ".repeat(at)} {series.inside}"
+    })
+
+    written_out = expand(parse(lines.join("\n")), 1, Limits())
+    places.append(written_out.marks.map(mark => mark.placement.frame.origin.x))
+    if written_out.tallies.find_last_where(tally => tally.drawn == 1) is some(last) {
+      steps += 3 + 2 * (last + 1)
+    }
+  }
+
+  text = "all; motif all \{ series; all scale 0.1 }; {definition}"
+  drawing = expand(parse(text), 1, Limits { ..Limits(), steps })
+  expect drawing.reached.is_empty() and drawing.marks.size == places.size
+  for at, mark in drawing.marks {
+    expect (mark.placement.frame.origin.x - places[at]).abs() < 1e-4
+  }
+}
+
+test "a repeat draws each visible shape, and takes no steps past the last" (seed: u64) {
+  series = any_series(seed, is_counted: each(false, true))
+  check_exact(series, series.as_repeat())
+}
+
+test "a counted motif draws each visible shape, and takes no steps past the last" (seed: u64) {
+  series = any_series(seed, is_counted: true)
+  check_exact(series, series.as_motif())
 }
