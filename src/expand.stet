@@ -6,13 +6,12 @@
 // would starve all the others. The marks are put in source order afterward.
 import ./blame
 import ./chance { Dice }
-import ./geometry { Frame }
+import ./foresight { Foresight }
 import ./keeper { Entry, Keeper, Rank, rank }
 import ./layers { Node, Span }
 import ./limits { Limit, Limits, Reached }
 import ./placement { Placement }
 import ./site { Site }
-import ./sizes { Prospect, Prospects }
 import ./sketch { Branch, MotifId, Repeat, Shape, Sketch }
 import ./ways { Way }
 
@@ -76,9 +75,7 @@ type Expansion {
   sketch: ProofOnly<Sketch>,
   start: Dice,
   limits: Limits,
-  prospects: Prospects,
-  uncounted: Prospects?,  // those that don't heed counts, if the sketch has any
-  in_repeats: Map<(Size, Size), (Prospect, F64)> = Map(),  // one copy, by branch and `sizes.slot`
+  foresight: Foresight,
   tallies: List<Tally>,
   steps_left: Int,
   steps_in_turn: Int = 0,  // since something was last taken from `waiting`
@@ -140,8 +137,7 @@ pub fn expand(sketch: Sketch, seed: Int, limits: Limits) -> Drawing {
     sketch: proof_only(sketch),
     start: Dice(seed),
     limits,
-    prospects: Prospects(sketch),
-    uncounted: if sketch.has_counts() { Prospects(sketch, heeds_counts: false) } else { none },
+    foresight: Foresight(sketch, limits),
     tallies,
     steps_left: limits.steps,
     shapes,
@@ -298,15 +294,8 @@ fn Expansion.repeat(
   claim @work_left() <= (old self).work_left()
 
   count = repeat.count.pick(first.spot.own)
-  (in_a_copy, present_size) = @in_repeats.get_or_insert_by(
-    (branch_id, sizes.slot(first.term)),
-    () => judge(
-      @prospects,
-      @uncounted,
-      all => all.of_branches(repeat.branches, first.motif, first.term),
-    ),
-  )
-  var site = first
+  forecast = @foresight.of_repeat(branch_id, repeat, first)
+  var site = first, unseen = 0  // how many copies are still to come before any that could be seen
   while site.copy_number < count {
     invariant @has(site) and site.is_in(repeat) and site.spot.own == first.spot.own
 
@@ -318,15 +307,16 @@ fn Expansion.repeat(
       return @cut_short(branch_id)
     }
 
-    growth = sizes.growth(repeat, count - site.copy_number)
-    if not @could_be_seen(Prospect { ..in_a_copy, size: in_a_copy.size * growth }, site.frame()) {
-      if site.copy_number == 0 { return @pass_over(branch_id, in_a_copy.size) }
+    left = count - site.copy_number
+    unseen = @foresight.unseen(forecast.exact, left, site.frame(), known: unseen - 1) else {
+      if site.copy_number == 0 { return @pass_over(branch_id, forecast.exact.first.size) }
       @tallies[branch_id].shrank_away += 1
       return
     }
 
     if site.copy_number > first.copy_number and @steps_in_turn >= @limits.turn {
-      return @add_job(Job { branch_id, site, rest: repeat }, site.magnified(present_size * growth))
+      size = forecast.size(left, @steps_left, site.frame())
+      return @add_job(Job { branch_id, site, rest: repeat }, size)
     }
 
     if not @take_step(site.node) { return @cut_short(branch_id) }
@@ -366,36 +356,13 @@ fn Expansion.enqueue(edit self, branch_id: Size, site: Site) {
   proved require identical(site.way.sketch, @sketch), site.way.start == @start, site.is_at_top()
   proved require site.is_drawable()
 
-  (prospect, present_size) =
-    judge(@prospects, @uncounted, all => all.of_copy(site.motif, site.term))
-  if not @could_be_seen(prospect, site.frame()) { return @pass_over(branch_id, prospect.size) }
+  if not @foresight.shows_copy(site) { return @pass_over(branch_id, @foresight.of_copy(site).size) }
   if site.depth > @limits.depth {
     @report(:depth, site.node, deeper: site.motif)
     return @cut_off(branch_id)
   }
 
-  @add_job(Job { branch_id, site }, site.magnified(present_size))
-}
-
-// Returns a prospect, and the size that it waits its turn by. That leaves out any growth that a
-// count still allows.
-fn judge(
-  exact: Prospects,
-  uncounted: Prospects?,
-  ask: fn(Prospects) -> Prospect,
-) -> (Prospect, F64) {
-  prospect = ask(exact)
-  (prospect, if uncounted is some(it) { min(prospect.size, ask(it).size) } else { prospect.size })
-}
-
-// The prospect is that of a motif copy, or of the rest of a repeat.
-fn Expansion.could_be_seen(self, prospect: Prospect, frame: Frame) -> Bool {
-  // A count can allow so much growth that rounding would decide whether it ends up too thin.
-  if @uncounted is not none and prospect.size * frame.magnification() > 1e12 {
-    return not frame.is_flat
-  }
-
-  @limits.is_visible(prospect.size, frame) or (prospect.has_growth and not frame.is_flat)
+  @add_job(Job { branch_id, site }, @foresight.size_of_copy(site))
 }
 
 // The job gets a node of its own, which keeps its place in the source order.

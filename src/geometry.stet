@@ -42,6 +42,26 @@ pub fn Frame.stretched(self, x: F64, y: F64) -> Frame {
 
 pub fn Frame.scaled(self, factor: F64) -> Frame { @stretched(factor, factor) }
 
+// Turns and stretches this frame as `inner` does, without moving it.
+pub fn Frame.nested(self, inner: Frame) -> Frame {
+  Frame {
+    ..self,
+    across: @direction(inner.across.x, inner.across.y),
+    up: @direction(inner.up.x, inner.up.y),
+    is_flat: @is_flat or inner.is_flat,
+  }
+}
+
+// What it makes of an area of 1, which is negative if it mirrors.
+pub fn Frame.area(self) -> F64 { @across.x * @up.y - @across.y * @up.x }
+
+// Whether it keeps circles round, but for rounding.
+pub fn Frame.is_even(self) -> Bool {
+  (turn, reflection) = @turn_and_reflection()
+  (a, b) = (turn.x.abs() + turn.y.abs(), reflection.x.abs() + reflection.y.abs())
+  min(a, b) <= max(a, b) * 1e-14
+}
+
 // False once a frame has grown past what an SVG viewer can hold, or is no longer a number.
 pub fn Frame.is_drawable(self) -> Bool {
   [@origin, @across, @up].all(point => point.x.abs() <= 1e15 and point.y.abs() <= 1e15)

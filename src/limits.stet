@@ -35,8 +35,11 @@ pub fn Limits.new(
 
 // Whether something that's `size` across in the frame's units could be seen there.
 pub fn Limits.is_visible(self, size: F64, frame: Frame) -> Bool {
-  is_at_least(size * frame.magnification(), @min_size)
-    and is_at_least(size * frame.least_magnification(), min_width)
+  @is_large_enough(size * frame.magnification(), size * frame.least_magnification())
+}
+
+pub fn Limits.is_large_enough(self, length: F64, width: F64) -> Bool {
+  is_at_least(length, @min_size) and is_at_least(width, min_width)
 }
 
 // The shape's size in pixels, or none if it's too small to see.

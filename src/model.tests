@@ -4,6 +4,7 @@ import colors
 import fnv
 import splitmix
 import ./model_ends { Kind, Order, kind_of_last, parts_of }
+import ./model_matrix { Matrix }
 import ./samples { Figure, Part, Sample, Thing, Tweak, Verb }
 
 // A hash of the seed and of a path. Students keep their seeds, so this has to stay as it is.
@@ -166,7 +167,7 @@ fn Path.carry(self, point: (F64, F64), is_direction: Bool = false) -> (F64, F64)
 // What becomes of a circle with a radius of 1: the matrix [xx xy; xy yy] stretches it to that shape
 // without turning it. Unlike an ellipse's angle, those numbers don't jump when it's nearly round.
 // It's flat if it has been scaled to 0 in some direction.
-pub data Oval { long: F64, short: F64, xx: F64, xy: F64, yy: F64, is_flat: Bool }
+pub data Oval { long: F64, short: F64, xx: F64, xy: F64, yy: F64, is_flat: Bool, matrix: Matrix }
 
 pub fn Path.oval(self) -> Oval {
   (a, b) = (@carry((1.0, 0.0), true), @carry((0.0, 1.0), true))
@@ -182,6 +183,7 @@ pub fn Path.oval(self) -> Oval {
     xy: xy / sum,
     yy: (yy + area) / sum,
     is_flat,
+    matrix: Matrix { a: a.0, b: b.0, c: a.1, d: b.1 },
   }
 }
 

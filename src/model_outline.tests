@@ -1,9 +1,13 @@
 // What the outline of a sample should say, worked out from the model's visits. It's only for
 // samples whose motifs don't enlarge each other, though one may enlarge itself.
-import ./model { Lap, Oval, Visit, is_seen, is_visible, own_size, visits }
+import ./model { Lap, Oval, Visit, is_seen, is_visible, visits }
 import ./model_ends { Kind, kinds_made, parts_of }
 import ./model_growth { could_lead_to_growth }
-import ./samples { Part, Sample, Tweak }
+import ./model_matrix { Matrix, fixed_matrix }
+import ./model_sizes {
+  largest, most_enlarged, ovals_of_copy, ovals_of_parts, shows_any, shows_any_lap,
+}
+import ./samples { Part, Sample }
 
 // What an outline says about one motif.
 pub data Section { summary: Text, limits: Set<Text>, rows: List<Row> }
@@ -26,59 +30,39 @@ pub fn counted(count: Int, one: Str, many: Str) -> Text {
   "{count.with_commas()} {if count == 1 { one } else { many }}"
 }
 
-fn most_enlarged(tweaks: [Tweak]) -> F64 {
-  var product = 1.0
-  for tweak in tweaks {
-    if tweak.verb is :scale | :stretch {
-      product *= tweak.ranges.map(range => max(range.low.abs(), range.high.abs())).max() else 1.0
-    }
-  }
+// The largest shape that a motif or a lap could draw by its largest factors, the ovals of all its
+// shapes, and whether it could lead to a motif that surely grows.
+data Prospect { size: F64, ovals: List<Matrix>, has_growth: Bool }
 
-  product
+fn Prospect.is_too_small(self, zoom: Oval, min_size: F64) -> Bool {
+  (zoom.is_flat or not @has_growth)
+    and not (is_visible(@size, zoom, min_size) and shows_any(@ovals, zoom.matrix, min_size))
 }
 
-// The largest shape that the parts could draw, by every path that meets no kind of copy twice.
-// Under a count that's every path, since each generation is another kind.
-fn largest(sample: Sample, parts: [Part], holder: Kind, inside: List<Kind>) -> F64 {
-  sizes = parts.filter(part => part.weight != 0.0).map(part => {
-    size = match part.thing {
-      :shape(figure) => own_size(figure)
-      :call(_) => kinds_made(sample, part, holder)
-          .filter(kind => not inside.has(kind))
-          .map(kind => largest(sample, parts_of(sample, kind), kind, inside + [kind]))
-          .max()
-        else 0.0
-      :repeat(run) => {
-        growths = List.filled_by(run.most, index => most_enlarged(run.step).powi(index))
-        (growths.max() else 0.0) * largest(sample, part.inner, holder, inside)
-      }
-      :group | :choose | :blank => largest(sample, part.inner, holder, inside)
-    }
-
-    size * most_enlarged(part.tweaks)
-  })
-
-  sizes.max() else 0.0
+fn lap_prospect(sample: Sample, lap: Lap) -> Prospect {
+  parts = lap.repeat.inner
+  Prospect {
+    size: largest(sample, parts, lap.holder, []),
+    ovals: ovals_of_parts(sample, parts, lap.holder, kind => ovals_of_copy(sample, kind)),
+    has_growth: could_lead_to_growth(sample, parts, lap.holder),
+  }
 }
 
 // Whether anything could be seen in this lap or a later one.
-fn is_worth_running(sample: Sample, lap: Lap, min_size: F64) -> Bool {
+fn is_worth_running(in_laps: Map<(Int, Kind), Prospect>, lap: Lap, min_size: F64) -> Bool {
   :repeat(run) = lap.repeat.thing else panic("only a repeat has laps")
-  if not lap.zoom.is_flat and could_lead_to_growth(sample, lap.repeat.inner, lap.holder) {
-    return true
-  }
+  prospect = in_laps[(lap.repeat.id, lap.holder)]
+  if not lap.zoom.is_flat and prospect.has_growth { return true }
+  is_short_fork = run.most <= 8
+    and lap.repeat.inner.all(part => part.thing is :call(_))
+    and fixed_matrix(run.step) is some(step)
+    and not step.short() < step.long() * (1.0 - 1e-9)
 
-  size = largest(sample, lap.repeat.inner, lap.holder, [])
   List
-    .filled_by(lap.left, index => size * most_enlarged(run.step).powi(index))
-    .any(each => is_visible(each, lap.zoom, min_size))
-}
-
-// The largest shape that a motif could draw, and whether it could lead to one that surely grows.
-data Prospect { size: F64, has_growth: Bool }
-
-fn Prospect.is_too_small(self, zoom: Oval, min_size: F64) -> Bool {
-  (zoom.is_flat or not @has_growth) and not is_visible(@size, zoom, min_size)
+      .filled_by(lap.left, index => prospect.size * most_enlarged(run.step).powi(index))
+      .any(each => is_visible(each, lap.zoom, min_size))
+    and (is_short_fork
+      or shows_any_lap(prospect.ovals, run.step, lap.left, lap.zoom.matrix, min_size))
 }
 
 // A visit that expansion has to make, because no motif copy or repeat around it is too small. It's
@@ -93,10 +77,17 @@ pub fn steps(sample: Sample, seed: Int, depth: Int, min_size: F64) -> List<Step>
       kind,
       Prospect {
         size: largest(sample, parts_of(sample, kind), kind, [kind]),
+        ovals: ovals_of_copy(sample, kind),
         has_growth: could_lead_to_growth(sample, parts_of(sample, kind), kind),
       },
     ),
   )
+
+  var in_laps = Map<(Int, Kind), Prospect>()
+  for visit in all {
+    lap = visit.laps.first() else continue
+    _ = in_laps.get_or_insert_by((visit.id, lap.holder), () => lap_prospect(sample, lap))
+  }
 
   all.filter_map(visit => {
     path = visit.path
@@ -106,8 +97,8 @@ pub fn steps(sample: Sample, seed: Int, depth: Int, min_size: F64) -> List<Step>
       if prospects[kind].is_too_small(path.zooms[at], min_size) { return none }
     }
 
-    if not path.laps.all(lap => is_worth_running(sample, lap, min_size)) { return none }
-    laps_run = visit.laps.count(lap => is_worth_running(sample, lap, min_size))
+    if not path.laps.all(lap => is_worth_running(in_laps, lap, min_size)) { return none }
+    laps_run = visit.laps.count(lap => is_worth_running(in_laps, lap, min_size))
     zoom = path.oval()
     outcome: Text = match visit.thing {
       :shape(figure) if not is_seen(figure, path, min_size) => "too small"

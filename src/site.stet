@@ -92,7 +92,4 @@ pub fn Site.next_copy(self, repeat: Frozen<Repeat>) -> Site {
 
 pub fn Site.frame(self) -> Frame { @spot.placement.frame }
 
-// How large something of that size looks here, at most.
-pub fn Site.magnified(self, size: F64) -> F64 { size * @frame().magnification() }
-
 pub fn Site.is_drawable(self) -> Bool { @frame().is_drawable() }

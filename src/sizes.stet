@@ -1,23 +1,32 @@
 // How large each motif's shapes can be, so that expansion knows when a copy is too small to see.
 //
 // A motif's scale doesn't tell: one student draws in units of 1, and another in hundreds.
+//
+// There are two measures. A size is rough: it takes each stretch at its larger factor. A hull
+// follows the directions too, and so can rule out more. But no measure covers a family that might
+// grow, and the rough one finds more of its shapes, so there the hull is as large as the size.
 import graph { Graph }
+import ./geometry { Frame }
 import ./growth { always_flatten, enlarging_motifs }
-import ./sketch { Adjustment, Branch, Ends, MotifId, Repeat, Sketch }
+import ./hull { Hull, boundless, empty }
+import ./limits { is_at_least }
+import ./sketch { Branch, Ends, MotifId, Repeat, Sketch }
 import ./term { Term }
+import ./warp { Sweep, Warp, largest_copy, most_enlarged }
 
 // What some branches could come to, at any depth.
 pub data Prospect {
-  size: F64 = 0.0,           // of the largest shape, in their own units, or 0 if they have none
+  size: F64 = 0.0,  // of the largest shape, in their own units, or 0 if they have none
+  hull: Hull = empty,
   can_draw: Bool = false,    // whether they have a shape that isn't always scaled to 0
   has_growth: Bool = false,  // whether they could lead to a motif that surely grows
 }
 
-// The most that something is enlarged, and whether it's always scaled to 0.
-data Zoom { factor: F64 = 1.0, is_flat: Bool = false }
+// What a branch's adjustments do to what's inside it, or what a repeat's do to its `copies`.
+data Zoom { factor: F64, warp: Warp, copies: Int? = none, is_flat: Bool = false }
 
-// A branch that draws a motif.
-data Call { motif: MotifId, ends: Ends, zoom: Zoom }
+// A branch that draws a motif, and the zooms on the way to it, from the innermost to the outermost.
+data Call { motif: MotifId, ends: Ends, zooms: List<Zoom> = [] }
 
 // What some branches hold directly.
 data Contents { shapes: Prospect = Prospect {}, calls: List<Call> = [] }
@@ -74,7 +83,7 @@ pub fn Prospects.new(sketch: Sketch, heeds_counts: Bool = true) -> Prospects {
     for until in untils {
       for left in 1..=(most.left else 0) {
         for motif in cluster {
-          prospects.settle_counted(motif, bodies[motif], Term { left, until })
+          prospects.settle_counted(motif, bodies[motif], Term { left, until }, cluster.size == 1)
         }
       }
 
@@ -103,22 +112,69 @@ fn without_count(term: Term) -> Term {
   if term.left is none { term } else { Term { until: any_size } }
 }
 
-pub fn Prospects.of_copy(self, motif: MotifId, term: Term) -> Prospect {
+pub fn Prospects.of_copy(self, motif: MotifId, term: Term) -> read Prospect {
   if term.has_ended() { return @endings[motif] }
   @bodies[motif][slot(if @heeds_counts { term } else { without_count(term) })]
 }
 
-// The branches are in a copy of `holder` that has this term.
-pub fn Prospects.of_branches(self, branches: [Branch], holder: MotifId, term: Term) -> Prospect {
-  contents = Contents.of(branches, @heeds_counts)
-  @of_contents(contents, holder, if @heeds_counts { term } else { without_count(term) })
+// The copies of a repeat. The `first` is in its own units, and each step enlarges by the `factor`.
+pub type Series {
+  pub readonly first: Prospect,
+  pub readonly sweep: Sweep?,
+  factor: F64,
+  step: Warp,
 }
+
+// The repeat is in a copy of `holder` that has this term.
+pub fn Prospects.of_repeat(self, repeat: Repeat, holder: MotifId, term: Term) -> Series {
+  contents = Contents.of(repeat.branches, @heeds_counts)
+  var first = @of_contents(contents, holder, if @heeds_counts { term } else { without_count(term) })
+  step = Warp(repeat.step)
+  if step.is_even and is_short_fork(repeat) { first.hull = boundless }
+  sweep = step.sweep(first.hull, repeat.count.high)
+  Series { first, sweep, factor: most_enlarged(repeat.step), step }
+}
+
+// A few motif copies take only a few steps to judge one by one. So their repeat goes by its rough
+// size alone, and the outline counts each copy that's too small.
+fn is_short_fork(repeat: Repeat) -> Bool {
+  repeat.count.high <= 8 and repeat.branches.all(branch => branch.content is :motif(_))
+}
+
+// The prospect of that many copies, as far as it's known without the sweep.
+pub fn Series.roughly(self, count: Int) -> Prospect {
+  Prospect {
+    ..@first,
+    size: @first.size * largest_copy(@factor, count),
+    hull: @step.enlarged(@first.hull, count),
+  }
+}
+
+// The sweep's rounding grows with its length, so it's only asked about the `reachable` copies.
+pub fn Series.size_in(self, frame: Frame, count: Int, reachable: Int) -> F64 {
+  rough = @roughly(count).size_in(frame)
+  sweep = @sweep else return rough
+  sizes = sweep.pieces(min(count, reachable), frame).map(((hull, at)) => hull.size_in(at))
+  closer(rough, sizes.max() else rough)
+}
+
+// How large its largest shape could look.
+pub fn Prospect.size_in(self, frame: Frame) -> F64 {
+  closer(@size * frame.magnification(), @hull.size_in(frame))
+}
+
+// Keeps the rough size where the two only differ by rounding, or the hull's has overflowed.
+fn closer(rough: F64, by_hull: F64) -> F64 {
+  if by_hull.is_nan() or is_at_least(by_hull, rough) { rough } else { by_hull }
+}
+
+pub fn Prospect.is_always_followed(self, frame: Frame) -> Bool { @has_growth and not frame.is_flat }
 
 fn Prospects.of_contents(self, contents: Contents, holder: MotifId, term: Term) -> Prospect {
   var found = contents.shapes
   for call in contents.calls {
     inherited = term.passed_on(@families[call.motif] == @families[holder])
-    found = found.either(@of_call(call, inherited).zoomed(call.zoom))
+    found = found.either(@of_call(call, inherited).zoomed(call.zooms))
   }
 
   found
@@ -133,17 +189,26 @@ fn Prospects.of_call(self, call: Call, inherited: Term) -> Prospect {
   most = min(count.high, term.left else count.high)
   for left in min(count.low, most)..=most {
     found = found.either(@of_copy(call.motif, Term { ..term, left }))
+
+    // Joining the ovals of so many counts, for each generation of their holder, would be slow.
+    if most - count.low > 64 { found.hull = Hull.round(found.hull.radius) }
   }
 
   found
 }
 
 // Works out a motif's prospect from those of its family with fewer generations left.
-fn Prospects.settle_counted(edit self, motif: MotifId, body: Contents, term: Term) {
+fn Prospects.settle_counted(edit self, motif: MotifId, body: Contents, term: Term, is_alone: Bool) {
   var found = @of_contents(body, motif, term)
   if found.can_draw { found.size = max(found.size, least_size) }
+
+  // Ovals for every generation of every motif in a large family would take too much memory.
+  if not is_alone { found.hull = Hull.round(found.hull.radius) }
   @bodies[motif][slot(term)] = found
 }
+
+// A call to the motif at some place in its own cluster, and what it makes of a shape of size 1.
+data Link { to: Int, unit: Prospect }
 
 // Works out the prospects of a cluster's motifs with no count, which are empty until then.
 fn Prospects.settle(edit self, cluster: [Int], bodies: [Contents], enlarges: [Bool], term: Term) {
@@ -151,13 +216,13 @@ fn Prospects.settle(edit self, cluster: [Int], bodies: [Contents], enlarges: [Bo
   direct = cluster.map(motif => @of_contents(bodies[motif], motif, term))
   links = cluster.map(motif => bodies[motif].calls.filter_map(call => {
     has_same_slot = call.ends.count is none and slot(term.with_until(call.ends.until)) == slot(term)
-    if call.motif == motif or not has_same_slot { return none }
-    (try places.get(call.motif), call.zoom)
+    if not has_same_slot { return none }
+    Link { to: try places.get(call.motif), unit: Prospect.of_shape(1.0).zoomed(call.zooms) }
   }))
 
   leads = Graph.of(links, (edges, its_links) => {
-    for (other, zoom) in its_links {
-      if not zoom.is_flat { edges.add(other) }
+    for link in its_links {
+      if link.unit.can_draw { edges.add(link.to) }
     }
   })
 
@@ -169,13 +234,32 @@ fn Prospects.settle(edit self, cluster: [Int], bodies: [Contents], enlarges: [Bo
     )
   )
 
-  for at, size in spread(direct.map(each => each.size), links) {
-    @bodies[cluster[at]][slot(term)] = Prospect {
-      size,
+  sizes = spread(direct, links, each => each.size)
+  hulls: List<Hull> = if links is [[]] {
+    [direct[0].hull]
+  } else {
+    (radii_without_growth(direct, links) else sizes).map(radius => Hull.round(radius))
+  }
+
+  for at, motif in cluster {
+    @bodies[motif][slot(term)] = Prospect {
+      size: sizes[at],
+      hull: hulls[at],
       can_draw: can_draw[at],
       has_growth: has_growth[at],
     }
   }
+}
+
+// Returns none if the cluster might grow, so that some link would lead past the radii.
+fn radii_without_growth(direct: [Prospect], links: [List<Link>]) -> List<F64>? {
+  radii = spread(direct, links, each => each.hull.radius)
+  for at, its_links in links {
+    most = radii[at] * (1.0 + 1e-12)
+    if its_links.any(link => link.unit.hull.radius * radii[link.to] > most) { return none }
+  }
+
+  radii
 }
 
 // Passes the sizes of a cluster's motifs along the links between them.
@@ -183,12 +267,18 @@ fn Prospects.settle(edit self, cluster: [Int], bodies: [Contents], enlarges: [Bo
 // A loop of motifs that enlarges would make the size infinite. Leaving out just the paths that meet
 // a motif twice takes exponential time, so this follows every path that's no longer than one
 // through all of them. That misses no path without a loop.
-fn spread(direct: [F64], links: [List<(Int, Zoom)>]) -> List<F64> {
-  var sizes = copy direct
-  for _ in 1..direct.size {
-    one_deeper = List.filled_by(direct.size, at => {
-      var size = direct[at]
-      for (other, zoom) in links[at] { size = size.max_ignoring_nan(zoom.factor * sizes[other]) }
+fn spread(direct: [Prospect], links: [List<Link>], measure: fn(Prospect) -> F64) -> List<F64> {
+  own = direct.map(measure)
+  var sizes = copy own
+  for _ in 1..own.size {
+    one_deeper = List.filled_by(own.size, at => {
+      var size = own[at]
+      for link in links[at] {
+        if link.to != at {
+          size = size.max_ignoring_nan(measure(link.unit) * sizes[link.to])
+        }
+      }
+
       size
     })
 
@@ -199,73 +289,79 @@ fn spread(direct: [F64], links: [List<(Int, Zoom)>]) -> List<F64> {
   sizes
 }
 
+fn Prospect.of_shape(size: F64) -> Prospect {
+  Prospect { size, hull: Hull.round(size), can_draw: size > 0.0 }
+}
+
 fn Prospect.either(self, other: Prospect) -> Prospect {
   Prospect {
     size: @size.max_ignoring_nan(other.size),
+    hull: @hull.either(other.hull),
     can_draw: @can_draw or other.can_draw,
     has_growth: @has_growth or other.has_growth,
   }
 }
 
-fn Prospect.zoomed(self, zoom: Zoom) -> Prospect {
-  Prospect {
-    size: zoom.factor * @size,
-    can_draw: @can_draw and not zoom.is_flat,
-    has_growth: @has_growth and not zoom.is_flat,
-  }
-}
+fn Prospect.zoomed(take self, zooms: [Zoom]) -> Prospect {
+  for zoom in zooms {
+    @size *= zoom.factor
+    @hull = if zoom.copies is some(count) {
+      zoom.warp.repeated(@hull, count)
+    } else {
+      zoom.warp.once(@hull)
+    }
 
-// The most that any of `count` copies is larger than the first.
-pub fn growth(repeat: Repeat, count: Int) -> F64 {
-  most_enlarged(repeat.step).powi(count - 1).max_ignoring_nan(1.0)
+    if zoom.is_flat { (@can_draw, @has_growth) = (false, false) }
+  }
+
+  self
 }
 
 fn Contents.of(branches: [Branch], heeds_counts: Bool) -> Contents {
-  var contents = Contents {}
-  contents.add(branches, Zoom {})
-  for edit call in contents.calls {
-    if not heeds_counts and call.ends.count is not none { call.ends = Ends { until: any_size } }
-  }
-
-  contents
-}
-
-fn Contents.add(edit self, branches: [Branch], around: Zoom) {
+  var all = Contents {}
   for branch in branches {
-    zoom = Zoom {
-      factor: around.factor * most_enlarged(branch.adjustments),
-      is_flat: around.is_flat or always_flatten(branch.adjustments),
-    }
-
+    var inside = Contents {}
     match branch.content {
-      :shape(shape) => {
-        own = Prospect { size: shape.size(), can_draw: shape.size() > 0.0 }
-        @shapes = @shapes.either(own.zoomed(zoom))
-      }
-      :motif(motif) => @calls.push(Call { motif, ends: branch.ends, zoom })
-      :group(inner) => @add(inner, zoom)
-      :choice(choice) => for at, odds in choice.odds {
-        if odds.weight > 0.0 { @add(choice.branches[at..at + 1], zoom) }
-      }
-      :repeat(repeat) => if repeat.count.high > 0 {
-        @add(repeat.branches, Zoom {
-          ..zoom,
-          factor: zoom.factor * growth(repeat, repeat.count.high),
+      :shape(shape) => inside.shapes = Prospect.of_shape(shape.size())
+      :motif(motif) => {
+        is_heeded = heeds_counts or branch.ends.count is none
+        inside.calls.push(Call {
+          motif,
+          ends: if is_heeded { branch.ends } else { Ends { until: any_size } },
         })
       }
+      :group(inner) => inside = Contents.of(inner, heeds_counts)
+      :choice(choice) => for at, odds in choice.odds {
+        if odds.weight > 0.0 {
+          inside.add(Contents.of(choice.branches[at..at + 1], heeds_counts), [])
+        }
+      }
+      :repeat(repeat) => if repeat.count.high > 0 {
+        inside.add(Contents.of(repeat.branches, heeds_counts), [Zoom.of_repeat(repeat)])
+      }
     }
+
+    all.add(inside, [Zoom.of_branch(branch)])
+  }
+
+  all
+}
+
+fn Contents.add(edit self, take inner: Contents, zooms: [Zoom]) {
+  @shapes = @shapes.either(inner.shapes.zoomed(zooms))
+  for edit call in inner.calls { call.zooms.extend(zooms) }
+  @calls.append(inner.calls)
+}
+
+fn Zoom.of_branch(branch: Branch) -> Zoom {
+  Zoom {
+    factor: most_enlarged(branch.adjustments),
+    warp: Warp(branch.adjustments),
+    is_flat: always_flatten(branch.adjustments),
   }
 }
 
-fn most_enlarged(adjustments: [Adjustment]) -> F64 {
-  var product = 1.0
-  for adjustment in adjustments {
-    product *= match adjustment {
-      :scale(factor) => factor.largest_magnitude()
-      :stretch(x, y) => max(x.largest_magnitude(), y.largest_magnitude())
-      :move(_, _) | :turn(_) | :mirror | :flip | :color(_) | :blend(_, _) | :opacity(_) => 1.0
-    }
-  }
-
-  product
+fn Zoom.of_repeat(repeat: Repeat) -> Zoom {
+  copies = repeat.count.high
+  Zoom { factor: largest_copy(most_enlarged(repeat.step), copies), warp: Warp(repeat.step), copies }
 }

@@ -1,9 +1,12 @@
 // Stretches can undo each other, so their largest factors don't tell how large a shape will be.
 import random { Rng }
+import ./chance { Dice }
 import ./expand { expand }
 import ./limits { Limits }
 import ./outline { outline }
 import ./parse { parse }
+import ./placement { Placement }
+import ./sketch { Branch }
 
 fn outline_of(text: Str, limits: Limits = Limits()) -> Text {
   sketch = parse(text)
@@ -84,6 +87,35 @@ test "ovals that are made with a count end by themselves" {
     """
 }
 
+test "stretches that undo each other across braces or motifs don't keep a repeat going" {
+  inner = each("circle stretch 1/100 1", "bead stretch 1/100 1", "thin")
+  motifs = `motif bead { circle }; motif thin { bead stretch 1/100 1 }`
+  expect shape_count("repeat 1e9 move 1 0 \{ {inner} } stretch 40 0.4; {motifs}") == 0
+}
+
+test "a billion beads that are all just too small take no steps" {
+  text = "repeat 1e9 stretch 2 1 turn {each(10.0, 1.0, 0.001, 137.508)} stretch 1/2 1 \{ circle }"
+  expect expand(parse("{text} scale 0.24"), 1, Limits { ..Limits(), steps: 1 }).reached.is_empty()
+}
+
+test "a billion beads stop at the shape limit once the largest have filled the drawing" {
+  text =
+    "repeat 1e9 {each(oval, "turn 90 stretch 2 1/2")} \{ bead }; motif bead \{ circle scale 9 }"
+  drawing = expand(parse(text), 1, Limits(shapes: 100))
+  expect drawing.reached.map(each => each.limit) == [:shapes]
+  expect drawing.marks.all(mark => mark.placement.frame.magnification() > 1.999999)
+}
+
+test "a motif that might grow is still followed as far as its largest factors suggest" {
+  motif = `motif a { circle stretch 4 1 stretch 1/4 1; choose { a scale 2 } }`
+  text = "repeat 1 \{ b }; motif b \{ a scale 0.2 }; {motif}"
+  expect expand(parse(text), 1, Limits(depth: 5)).marks.size == 2
+}
+
+test "rounding doesn't decide whether a repeat is too thin to follow" {
+  expect shape_count(`repeat 31 stretch 1 10 { circle } stretch 1 1e-30`) == 4
+}
+
 // Shapes that are each a `step` on from the last, with adjustments `around` them all and `inside`
 // each. With no count, they go on until they're too small.
 data Series { around: Text, step: Text, inside: Text, count: Int? }
@@ -127,6 +159,11 @@ fn Series.as_motif(self) -> Text {
     """
 }
 
+// A circle that's only too thin may still take its steps.
+fn is_long_enough(circle: Branch) -> Bool {
+  Placement {}.adjusted(circle.adjustments, Dice(1)).frame.magnification() >= 0.5
+}
+
 // Draws ever smaller copies of the series. They have to match the same shapes written out one by
 // one, where nothing is judged ahead, and they get only the steps that reach the last visible ones.
 fn check_exact(series: Series, definition: Str) {
@@ -136,9 +173,10 @@ fn check_exact(series: Series, definition: Str) {
       "circle scale 1e-{level} {series.around} {"{series.step} ".repeat(at)} {series.inside}"
     })
 
-    written_out = expand(parse(lines.join("\n")), 1, Limits())
-    places.append(written_out.marks.map(mark => mark.placement.frame.origin.x))
-    if written_out.tallies.find_last_where(tally => tally.drawn == 1) is some(last) {
+    written_out = parse(lines.join("\n"))
+    marks = expand(written_out, 1, Limits()).marks
+    places.append(marks.map(mark => mark.placement.frame.origin.x))
+    if written_out.motifs[0].branches.find_last_where(is_long_enough) is some(last) {
       steps += 3 + 2 * (last + 1)
     }
   }

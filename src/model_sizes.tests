@@ -1,0 +1,148 @@
+// How large the shapes in a part of a sample could be, found by listing every one of them.
+import ./model { own_size }
+import ./model_ends { Kind, kinds_made, parts_of }
+import ./model_matrix { Matrix, fixed_matrix, scale }
+import ./samples { Part, Sample, Tweak }
+
+pub fn most_enlarged(tweaks: [Tweak]) -> F64 {
+  var product = 1.0
+  for tweak in tweaks {
+    if tweak.verb is :scale | :stretch {
+      product *= tweak.ranges.map(range => max(range.low.abs(), range.high.abs())).max() else 1.0
+    }
+  }
+
+  product
+}
+
+// The largest shape that the parts could draw, by every path that meets no kind of copy twice.
+// Under a count that's every path, since each generation is another kind.
+pub fn largest(sample: Sample, parts: [Part], holder: Kind, inside: List<Kind>) -> F64 {
+  sizes = parts.filter(part => part.weight != 0.0).map(part => {
+    size = match part.thing {
+      :shape(figure) => own_size(figure)
+      :call(_) => kinds_made(sample, part, holder)
+          .filter(kind => not inside.has(kind))
+          .map(kind => largest(sample, parts_of(sample, kind), kind, inside + [kind]))
+          .max()
+        else 0.0
+      :repeat(run) => {
+        growths = List.filled_by(run.most, index => most_enlarged(run.step).powi(index))
+        (growths.max() else 0.0) * largest(sample, part.inner, holder, inside)
+      }
+      :group | :choose | :blank => largest(sample, part.inner, holder, inside)
+    }
+
+    size * most_enlarged(part.tweaks)
+  })
+
+  sizes.max() else 0.0
+}
+
+fn longest(ovals: [Matrix]) -> F64 { ovals.map(oval => oval.long()).max() else 0.0 }
+
+// After a range, an oval might lie any way.
+fn tweaked(ovals: [Matrix], tweaks: [Tweak]) -> List<Matrix> {
+  matrix = fixed_matrix(tweaks) else return [scale(longest(ovals) * most_enlarged(tweaks))]
+  ovals.map(oval => matrix.times(oval))
+}
+
+// What each shape that the parts could draw makes of a circle of its own size.
+pub fn ovals_of_parts(
+  sample: Sample,
+  parts: [Part],
+  holder: Kind,
+  of_copy: fn(Kind) -> List<Matrix>,
+) -> List<Matrix> {
+  parts.flat_map(part => {
+    var inner = ovals_of_parts(sample, part.inner, holder, of_copy)
+    if part.weight == 0.0 { return [] }
+    match part.thing {
+      :shape(figure) => inner = [scale(own_size(figure))]
+      :call(_) => inner = kinds_made(sample, part, holder).flat_map(of_copy)
+      :repeat(run) => {
+        var lap = replace(edit inner, [])
+        for _ in 0..run.most {
+          inner.extend(lap)
+          lap = tweaked(lap, run.step)
+        }
+
+        if fixed_matrix(run.step) is none { inner = [scale(longest(inner))] }
+      }
+      :group | :choose | :blank => {}
+    }
+
+    tweaked(inner, part.tweaks)
+  })
+}
+
+// The motifs that could be drawn inside this one.
+fn drawn_inside(sample: Sample, motif: Int) -> Set<Int> {
+  var found = Set<Int>(), waiting = copy sample.motifs[motif]
+  while waiting.pop() is some(part) {
+    if part.weight == 0.0 or (part.thing is :repeat(run) and run.most == 0) { continue }
+    waiting.extend(part.inner)
+    if part.thing is :call(other) and not found.has(other) {
+      found.add(other)
+      waiting.extend(sample.motifs[other])
+    }
+  }
+
+  found
+}
+
+// What each way from a copy straight back to one of its own kind makes of a circle.
+fn ways_back(sample: Sample, kind: Kind) -> List<Matrix> {
+  ovals_of_parts(sample, parts_of(sample, kind), kind, inner => {
+    if inner == kind { [scale(1.0)] } else { [] }
+  })
+}
+
+// The parts on each of those ways, from the outermost to the innermost.
+fn paths_back(sample: Sample, parts: [Part], kind: Kind) -> List<List<Part>> {
+  parts.flat_map(part => {
+    if part.weight == 0.0 or (part.thing is :repeat(run) and run.most == 0) { return [] }
+    if kinds_made(sample, part, kind).has(kind) { return [[part]] }
+    paths_back(sample, part.inner, kind).map(rest => [part] + rest)
+  })
+}
+
+pub fn ovals_of_copy(sample: Sample, kind: Kind, around: List<Kind> = []) -> List<Matrix> {
+  if around.has(kind) { return [] }
+  parts = parts_of(sample, kind)
+  ovals =
+    ovals_of_parts(sample, parts, kind, inner => ovals_of_copy(sample, inner, around + [kind]))
+  if kind.left == 0 { return ovals }
+  circle = drawn_inside(sample, kind.motif)
+    .keys()
+    .filter(other => drawn_inside(sample, other).has(kind.motif))
+  if circle.size <= 1 and paths_back(sample, parts, kind).is_empty() { return ovals }
+  might_grow = circle.any(motif => longest(ways_back(sample, Kind { ..kind, motif })) > 1.0 + 1e-12)
+  [scale(if might_grow { largest(sample, parts, kind, around + [kind]) } else { longest(ovals) })]
+}
+
+// Whether any of the ovals is long enough to see in that frame, and the longest could be wide
+// enough.
+pub fn shows_any(ovals: [Matrix], frame: Matrix, min_size: F64) -> Bool {
+  nearly = 1.0 - 1e-6
+  ovals.any(oval => frame.times(oval).long() >= min_size * nearly)
+    and longest(ovals) * frame.short() >= 0.001 * nearly
+}
+
+// The same for that many copies of them, each a step on from the last.
+pub fn shows_any_lap(
+  ovals: [Matrix],
+  step: [Tweak],
+  laps: Int,
+  take frame: Matrix,
+  min_size: F64,
+) -> Bool {
+  fixed = fixed_matrix(step)
+  in_a_lap: List<Matrix> = if fixed is none { [scale(longest(ovals))] } else { copy ovals }
+  for _ in 0..laps {
+    if shows_any(in_a_lap, frame, min_size) { return true }
+    frame = frame.times(fixed else scale(most_enlarged(step)))
+  }
+
+  false
+}
