@@ -116,6 +116,36 @@ test "rounding doesn't decide whether a repeat is too thin to follow" {
   expect shape_count(`repeat 31 stretch 1 10 { circle } stretch 1 1e-30`) == 4
 }
 
+test "a shrinking motif is followed past a small copy to a long one" {
+  text = `m scale 100; motif m { circle; m turn 90 stretch 8 0.1 }`
+  expect outline_of(text, Limits(min_size: 20.0)) == """
+    Seed 1: 25 shapes on a canvas of 800 by 800
+
+    the page: 0 shapes of its own, 25 in all
+      m  1 drawn
+
+    motif m: 34 copies down to depth 34, 25 shapes of its own, 25 in all
+      circle  25 drawn, 9 too small
+      m       33 drawn, 1 too small
+
+    """
+}
+
+test "a repeat is followed past a small copy to a long one" {
+  text = `m scale 3; motif m { repeat 2 turn 90 stretch 8 0.1 { circle } }`
+  expect outline_of(text, Limits(min_size: 20.0)) == """
+    Seed 1: 1 shape on a canvas of 800 by 800
+
+    the page: 0 shapes of its own, 1 in all
+      m  1 drawn
+
+    motif m: 1 copy down to depth 1, 1 shape of its own, 1 in all
+      repeat    1 drawn
+        circle  1 drawn, 1 too small
+
+    """
+}
+
 // Shapes that are each a `step` on from the last, with adjustments `around` them all and `inside`
 // each. With no count, they go on until they're too small.
 data Series { around: Text, step: Text, inside: Text, count: Int? }
