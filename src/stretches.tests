@@ -228,3 +228,8 @@ test "a counted motif draws each visible shape, and takes no steps past the last
   series = any_series(seed, is_counted: true)
   check_exact(series, series.as_motif())
 }
+
+test "a shrinking motif draws each visible shape, and takes no steps past the last" (seed: u64) {
+  series = any_series(seed, is_counted: false)
+  check_exact(series, series.as_motif())
+}
