@@ -93,6 +93,14 @@ pub fn Frame.least_magnification(self) -> F64 {
   (turn.length() - reflection.length()).abs()
 }
 
+// How much it enlarges each time in the long run, if it's applied over and over. That's the size of
+// its larger eigenvalue.
+pub fn Frame.long_run_factor(self) -> F64 {
+  mean = (@across.x + @up.y) / 2.0
+  spread = mean * mean - @area()
+  if spread < 0.0 { @area().sqrt() } else { mean.abs() + spread.sqrt() }
+}
+
 pub fn Frame.ellipse(self) -> Ellipse {
   (turn, reflection) = @turn_and_reflection()
   Ellipse {

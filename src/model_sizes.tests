@@ -107,17 +107,34 @@ fn paths_back(sample: Sample, parts: [Part], kind: Kind) -> List<List<Part>> {
   })
 }
 
+// The ovals of every copy that the path leads to, if it has no repeat or range and shrinks them
+// away.
+fn until_gone(ovals: [Matrix], path: [Part]) -> List<Matrix>? {
+  if path.any(part => part.thing is :repeat(_)) { return none }
+  step = try fixed_matrix(path.flat_map(part => copy part.tweaks))
+  var powers: List<Matrix> = [scale(1.0)]
+  while powers.last() is some(last) and not last.long() < 1e-6 {
+    if powers.size == 1000 { return none }
+    powers.push(last.times(step))
+  }
+
+  powers.flat_map(power => ovals.map(oval => power.times(oval)))
+}
+
 pub fn ovals_of_copy(sample: Sample, kind: Kind, around: List<Kind> = []) -> List<Matrix> {
   if around.has(kind) { return [] }
   parts = parts_of(sample, kind)
   ovals =
     ovals_of_parts(sample, parts, kind, inner => ovals_of_copy(sample, inner, around + [kind]))
   if kind.left == 0 { return ovals }
-  circle = drawn_inside(sample, kind.motif)
+  cluster = drawn_inside(sample, kind.motif)
     .keys()
     .filter(other => drawn_inside(sample, other).has(kind.motif))
-  if circle.size <= 1 and paths_back(sample, parts, kind).is_empty() { return ovals }
-  might_grow = circle.any(motif => longest(ways_back(sample, Kind { ..kind, motif })) > 1.0 + 1e-12)
+  paths = paths_back(sample, parts, kind)
+  if cluster.size <= 1 and paths.is_empty() { return ovals }
+  if cluster.size == 1 and paths is [only] and until_gone(ovals, only) is some(all) { return all }
+  might_grow =
+    cluster.any(motif => longest(ways_back(sample, Kind { ..kind, motif })) > 1.0 + 1e-12)
   [scale(if might_grow { largest(sample, parts, kind, around + [kind]) } else { longest(ovals) })]
 }
 

@@ -12,7 +12,7 @@ import ./hull { Hull, boundless, empty }
 import ./limits { is_at_least }
 import ./sketch { Branch, Ends, MotifId, Repeat, Sketch }
 import ./term { Term }
-import ./warp { Sweep, Warp, largest_copy, most_enlarged }
+import ./warp { Sweep, Warp, endless, largest_copy, most_enlarged }
 
 // What some branches could come to, at any depth.
 pub data Prospect {
@@ -208,7 +208,7 @@ fn Prospects.settle_counted(edit self, motif: MotifId, body: Contents, term: Ter
 }
 
 // A call to the motif at some place in its own cluster, and what it makes of a shape of size 1.
-data Link { to: Int, unit: Prospect }
+data Link { to: Int, zooms: List<Zoom>, unit: Prospect }
 
 // Works out the prospects of a cluster's motifs with no count, which are empty until then.
 fn Prospects.settle(edit self, cluster: [Int], bodies: [Contents], enlarges: [Bool], term: Term) {
@@ -217,7 +217,11 @@ fn Prospects.settle(edit self, cluster: [Int], bodies: [Contents], enlarges: [Bo
   links = cluster.map(motif => bodies[motif].calls.filter_map(call => {
     has_same_slot = call.ends.count is none and slot(term.with_until(call.ends.until)) == slot(term)
     if not has_same_slot { return none }
-    Link { to: try places.get(call.motif), unit: Prospect.of_shape(1.0).zoomed(call.zooms) }
+    Link {
+      to: try places.get(call.motif),
+      zooms: call.zooms,
+      unit: Prospect.of_shape(1.0).zoomed(call.zooms),
+    }
   }))
 
   leads = Graph.of(links, (edges, its_links) => {
@@ -234,9 +238,14 @@ fn Prospects.settle(edit self, cluster: [Int], bodies: [Contents], enlarges: [Bo
     )
   )
 
-  sizes = spread(direct, links, each => each.size)
+  var sizes = spread(direct, links, each => each.size)
   hulls: List<Hull> = if links is [[]] {
     [direct[0].hull]
+  } else if links is [[only]] and only.step() is some(step) and step.shrinks_to_nothing() {
+    // It's an endless repeat, and may stretch its shapes on the way down.
+    hull = step.repeated(direct[0].hull, endless)
+    sizes[0] = max(sizes[0], hull.radius)
+    [hull]
   } else {
     (radii_without_growth(direct, links) else sizes).map(radius => Hull.round(radius))
   }
@@ -249,6 +258,17 @@ fn Prospects.settle(edit self, cluster: [Int], bodies: [Contents], enlarges: [Bo
       has_growth: has_growth[at],
     }
   }
+}
+
+// Returns none if it's in a repeat, and so stands for several copies.
+fn Link.step(self) -> Warp? {
+  var step = Warp([])
+  for zoom in @zooms {
+    if zoom.copies is not none { return none }
+    step = zoom.warp.around(step)
+  }
+
+  step
 }
 
 // Returns none if the cluster might grow, so that some link would lead past the radii.

@@ -131,6 +131,20 @@ test "a shrinking motif is followed past a small copy to a long one" {
     """
 }
 
+test "whatever holds such a motif is followed too, however its step is written" {
+  page = each("m", "m until 1e-9", "a", `repeat 1 { a }`, `choose { m }`, "b generations 1")
+  step = each("m turn 90 stretch 8 0.1", `{ m stretch 8 0.1 move 0..9 0 } turn 90`)
+  motifs = `motif a { m }; motif b { b } ending { m }`
+
+  // The shapes that can be seen are 0.8, 0.64 and 0.512 pixels long.
+  expect shape_count("{page} scale 0.1; motif m \{ circle; {step} }; {motifs}") == 3
+}
+
+test "a shrinking motif is followed from a copy whose width is lost in rounding" {
+  text = `m stretch 4 4e-18; motif m { circle stretch 1 1e9 stretch 1 1e9; m scale 1/2 }`
+  expect shape_count(text) == 4
+}
+
 test "a repeat is followed past a small copy to a long one" {
   text = `m scale 3; motif m { repeat 2 turn 90 stretch 8 0.1 { circle } }`
   expect outline_of(text, Limits(min_size: 20.0)) == """

@@ -6,17 +6,37 @@ import ./placement { Placement }
 import ./sketch { Adjustment }
 
 pub type Warp {
-  pub readonly frame: Frame?,  // none if a turn, scale or stretch has a range
-  factor: F64,                 // the most that it lengthens anything
+  frame: Frame?,  // none if a turn, scale or stretch has a range
+  factor: F64,    // the most that it lengthens anything
   pub readonly is_even: Bool,
 }
 
 pub fn Warp.new(adjustments: [Adjustment]) -> Warp {
   factor = most_enlarged(adjustments)
-  if warps_by_chance(adjustments) { return Warp { frame: none, factor, is_even: false } }
-  frame = Placement {}.adjusted(adjustments, Dice(0)).frame
-  Warp { frame, factor: min(factor, frame.magnification()), is_even: frame.is_even() }
+  if warps_by_chance(adjustments) { return Warp.by_chance(factor) }
+  Warp.fixed(Placement {}.adjusted(adjustments, Dice(0)).frame, factor)
 }
+
+pub fn Warp.around(self, inner: Warp) -> Warp {
+  factor = @factor * inner.factor
+  (some(ours), some(theirs)) = (@frame, inner.frame) else return Warp.by_chance(factor)
+  Warp.fixed(ours.nested(theirs), factor)
+}
+
+fn Warp.by_chance(factor: F64) -> Warp { Warp { frame: none, factor, is_even: false } }
+
+// The rough factor keeps rounding from making a turn seem to enlarge.
+fn Warp.fixed(frame: Frame, rough: F64) -> Warp {
+  Warp { frame, factor: min(rough, frame.magnification()), is_even: frame.is_even() }
+}
+
+// Shrinking by less than a trillionth is taken for rounding.
+pub fn Warp.shrinks_to_nothing(self) -> Bool {
+  @frame is some(frame) and frame.long_run_factor() < 1.0 - 1e-12
+}
+
+// After this many steps of such a warp, no float is left.
+pub const endless = 1 << 56
 
 fn warps_by_chance(adjustments: [Adjustment]) -> Bool {
   adjustments.any(adjustment => match adjustment {
