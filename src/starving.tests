@@ -21,3 +21,55 @@ test "the sun is drawn beside a tree whose ranges could make a large circle anyw
   expect marks.count(mark => mark.shape.form is :line(_)) == 4095
   expect marks.count(mark => sketch.motifs[mark.motif].name == "sun") == 1
 }
+
+fn one_of(edit rng: Rng, options: [Str]) -> Text { options[rng.below(options.size)] }
+
+// Defines `weed`, which has little to draw, but could keep looking for more.
+fn any_weed(edit rng: Rng) -> Text {
+  step = one_of(edit rng, [
+    "scale 0.3..1.5",
+    "scale -1.6..1.6",
+    "stretch 0.2..1.5 0.9",
+    "stretch 2 1 turn 5..15 stretch 1/2 1",
+  ])
+
+  seeds =
+    "repeat {rng.between(40, 60)} {step} \{ {one_of(edit rng, ["circle", "pip"])} scale 0.05 }"
+  holder = one_of(edit rng, [seeds, "seeds", `choose { seeds }`, "seeds generations 1"])
+  spread = one_of(edit rng, [
+    "weed scale 1/2; weed scale 1/2",
+    `repeat 2 mirror { weed scale 0.4..0.5 }`,
+    `repeat 1e9 scale 0.999 { seeds scale 0.01 }`,
+  ])
+
+  "motif weed \{ square; {holder}; {spread} }; motif seeds \{ {seeds} }; motif pip \{ circle }"
+}
+
+// Defines `plain`, which has no range in any repeat's step.
+fn any_plain(edit rng: Rng) -> Text {
+  one_of(edit rng, [
+    `motif plain { circle }`,
+    `motif plain { choose { circle; square scale 1..2 } }`,
+    `motif plain { circle; plain move 1 0 scale 0.98 }`,
+    `motif plain { circle; repeat 2 mirror { plain move 1 0 scale 1/2 } }`,
+    `motif plain { repeat 900 turn 1 { ray } }; motif ray { line 0 0 1 0 }`,
+    `motif plain { repeat 700 scale 1.1 { circle scale 1e-28 } }`,
+  ])
+}
+
+// Only the plain branch sets an opacity.
+fn plain_shapes(text: Str) -> List<Placement> {
+  marks = expand(parse(text), 1, Limits { ..Limits(), steps: 30_000 }).marks
+  marks.map(mark => mark.placement).filter(placement => placement.opacity < 1.0)
+}
+
+test "a plain branch is whole beside a weed, whatever its size and its place" (seed: u64) {
+  var rng = random.new(seed)
+  motifs = "{any_weed(edit rng)}; {any_plain(edit rng)}"
+  plain = "plain opacity 0.5 scale {one_of(edit rng, ["0.6", "5", "90"])}"
+  both = each("{plain}; weed scale 9", "weed scale 9; {plain}")
+  page = one_of(edit rng, ["@", `scene; motif scene { @ }`])
+  alone = plain_shapes("{page.replace("@", plain)}; {motifs}")
+  expect not alone.is_empty()
+  expect plain_shapes("{page.replace("@", both)}; {motifs}") == alone
+}
