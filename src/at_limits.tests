@@ -60,14 +60,17 @@ test "the steps run out just when they're too few, in the largest copy that's un
     .sorted_by(step => -step.owner_size)
 
   allowed = each(Int(pick) % needed.size, needed.size - 1, needed.size)
-  got = output(sample.text(), seed, Limits { shapes: 100_000, depth, steps: allowed })
+  has_reserve = each(false, true)
+  got = output(sample.text(), seed, Limits { shapes: 100_000, depth, steps: allowed, has_reserve })
   warnings = got.warnings.filter(warning => warning.contains(" steps "))
   expect warnings.size == if allowed < needed.size { 1 } else { 0 }
   for warning in warnings {
     size = needed[allowed].owner_size
     expect needed.any(step => {
       named = title(most_copied(step.visit.path.motifs))
-      size * nearly <= step.owner_size <= size / nearly
+
+      // The reserve goes by modest sizes, which the model doesn't have.
+      (has_reserve or size * nearly <= step.owner_size <= size / nearly)
         and warning.starts_with("{named} reached the {allowed.with_commas()} steps ")
     })
   }

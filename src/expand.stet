@@ -4,6 +4,9 @@
 // always expanded next, so expansion can stop once that has nothing larger to offer than a shape
 // that's been left out. A motif that grows waits its turn by the size that it has reached, or it
 // would starve all the others. The marks are put in source order afterward.
+//
+// A range in a repeat's step can make every copy of a motif seem the largest. So the last half of
+// the steps go by modest sizes, which don't count on that.
 import ./blame
 import ./chance { Dice }
 import ./foresight { Foresight }
@@ -62,8 +65,9 @@ pub data Instance { motif: MotifId, depth: Size, node: Size }
 // A motif copy that's still to be expanded, or else the `rest` of a repeat.
 data Job { branch_id: Size, site: Site, rest: Frozen<Repeat>? = none }
 
-// A job, ranked by the largest shape that it could draw. The box keeps the heap quick to reorder.
-data Waiting { rank: Rank, node: Size, job: Box<Job> }
+// A job, ranked by the largest shape that it could draw. Its `priority` is the same, until it goes
+// by its modest size. The box keeps the heap quick to reorder.
+data Waiting { rank: Rank, priority: Rank, node: Size, job: Box<Job> }
 
 data Found { branch_id: Size, mark: Mark }
 
@@ -180,7 +184,7 @@ fn name_motifs(stops: [Stop], take nodes: List<Node>, sketch: Sketch) -> Set<Rea
 }
 
 fn goes_first(a: Waiting, b: Waiting) -> Bool {
-  if a.rank != b.rank { a.rank > b.rank } else { a.node < b.node }
+  if a.priority != b.priority { a.priority > b.priority } else { a.node < b.node }
 }
 
 fn Expansion.run(edit self, sketch: Sketch) {
@@ -194,26 +198,52 @@ fn Expansion.run(edit self, sketch: Sketch) {
 
     @steps_in_turn = 0
     job = next.job.value
-    if job.rest is some(repeat) {
+    if @shapes.has_lost(next.rank) {
+      @give_up(job)
+    } else if job.rest is some(repeat) {
       @repeat(sketch, job.branch_id, repeat, job.site)
     } else {
       edit tally = @tallies[job.branch_id]
       if job.site.term.has_ended() { tally.ended += 1 } else { tally.drawn += 1 }
       @open(sketch, job.site)
     }
+
+    if @steps_left < @limits.reserve() and not @foresight.is_modest() { @turn_modest(sketch) }
   }
 
-  for next in @waiting.unordered() {
-    edit tally = @tallies[next.job.branch_id]
-    if next.job.rest is none { tally.cut_off += 1 } else { tally.cut_short += 1 }
-  }
-
+  for next in replace(edit @waiting, Heap()).into_list() { @give_up(next.job) }
   for entry in @shapes.kept() { @tallies[entry.item.branch_id].drawn += 1 }
   if @shapes.largest_lost is some(lost) { @report(:shapes, lost.number) }
 }
 
 fn Expansion.is_worth_going_on(self) -> Bool {
-  not @is_out_of_steps and @waiting.peek() is some(next) and not @shapes.has_lost(next.rank)
+  // In the modest order, any job might still have a larger shape than the first.
+  not @is_out_of_steps
+    and @waiting.peek() is some(next)
+    and (@foresight.is_modest() or not @shapes.has_lost(next.rank))
+}
+
+fn Expansion.turn_modest(edit self, sketch: Sketch) {
+  claim @work_left() == (old self).work_left()
+
+  @foresight.turn_modest(sketch)
+  for next in take replace(edit @waiting, Heap()).into_list() { @wait(next) }
+}
+
+fn Expansion.wait(edit self, take next: Waiting) {
+  proved require next.job.fits(@sketch, @start, @limits)
+
+  if @foresight.modest_size(next.job.branch_id, next.job.rest, next.job.site) is some(size) {
+    next.priority = rank(size)
+  }
+
+  @waiting.push(next, goes_first)
+}
+
+fn Expansion.give_up(edit self, job: Job) {
+  proved require @is_at_a_limit()
+
+  if job.rest is none { @cut_off(job.branch_id) } else { @cut_short(job.branch_id) }
 }
 
 fn Expansion.open(edit self, sketch: Sketch, site: Site) {
@@ -373,7 +403,7 @@ fn Expansion.add_job(edit self, take job: Job, size: F64) {
   motif: MotifId? = if job.rest is none { job.site.motif } else { none }
   @nodes.push(Node { parent: job.site.node, is_shape: false, motif })
   job.site.node = node
-  @waiting.push(Waiting { rank: rank(size), node, job: Box.of(job) }, goes_first)
+  @wait(Waiting { rank: rank(size), priority: rank(size), node, job: Box.of(job) })
 }
 
 // Returns false if there are none left.

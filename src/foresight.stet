@@ -11,11 +11,12 @@ pub type Foresight {
   limits: Limits,
   exact: Prospects,
   uncounted: Prospects?,                                 // if the sketch has any counts
+  modest: Prospects? = none,                             // once the steps are down to their reserve
   repeats: Map<(Size, Size), Frozen<Forecast>> = Map(),  // by branch and `sizes.slot`
 }
 
 // A repeat, by each of the prospects.
-pub type Forecast { pub readonly exact: Series, uncounted: Series? }
+pub type Forecast { pub readonly exact: Series, uncounted: Series?, modest: Series? }
 
 // Past this many pixels, rounding could decide whether a part of something is too small or too
 // thin.
@@ -28,7 +29,7 @@ pub fn Foresight.new(sketch: Sketch, limits: Limits) -> Foresight {
   Foresight {
     limits,
     exact: Prospects(sketch),
-    uncounted: if sketch.has_counts() { Prospects(sketch, heeds_counts: false) } else { none },
+    uncounted: if sketch.has_counts() { Prospects(sketch, :uncounted) } else { none },
   }
 }
 
@@ -61,6 +62,7 @@ pub fn Foresight.of_repeat(
   @repeats.get_or_insert_by((branch_id, sizes.slot(site.term)), () => Frozen.of(Forecast {
     exact: @exact.of_repeat(repeat, site.motif, site.term),
     uncounted: @uncounted?.of_repeat(repeat, site.motif, site.term),
+    modest: @modest?.of_repeat(repeat, site.motif, site.term),
   }))
 }
 
@@ -87,6 +89,32 @@ pub fn Foresight.unseen(self, series: Series, left: Int, frame: Frame, known: In
 pub fn Forecast.size(self, left: Int, reachable: Int, frame: Frame) -> F64 {
   size = @exact.size_in(frame, left, reachable)
   min(size, @uncounted?.size_in(frame, left, reachable) else size)
+}
+
+pub fn Foresight.is_modest(self) -> Bool { @modest is not none }
+
+// Few drawings need the modest sizes, so they aren't worked out until this is called.
+pub fn Foresight.turn_modest(edit self, sketch: Sketch) {
+  @modest = Prospects(sketch, :modest)
+  @repeats.clear()
+}
+
+// How large a motif copy, or the `rest` of a repeat, is without counting on luck.
+pub fn Foresight.modest_size(
+  edit self,
+  branch_id: Size,
+  rest: Frozen<Repeat>?,
+  site: Site,
+) -> F64? {
+  if not @is_modest() { return none }
+  frame = site.frame()
+  repeat = rest else return (try @modest).of_copy(site.motif, site.term).size_in(frame)
+  forecast = @of_repeat(branch_id, repeat, site)
+  series = try forecast.modest
+
+  // A long repeat goes by its next copy, or it would never make way for the copies that it has
+  // made. If its step is fixed, a later one can be seen.
+  max(series.first.size_in(frame), if series.step.is_fixed() { @limits.min_size } else { 0.0 })
 }
 
 fn Foresight.shows_size(self, size: F64, frame: Frame) -> Bool {

@@ -37,8 +37,17 @@ const least_size = 1e-100
 // For an `until` whose size doesn't matter.
 const any_size = 1.0
 
+// Unless it heeds counts, it takes each for an `until`. Then a size has the endings that a count
+// could bring, but not the growth that it allows. Unless it's hopeful, a repeat with a range in its
+// step counts as one copy, and a family that might grow isn't given its rough size.
+pub table Outlook | heeds_counts: Bool | is_hopeful: Bool {
+  exact           | true               | true
+  uncounted       | false              | true
+  modest          | false              | false
+}
+
 pub type Prospects {
-  heeds_counts: Bool,
+  outlook: Outlook,
   families: List<Int>,
   endings: List<Prospect>,
   bodies: List<List<Prospect>>,  // for each motif, by `slot`
@@ -50,11 +59,9 @@ pub fn slot(term: Term) -> Size {
   2 * (term.left else 0) + if term.until is none { 0 } else { 1 }
 }
 
-// Unless it heeds counts, it takes each for an `until`. Then a size has the endings that a count
-// could bring, but not the growth that it allows.
-pub fn Prospects.new(sketch: Sketch, heeds_counts: Bool = true) -> Prospects {
-  bodies = sketch.motifs.map(motif => Contents.of(motif.branches, heeds_counts))
-  endings = sketch.motifs.map(motif => Contents.of(motif.ending_branches(), heeds_counts))
+pub fn Prospects.new(sketch: Sketch, outlook: Outlook = :exact) -> Prospects {
+  bodies = sketch.motifs.map(motif => Contents.of(motif.branches, outlook))
+  endings = sketch.motifs.map(motif => Contents.of(motif.ending_branches(), outlook))
   holds = Graph.filled_by(bodies.size, (edges, motif) => {
     edges.add_all((bodies[motif].calls + endings[motif].calls).map(call => call.motif))
   })
@@ -62,9 +69,10 @@ pub fn Prospects.new(sketch: Sketch, heeds_counts: Bool = true) -> Prospects {
   has_shape =
     List.filled_by(bodies.size, id => bodies[id].shapes.can_draw or endings[id].shapes.can_draw)
   enlarges = enlarging_motifs(sketch, holds.ancestors(has_shape))
-  widest = widest_terms(sketch).map(term => if heeds_counts { term } else { without_count(term) })
+  widest =
+    widest_terms(sketch).map(term => if outlook.heeds_counts { term } else { without_count(term) })
   var prospects = Prospects {
-    heeds_counts,
+    outlook,
     families: sketch.families,
     endings: List.filled(endings.size, Prospect {}),
     bodies: sketch.families.map(family => List.filled(1 + slot(widest[family]), Prospect {})),
@@ -114,7 +122,7 @@ fn without_count(term: Term) -> Term {
 
 pub fn Prospects.of_copy(self, motif: MotifId, term: Term) -> read Prospect {
   if term.has_ended() { return @endings[motif] }
-  @bodies[motif][slot(if @heeds_counts { term } else { without_count(term) })]
+  @bodies[motif][slot(if @outlook.heeds_counts { term } else { without_count(term) })]
 }
 
 // The copies of a repeat. The `first` is in its own units, and each step enlarges by the `factor`.
@@ -122,13 +130,14 @@ pub type Series {
   pub readonly first: Prospect,
   pub readonly sweep: Sweep?,
   factor: F64,
-  step: Warp,
+  pub readonly step: Warp,
 }
 
 // The repeat is in a copy of `holder` that has this term.
 pub fn Prospects.of_repeat(self, repeat: Repeat, holder: MotifId, term: Term) -> Series {
-  contents = Contents.of(repeat.branches, @heeds_counts)
-  var first = @of_contents(contents, holder, if @heeds_counts { term } else { without_count(term) })
+  contents = Contents.of(repeat.branches, @outlook)
+  var first =
+    @of_contents(contents, holder, if @outlook.heeds_counts { term } else { without_count(term) })
   step = Warp(repeat.step)
   if step.is_even and is_short_fork(repeat) { first.hull = boundless }
   sweep = step.sweep(first.hull, repeat.count.high)
@@ -247,7 +256,9 @@ fn Prospects.settle(edit self, cluster: [Int], bodies: [Contents], enlarges: [Bo
     sizes[0] = max(sizes[0], hull.radius)
     [hull]
   } else {
-    (radii_without_growth(direct, links) else sizes).map(radius => Hull.round(radius))
+    var radii = spread(direct, links, each => each.hull.radius)
+    if @outlook.is_hopeful and might_grow(radii, links) { radii = sizes }
+    radii.map(radius => Hull.round(radius))
   }
 
   for at, motif in cluster {
@@ -271,15 +282,14 @@ fn Link.step(self) -> Warp? {
   step
 }
 
-// Returns none if the cluster might grow, so that some link would lead past the radii.
-fn radii_without_growth(direct: [Prospect], links: [List<Link>]) -> List<F64>? {
-  radii = spread(direct, links, each => each.hull.radius)
+// Whether any link leads past the radii that were spread along them.
+fn might_grow(radii: [F64], links: [List<Link>]) -> Bool {
   for at, its_links in links {
     most = radii[at] * (1.0 + 1e-12)
-    if its_links.any(link => link.unit.hull.radius * radii[link.to] > most) { return none }
+    if its_links.any(link => link.unit.hull.radius * radii[link.to] > most) { return true }
   }
 
-  radii
+  false
 }
 
 // Passes the sizes of a cluster's motifs along the links between them.
@@ -337,27 +347,29 @@ fn Prospect.zoomed(take self, zooms: [Zoom]) -> Prospect {
   self
 }
 
-fn Contents.of(branches: [Branch], heeds_counts: Bool) -> Contents {
+fn Contents.of(branches: [Branch], outlook: Outlook) -> Contents {
   var all = Contents {}
   for branch in branches {
     var inside = Contents {}
     match branch.content {
       :shape(shape) => inside.shapes = Prospect.of_shape(shape.size())
       :motif(motif) => {
-        is_heeded = heeds_counts or branch.ends.count is none
+        is_heeded = outlook.heeds_counts or branch.ends.count is none
         inside.calls.push(Call {
           motif,
           ends: if is_heeded { branch.ends } else { Ends { until: any_size } },
         })
       }
-      :group(inner) => inside = Contents.of(inner, heeds_counts)
+      :group(inner) => inside = Contents.of(inner, outlook)
       :choice(choice) => for at, odds in choice.odds {
         if odds.weight > 0.0 {
-          inside.add(Contents.of(choice.branches[at..at + 1], heeds_counts), [])
+          inside.add(Contents.of(choice.branches[at..at + 1], outlook), [])
         }
       }
       :repeat(repeat) => if repeat.count.high > 0 {
-        inside.add(Contents.of(repeat.branches, heeds_counts), [Zoom.of_repeat(repeat)])
+        zoom = Zoom.of_repeat(repeat)
+        zooms: List<Zoom> = if outlook.is_hopeful or zoom.warp.is_fixed() { [zoom] } else { [] }
+        inside.add(Contents.of(repeat.branches, outlook), zooms)
       }
     }
 

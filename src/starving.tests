@@ -22,6 +22,34 @@ test "the sun is drawn beside a tree whose ranges could make a large circle anyw
   expect marks.count(mark => sketch.motifs[mark.motif].name == "sun") == 1
 }
 
+test "the reserve of steps still finds the largest shapes, though they come last in its order" {
+  text = """
+    repeat 2000 \{ circle }
+    repeat 9 \{ dot }
+    repeat 200 \{ lucky }
+    motif dot \{ circle scale 2 }
+    motif lucky \{ repeat 9 scale 1..2 \{ circle scale 0.1 } }
+    """
+
+  (sketch, limits) = (parse(text), Limits(shapes: 5))
+  drawing = expand(sketch, 1, Limits { ..limits, steps: 6000 })
+  expect drawing.reached.map(each => each.limit) == [:shapes]
+  expect drawing.marks.map(mark => mark.placement)
+    == expand(sketch, 1, limits).marks.map(mark => mark.placement)
+}
+
+test "a search for larger copies that never ends doesn't leave the page blank" {
+  oval = "stretch 2 1 turn 7.1 stretch 1/2 1"
+  page = each(
+    `repeat 1e9 scale 0.99..1.01 { dot }`,
+    "repeat 1e9 {oval} \{ dot }",
+    "a; motif a \{ repeat 50 {oval} \{ dot }; repeat 2 \{ a turn 90 stretch 1.1 0.2 } }",
+  )
+
+  sketch = parse("{page}; motif dot \{ circle scale 9 }")
+  expect expand(sketch, 1, Limits { shapes: 99, depth: 99, steps: 30_000 }).marks.size == 99
+}
+
 fn one_of(edit rng: Rng, options: [Str]) -> Text { options[rng.below(options.size)] }
 
 // Defines `weed`, which has little to draw, but could keep looking for more.
@@ -53,7 +81,7 @@ fn any_plain(edit rng: Rng) -> Text {
     `motif plain { circle; plain move 1 0 scale 0.98 }`,
     `motif plain { circle; repeat 2 mirror { plain move 1 0 scale 1/2 } }`,
     `motif plain { repeat 900 turn 1 { ray } }; motif ray { line 0 0 1 0 }`,
-    `motif plain { repeat 700 scale 1.1 { circle scale 1e-28 } }`,
+    `motif plain { repeat 700 scale 1.1 { circle } scale 1e-28 }`,
   ])
 }
 

@@ -30,6 +30,8 @@ fn Warp.fixed(frame: Frame, rough: F64) -> Warp {
   Warp { frame, factor: min(rough, frame.magnification()), is_even: frame.is_even() }
 }
 
+pub fn Warp.is_fixed(self) -> Bool { @frame is not none }
+
 // Shrinking by less than a trillionth is taken for rounding.
 pub fn Warp.shrinks_to_nothing(self) -> Bool {
   @frame is some(frame) and frame.long_run_factor() < 1.0 - 1e-12
