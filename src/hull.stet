@@ -70,7 +70,8 @@ pub fn Hull.either(self, other: Hull) -> Hull {
   if @covers(other) { self } else if other.covers(self) { other } else { @joined(other) }
 }
 
-fn Hull.covers(self, other: Hull) -> Bool {
+// A quick test, which looks at no ovals.
+pub fn Hull.covers(self, other: Hull) -> Bool {
   other.radius <= if @is_round() { @radius } else { 0.0 }
 }
 

@@ -183,7 +183,7 @@ fn Prospects.of_contents(self, contents: Contents, holder: MotifId, term: Term) 
   var found = contents.shapes
   for call in contents.calls {
     inherited = term.passed_on(@families[call.motif] == @families[holder])
-    found = found.either(@of_call(call, inherited).zoomed(call.zooms))
+    found.add(@of_call(call, inherited).zoomed(call.zooms))
   }
 
   found
@@ -192,15 +192,16 @@ fn Prospects.of_contents(self, contents: Contents, holder: MotifId, term: Term) 
 fn Prospects.of_call(self, call: Call, inherited: Term) -> Prospect {
   term = inherited.with_until(call.ends.until)
   var found = if term.until is none { Prospect {} } else { @endings[call.motif] }
-  count = call.ends.count else return found.either(@of_copy(call.motif, term))
+  count = call.ends.count else {
+    found.add(@of_copy(call.motif, term))
+    return found
+  }
 
-  // The fewest generations may draw the largest shape, by reaching an ending sooner.
+  // The fewest generations may draw the largest shape, by reaching an ending sooner. Joining the
+  // ovals of a wide range of counts, for each generation of their holder, would be slow.
   most = min(count.high, term.left else count.high)
   for left in min(count.low, most)..=most {
-    found = found.either(@of_copy(call.motif, Term { ..term, left }))
-
-    // Joining the ovals of so many counts, for each generation of their holder, would be slow.
-    if most - count.low > 64 { found.hull = Hull.round(found.hull.radius) }
+    found.add(@of_copy(call.motif, Term { ..term, left }), keeps_ovals: most - count.low <= 64)
   }
 
   found
@@ -323,13 +324,12 @@ fn Prospect.of_shape(size: F64) -> Prospect {
   Prospect { size, hull: Hull.round(size), can_draw: size > 0.0 }
 }
 
-fn Prospect.either(self, other: Prospect) -> Prospect {
-  Prospect {
-    size: @size.max_ignoring_nan(other.size),
-    hull: @hull.either(other.hull),
-    can_draw: @can_draw or other.can_draw,
-    has_growth: @has_growth or other.has_growth,
-  }
+fn Prospect.add(edit self, other: Prospect, keeps_ovals: Bool = true) {
+  @size = @size.max_ignoring_nan(other.size)
+  @can_draw = @can_draw or other.can_draw
+  @has_growth = @has_growth or other.has_growth
+  if @hull.covers(other.hull) { return }
+  @hull = @hull.either(if keeps_ovals { other.hull } else { Hull.round(other.hull.radius) })
 }
 
 fn Prospect.zoomed(take self, zooms: [Zoom]) -> Prospect {
@@ -380,7 +380,7 @@ fn Contents.of(branches: [Branch], outlook: Outlook) -> Contents {
 }
 
 fn Contents.add(edit self, take inner: Contents, zooms: [Zoom]) {
-  @shapes = @shapes.either(inner.shapes.zoomed(zooms))
+  @shapes.add(inner.shapes.zoomed(zooms))
   for edit call in inner.calls { call.zooms.extend(zooms) }
   @calls.append(inner.calls)
 }

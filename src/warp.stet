@@ -86,13 +86,19 @@ pub type Sweep { blocks: List<Block> }
 data Block { copies: Int, hull: Hull, onward: Frame }
 
 pub fn Sweep.new(first: Hull, step: Frame, count: Int) -> Sweep {
-  var blocks: List<Block> = [Block { copies: 1, hull: first, onward: step }]
-  while blocks.last() is some(half) and half.copies <= count / 2 {
-    blocks.push(Block {
-      copies: 2 * half.copies,
-      hull: half.hull.either(half.hull.through(half.onward)),
-      onward: half.onward.nested(half.onward),
-    })
+  var block = Block { copies: 1, hull: first, onward: step }
+  var blocks: List<Block> = [block]
+  while block.copies <= count / 2 {
+    invariant block.copies >= 1
+    decreases count - block.copies
+
+    block = Block {
+      copies: 2 * block.copies,
+      hull: block.hull.either(block.hull.through(block.onward)),
+      onward: block.onward.nested(block.onward),
+    }
+
+    blocks.push(block)
   }
 
   Sweep { blocks }
