@@ -89,7 +89,6 @@ pub fn Sweep.new(first: Hull, step: Frame, count: Int) -> Sweep {
   var block = Block { copies: 1, hull: first, onward: step }
   var blocks: List<Block> = [block]
   while block.copies <= count / 2 {
-    invariant block.copies >= 1
     decreases count - block.copies
 
     block = Block {
