@@ -234,7 +234,7 @@ fn Expansion.wait(edit self, take next: Waiting) {
   proved require next.job.fits(@sketch, @start, @limits)
 
   if @foresight.modest_size(next.job.branch_id, next.job.rest, next.job.site) is some(size) {
-    next.priority = rank(size)
+    next.priority = min(next.rank, rank(size))
   }
 
   @waiting.push(next, goes_first)

@@ -113,7 +113,7 @@ pub fn Foresight.modest_size(
   series = try forecast.modest
 
   // A long repeat goes by its next copy, or it would never make way for the copies that it has
-  // made. If its step is fixed, a later one can be seen.
+  // made. If its step is fixed, it still goes before work that's only visible by luck.
   max(series.first.size_in(frame), if series.step.is_fixed() { @limits.min_size } else { 0.0 })
 }
 
