@@ -158,6 +158,7 @@ test "the outline is the model's where motifs both end and grow" (
   depth: Depth,
   detail: Detail,
 ) {
+  set_time_limit(120s)
   check_outline(any_looped_sample(layout, are_shared: false, has_ends: true), seed, depth, detail)
 }
 

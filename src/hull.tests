@@ -18,7 +18,10 @@ test "a hull covers its ovals from any frame: exactly if they're few, or else cl
   for frame in [any_frame(edit rng), undo, any_frame(edit rng).nested(undo)] {
     longest = ovals.map(oval => frame.nested(oval).magnification()).max() else 0.0
     excess = hull.size_in(frame) / longest - 1.0
-    expect -1e-7 < excess < if count <= most_ovals { 1e-7 } else { 0.05 }
+
+    // A polygon's corner can stand over a straight edge by tan(180° / 64) of half that edge. In a
+    // grid, half an edge is at most 2.5 times its distance from the center.
+    expect -1e-7 < excess < if count <= most_ovals { 1e-7 } else { 0.123 }
   }
 }
 
