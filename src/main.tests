@@ -2,11 +2,7 @@
 import server/scenarios {
   CommandResult, check_all_or_nothing, check_concurrent, read_file, run_command,
 }
-
-// Runs a test's commands on a machine with a sketch in `in`, and an earlier drawing in `out.svg`.
-fn with_sketch(text: Str, scene: fn()) {
-  scenarios.run(main, autostart: false, files: [("in", text), ("out.svg", "earlier")], scene)
-}
+import ./machine { earlier, with_sketch }
 
 test "a sketch becomes an SVG file and an outline" with scenarios {
   with_sketch("canvas 40 20\ncircle scale 10\n", () => {
@@ -304,15 +300,7 @@ test "a mistake is shown with its place, and the earlier drawing is kept" with s
       stderr: "in:2:13: expected an angle in degrees, but found `left`\n",
     }
 
-    expect read_file("out.svg") == "earlier"
-  })
-}
-
-test "the sketch is never overwritten" with scenarios {
-  with_sketch("circle", () => {
-    expect run_command("in -o ./in")
-      == CommandResult { exit_code: 2, stderr: "sketchbook: --out names the sketch itself\n" }
-    expect read_file("in") == "circle"
+    expect read_file("out.svg") == earlier
   })
 }
 

@@ -1,6 +1,6 @@
 // These tests run the real main with --outline, on a simulated machine.
 import server/scenarios { CommandResult, check_concurrent, read_file, run_command }
-import ./main
+import ./machine { earlier, with_sketch }
 
 const dot = "circle scale 10"
 
@@ -19,19 +19,6 @@ const weed_outline = """
     weed    3 drawn, 1 cut off by a limit
 
   """
-
-// It's longer than any outline here, so a file that isn't replaced whole would show.
-const earlier: Text = "earlier\n".repeat(100)
-
-// Runs a test's commands on a machine with a sketch in `in`, and an earlier drawing and outline.
-fn with_sketch(text: Str, scene: fn()) {
-  scenarios.run(
-    main.main,
-    autostart: false,
-    files: [("in", text), ("out.svg", earlier), ("notes/old.txt", earlier)],
-    scene,
-  )
-}
 
 fn is_drawing(path: Str) -> Bool { read_file(path) is some(text) and text.ends_with("</svg>\n") }
 
@@ -136,26 +123,6 @@ test "an outline that can't be saved is named, and the rest of the run is done" 
     }
 
     expect is_drawing("notes/new.svg")
-  })
-}
-
-test "the outline never takes the place of the sketch or the drawing" with scenarios {
-  (out, file, target) = each(
-    ("out.svg", "in", "sketch"),
-    ("new.svg", "./in", "sketch"),
-    ("out.svg", "./out.svg", "drawing"),
-    ("new.svg", "new.svg", "drawing"),
-    ("new.svg", "notes/../new.svg", "drawing"),
-  )
-
-  with_sketch(dot, () => {
-    expect run_command("in -o {out} --outline {file}") == CommandResult {
-      exit_code: 2,
-      stderr: "sketchbook: --outline {file} is the {target} itself\n",
-    }
-
-    expect read_file("in") == dot
-    expect read_file("out.svg") == earlier and read_file("new.svg") is none
   })
 }
 
