@@ -1,14 +1,5 @@
+import ./drawings { limits_reached, xs }
 import ./parse { parse }
-
-// How far across each mark is, from the bottom mark to the top one.
-fn xs(text: Str, limits: Limits = Limits(), seed: Int = 1) -> List<F64> {
-  expand(parse(text), seed, limits).marks.map(mark => mark.placement.frame.origin.x.round_to(6))
-}
-
-fn limits_reached(text: Str, limits: Limits = Limits()) -> List<(Limit, Text)> {
-  sketch = parse(text)
-  expand(sketch, 1, limits).reached.map(each => (each.limit, sketch.motifs[each.motif].name))
-}
 
 test "marks are in source order, though larger motifs are expanded first" {
   text = """

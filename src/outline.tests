@@ -1,10 +1,4 @@
-import ./expand { expand }
-import ./parse { parse }
-
-fn outline_of(text: Str, limits: Limits = Limits()) -> Text {
-  sketch = parse(text)
-  outline(sketch, 1, limits, expand(sketch, 1, limits))
-}
+import ./drawings { outline_of }
 
 test "an outline lists each motif, and what became of each branch" {
   text = """

@@ -53,7 +53,7 @@ pub fn any_sample(seed: u64, may_grow: Bool = false, has_ends: Bool = false) -> 
 
 // No motif draws one that's before its `first`, so an ending can draw those that can't lead back.
 fn Generator.sample_with_endings(edit self) -> Sample {
-  firsts = @one_of([[1, 1, 1, 1], [1, 1, 2, 2], [1, 1, 1, 3], [1, 1, 2, 3]])
+  firsts = one_of(edit @rng, [[1, 1, 1, 1], [1, 1, 2, 2], [1, 1, 1, 3], [1, 1, 2, 3]])
   var sample = Sample { motifs: [] }
   for motif, first in firsts {
     @first_callable = first
@@ -74,10 +74,13 @@ fn Generator.with_ends(edit self, take part: Part) -> Part {
   if not @has_ends or part.thing is not :call(_) { return part }
   share = if @motif == 0 { 0.6 } else { 0.25 }
   if @rng.chance(share) {
-    part.count = @one_of([(0, 0), (1, 1), (2, 2), (3, 3), (0, 2), (1, 3)])
+    part.count = one_of(edit @rng, [(0, 0), (1, 1), (2, 2), (3, 3), (0, 2), (1, 3)])
   }
 
-  if @rng.chance(share / 2.0) { part.until = @one_of([0.03125, 0.125, 0.5, 1.0, 2.0]) }
+  if @rng.chance(share / 2.0) {
+    part.until = one_of(edit @rng, [0.03125, 0.125, 0.5, 1.0, 2.0])
+  }
+
   part
 }
 
@@ -119,9 +122,9 @@ fn Generator.resized(edit self, thing: Thing, inner: List<Part>) -> Part {
   ]
 
   resize = if @rng.chance(0.3) {
-    Tweak { verb: :stretch, ranges: [@one_of(factors), @one_of(factors)] }
+    Tweak { verb: :stretch, ranges: [one_of(edit @rng, factors), one_of(edit @rng, factors)] }
   } else {
-    Tweak { verb: :scale, ranges: [@one_of(factors)] }
+    Tweak { verb: :scale, ranges: [one_of(edit @rng, factors)] }
   }
 
   Part { id: @ids, name: none, weight: none, thing, inner, tweaks: [apart(), resize] }
@@ -133,7 +136,10 @@ fn Generator.way_to(edit self, motif: Int, factor: F64) -> Part {
   call.tweaks.push(Tweak { verb: :scale, ranges: [fixed(factor)] })
   match @rng.below(8) {
     0..=1 => @resized(:group, [call])
-    2 => @resized(:choose, [Part { ..call, weight: @one_of([0.0, 3.0]) }, @resized(:blank, [])])
+    2 => @resized(:choose, [
+      Part { ..call, weight: one_of(edit @rng, [0.0, 3.0]) },
+      @resized(:blank, []),
+    ])
     3 => {
       (most, step) = (@rng.below(3), @resized(:blank, []).tweaks)
       @resized(:repeat(Run { fewest: most, most, is_alike: false, step }), [call])
@@ -147,7 +153,7 @@ fn Generator.definition(edit self, motif: Int) -> List<Part> {
   List.filled_by(@rng.between(2, 4), _ => @part(nesting: 2, copies: 1, may_call: true))
 }
 
-fn Generator.one_of<T: Copy>(edit self, options: [T]) -> T { options[@rng.below(options.size)] }
+pub fn one_of<T: Copy>(edit rng: Rng, options: [T]) -> T { options[rng.below(options.size)] }
 
 fn fixed(value: F64) -> Range { Range { low: value, high: value } }
 fn range(low: F64, high: F64) -> Range { Range { low, high } }
@@ -155,25 +161,25 @@ fn range(low: F64, high: F64) -> Range { Range { low, high } }
 // Halves and doubles make many shapes tie, with each other and with the smallest size.
 fn Generator.factor(edit self, may_enlarge: Bool) -> Range {
   if may_enlarge {
-    return @one_of([fixed(2.0), fixed(2.0), range(0.5, 2.0), range(-3.0, 1.0)])
+    return one_of(edit @rng, [fixed(2.0), fixed(2.0), range(0.5, 2.0), range(-3.0, 1.0)])
   }
 
-  @one_of([fixed(0.5), fixed(0.5), fixed(1.0), range(0.3, 0.9), range(-1.0, -0.5)])
+  one_of(edit @rng, [fixed(0.5), fixed(0.5), fixed(1.0), range(0.3, 0.9), range(-1.0, -0.5)])
 }
 
 fn Generator.tweak(edit self, may_enlarge: Bool) -> Tweak {
-  verb = if @rng.chance(0.3) { Verb.scale } else { @one_of(Verb.all) }
+  verb = if @rng.chance(0.3) { Verb.scale } else { one_of(edit @rng, Verb.all) }
   ranges: List<Range> = match verb {
     :move => [fixed(F64(@rng.between(-9, 9))), range(-2.0, 5.0)]
-    :turn => [@one_of([fixed(90.0), fixed(-30.0), range(0.0, 720.0)])]
+    :turn => [one_of(edit @rng, [fixed(90.0), fixed(-30.0), range(0.0, 720.0)])]
     :scale => [@factor(may_enlarge)]
-    :stretch if @rng.chance(0.4) => [@factor(may_enlarge), fixed(@one_of([0.03, 0.0007]))]
+    :stretch if @rng.chance(0.4) => [@factor(may_enlarge), fixed(one_of(edit @rng, [0.03, 0.0007]))]
     :stretch => [@factor(may_enlarge), @factor(false)]
-    :blend | :opacity => [@one_of([fixed(0.5), range(0.2, 1.0)])]
+    :blend | :opacity => [one_of(edit @rng, [fixed(0.5), range(0.2, 1.0)])]
     :mirror | :flip | :color => []
   }
 
-  color = if verb is :color | :blend { @one_of(["teal", "gold", "#d94f30"]) } else { "" }
+  color = if verb is :color | :blend { one_of(edit @rng, ["teal", "gold", "#d94f30"]) } else { "" }
   Tweak { verb, ranges, color }
 }
 
@@ -187,7 +193,7 @@ fn Generator.tweaks(edit self, may_enlarge: Bool) -> List<Tweak> {
 }
 
 fn Generator.figure(edit self) -> Figure {
-  word: Text = @one_of(["circle", "circle", "square", "triangle", "polygon", "line"])
+  word: Text = one_of(edit @rng, ["circle", "circle", "square", "triangle", "polygon", "line"])
   tip = (F64(@rng.between(-2, 2)), 1.0)
   points: List<(F64, F64)> = if word == "line" and @rng.chance(0.5) {
     [(0.0, 0.0), tip]
@@ -215,13 +221,13 @@ fn Generator.part(edit self, nesting: Int, copies: Int, may_call: Bool) -> Part 
       :call(other)
     }
     0..=9 => {
-      size = units[@motif] * @one_of([0.5, 1.0, 2.0, 4.0])
+      size = units[@motif] * one_of(edit @rng, [0.5, 1.0, 2.0, 4.0])
       tweaks.push(Tweak { verb: :scale, ranges: [fixed(size)] })
       :shape(@figure())
     }
     10 => if @rng.chance(0.3) { :blank } else { :group }
     11..=13 => {
-      (fewest, most) = @one_of([(0, 0), (0, 2), (2, 2), (1, 3), (3, 3)])
+      (fewest, most) = one_of(edit @rng, [(0, 0), (0, 2), (2, 2), (1, 3), (3, 3)])
       inner_copies *= most
       :repeat(Run { fewest, most, is_alike: @rng.chance(0.3), step: @tweaks(may_enlarge) })
     }
@@ -231,7 +237,7 @@ fn Generator.part(edit self, nesting: Int, copies: Int, may_call: Bool) -> Part 
   count = if thing is :group | :repeat(_) | :choose { @rng.between(1, 3) } else { 0 }
   var inner = List.filled_by(count, _ => @part(nesting - 1, inner_copies, can_call))
   if thing is :choose {
-    for edit each in inner { each.weight = @one_of([0.0, 0.5, 1.0, 3.0]) }
+    for edit each in inner { each.weight = one_of(edit @rng, [0.0, 0.5, 1.0, 3.0]) }
     inner[@rng.below(count)].weight = 2.0
   }
 

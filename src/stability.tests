@@ -4,28 +4,26 @@ import random { Rng }
 import ./expand { Mark, expand }
 import ./limits { Limits }
 import ./parse { parse }
-import ./samples { Part, Sample, any_sample }
+import ./samples { Part, Sample, any_sample, one_of }
 
 // Writes random branches, whose names start with `prefix`.
 type Writer { rng: Rng, names: Int = 0, prefix: Text }
-
-fn Writer.one_of(edit self, options: [Str]) -> Text { options[@rng.below(options.size)] }
 
 fn Writer.adjustments(edit self) -> Text {
   options = [
     "move -9..9 -9..9", "turn 0..360", "scale 0.5..1", "stretch 0.5..1 1", "blend red 0..1",
     "mirror",
   ]
-  "{@one_of(options)} {@one_of(options)}"
+  "{one_of(edit @rng, options)} {one_of(edit @rng, options)}"
 }
 
 fn Writer.content(edit self, nesting: Int) -> Text {
   match @rng.below(if nesting > 0 { 6 } else { 2 }) {
-    0 => @one_of(["circle", "square", "line 0 0 1 1"])
-    1 => @one_of(["a", "b", "circle"])
+    0 => one_of(edit @rng, ["circle", "square", "line 0 0 1 1"])
+    1 => one_of(edit @rng, ["a", "b", "circle"])
     2 => @block("", nesting - 1)
-    3 => "repeat 1..2 {@one_of(["", "", "alike"])} {@adjustments()} {@block("", nesting - 1)}"
-    else => "choose {@block(@one_of(["", "2", "0.5"]), nesting - 1)}"
+    3 => "repeat 1..2 {one_of(edit @rng, ["", "", "alike"])} {@adjustments()} {@block("", nesting - 1)}"
+    else => "choose {@block(one_of(edit @rng, ["", "2", "0.5"]), nesting - 1)}"
   }
 }
 

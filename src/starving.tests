@@ -4,6 +4,7 @@ import ./expand { expand }
 import ./limits { Limits }
 import ./parse { parse }
 import ./placement { Placement }
+import ./samples { one_of }
 
 test "the sun is drawn beside a tree whose ranges could make a large circle anywhere" {
   sun = `sun move 250 250; motif sun { circle scale 60 color gold }`
@@ -49,8 +50,6 @@ test "a search for larger copies that never ends doesn't leave the page blank" {
   sketch = parse("{page}; motif dot \{ circle scale 9 }")
   expect expand(sketch, 1, Limits { shapes: 99, depth: 99, steps: 30_000 }).marks.size == 99
 }
-
-fn one_of(edit rng: Rng, options: [Str]) -> Text { options[rng.below(options.size)] }
 
 // Defines `weed`, which has little to draw, but could keep looking for more.
 fn any_weed(edit rng: Rng) -> Text {

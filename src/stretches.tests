@@ -1,17 +1,12 @@
 // Stretches can undo each other, so their largest factors don't tell how large a shape will be.
 import random { Rng }
 import ./chance { Dice }
+import ./drawings { outline_of }
 import ./expand { expand }
 import ./limits { Limits }
-import ./outline { outline }
 import ./parse { parse }
 import ./placement { Placement }
 import ./sketch { Branch }
-
-fn outline_of(text: Str, limits: Limits = Limits()) -> Text {
-  sketch = parse(text)
-  outline(sketch, 1, limits, expand(sketch, 1, limits))
-}
 
 // How many shapes are drawn, if no limit is reached.
 fn shape_count(text: Str) -> Int? {
