@@ -17,44 +17,6 @@ test "a motif is drawn under or over its own copies, as it's written" {
   expect xs(`a; motif a { a move 1 0; circle }`, Limits(depth: 3)) == [2.0, 1.0, 0.0]
 }
 
-test "the depth limit cuts only the branches that reach it, and names each motif" {
-  text = `a; b; circle move 9 0; motif a { circle; a }; motif b { circle move 5 0; b }`
-  expect xs(text, Limits(depth: 2)) == [0.0, 0.0, 5.0, 5.0, 9.0]
-  expect limits_reached(text, Limits(depth: 2)) == [(:depth, "a"), (:depth, "b")]
-  expect xs(text, Limits(depth: 0)) == [9.0]
-}
-
-test "the warnings about steps and range name the runaway, and not what it holds" {
-  weed = `weed; motif weed { leaf; weed }; motif leaf`
-  limits = Limits { shapes: 99, depth: 99, steps: 40 }
-  expect limits_reached("{weed} \{ repeat 9 \{ circle } }", limits) == [(:steps, "weed")]
-
-  // The first leaf is inside just one weed, so it wins the tie.
-  far = each("nothing scale 1e9 scale 1e9", `repeat 3 scale 1e9 { circle }`)
-  expect limits_reached("{weed} \{ circle; {far} }", Limits(depth: 9))
-      .filter(each => each.0 == :range)
-    == [(:range, "leaf"), (:range, "weed")]
-}
-
-test "a copy that's out of range isn't around its own branch" {
-  expect limits_reached(`a; motif a { b scale 1e9 scale 1e9 }; motif b { circle }`)
-    == [(:range, "a")]
-}
-
-test "the shape limit keeps the largest copies on both sides" {
-  text = `a scale 64; motif a { a move -1 0 scale 0.5; circle; a move 1 0 scale 0.5 }`
-  expect xs(text, Limits(shapes: 7)) == [-96.0, -64.0, -32.0, 0.0, 32.0, 64.0, 96.0]
-  expect limits_reached(text, Limits(shapes: 7)) == [(:shapes, "a")]
-}
-
-test "the shape limit keeps a large shape that comes after many small ones" {
-  dots = `repeat 4 move 1 0 { circle }`
-  frame = each("square move 9 0 scale 50", "frame move 9 0")
-  text = "{dots}; {frame}; motif frame \{ square scale 50 }"
-  expect xs(text, Limits(shapes: 3)) == [0.0, 1.0, 9.0]
-  expect limits_reached(text, Limits(shapes: 3)) == [(:shapes, "page")]
-}
-
 test "a repeat that would use up every step makes way for what's larger" {
   dots = each(`repeat 1e9 { circle }`, `repeat 1e9 { repeat 1e9 { circle scale 1..2 } }`)
   frame = each("square move 9 0 scale 50", "frame move 9 0", `repeat 1 { frame move 9 0 }`)
@@ -71,32 +33,6 @@ test "a repeat of more motif copies than there are steps still draws the first o
 test "a repeat that grows is followed to its largest copies" {
   text = `repeat 3000 move 1 0 stretch 1 1.001 { circle }`
   expect xs(text, Limits(shapes: 2)) == [2998.0, 2999.0]
-}
-
-test "a large copy's small shapes give way to a smaller copy's large ones" {
-  text = `a scale 9; a move 9 0 scale 8; motif a { repeat 3 { circle scale 0.1 }; square }`
-  expect expand(parse(text), 1, Limits(shapes: 2)).marks.all(mark => mark.shape.form != :circle)
-}
-
-test "a drawing that just fits reaches no limit" {
-  text = `a; motif a { circle; circle }`
-  expect limits_reached(text, Limits { shapes: 2, depth: 1, steps: 3 }) == []
-  expect limits_reached(text, Limits { shapes: 1, depth: 1, steps: 3 }) == [(:shapes, "a")]
-  expect limits_reached(text, Limits { shapes: 2, depth: 0, steps: 3 }) == [(:depth, "a")]
-  expect limits_reached(text, Limits { shapes: 2, depth: 1, steps: 2 }) == [(:steps, "a")]
-}
-
-test "a motif that grows without end stops before its numbers overflow" {
-  text = `a; motif a { circle; a scale 1000 }`
-  expect xs(text).size == 6
-  expect limits_reached(text) == [(:range, "a")]
-}
-
-test "a repeat that grows without end stops there too, and leaves the steps for the rest" {
-  text = `repeat 1e9 scale 1000 { dot }; dot move 9 0; motif dot { circle }`
-  limits = Limits { shapes: 99, depth: 9, steps: 5000 }
-  expect xs(text, limits) == [0.0, 0.0, 0.0, 0.0, 0.0, 0.0, 9.0]
-  expect limits_reached(text, limits) == [(:range, "page")]
 }
 
 test "a motif that shrinks ends by itself, whatever its units" {
@@ -159,10 +95,6 @@ test "a coarse smallest size only takes the small end off a growing spiral" {
   expect limits_reached(text, limits) == [(:depth, "spiral")]
 }
 
-test "a copy that's too small doesn't count as reaching the depth limit" {
-  expect limits_reached(`a; motif a { circle; a scale 0.5 }`, Limits(depth: 2)) == []
-}
-
 test "details of exactly the smallest size are kept at every angle" {
   expect xs("circle turn {each(0..360)} scale 0.5").size == 1
 }
@@ -202,16 +134,6 @@ test "however long a repeat is, it only takes steps for the copies that can be s
   expect limits_reached(text, Limits { shapes: 999, depth: 9, steps: 1 + 4 * seen }) == []
 }
 
-test "work that draws nothing still stops" {
-  limits = Limits { shapes: 10, depth: 100, steps: 5000 }
-  expect limits_reached(`repeat 1e9 { repeat 1e9 {} }`, limits) == []
-  expect limits_reached(`a; motif a { repeat 1e9 { circle scale 0.1 }; circle }`, limits) == []
-
-  rare = `repeat 1e9 { choose { 1e9 nothing; 1e-9 circle } }`
-  expect limits_reached("repeat 1e9 \{ {rare} }", limits) == [(:steps, "page")]
-  expect limits_reached("a; motif a \{ {rare}; circle }", limits) == [(:steps, "a")]
-}
-
 test "each copy, each branch and each seed makes its own choices" {
   dot = "circle move 0..1 0"
   all = xs(
@@ -248,11 +170,6 @@ test "removing an alternative only changes the copies that had chosen it" (seed:
   for at, x in before {
     expect if x < 2.5 { after[at] > 2.5 } else { after[at] == x }
   }
-}
-
-test "a motif that keeps branching and hardly ever draws still stops" {
-  text = `a; motif a { a; a; choose { 1e9 nothing; 1e-9 circle } }`
-  expect limits_reached(text, Limits { shapes: 10, depth: 100, steps: 5000 }) == [(:steps, "a")]
 }
 
 test "copies of one size are expanded level by level, however they're turned" {

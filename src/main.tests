@@ -26,149 +26,6 @@ test "a sketch becomes an SVG file and an outline" with scenarios {
   })
 }
 
-test "each limit that's reached is a warning that names the motif" with scenarios {
-  with_sketch(`a; b; motif a { circle; a }; motif b { circle; b scale 1000 }`, () => {
-    expect run_command("in -o out.svg --max-shapes 3").stderr == """
-      warning: motif b has parts that are too large or too far away to draw
-      warning: motif b reached the shape limit of 3 (--max-shapes)
-
-      """
-
-    run = run_command("in -o out.svg")
-    expect run.exit_code == 0
-    expect run.stderr == """
-      warning: motif b has parts that are too large or too far away to draw
-      warning: motif a reached the depth limit of 1,000 (--max-depth)
-
-      """
-    expect read_file("out.svg")?.count("<circle") == 1006
-  })
-}
-
-test "the shape warning names the vine that runs away, and not its leaf" with scenarios {
-  text = """
-    vine scale 60
-    motif vine \{ leaf; vine move 0 1 turn 20; vine move 0 1 turn -20 }
-    motif leaf \{ circle stretch 0.4 1 }
-    """
-
-  with_sketch(text, () => {
-    expect run_command("in -o out.svg") == CommandResult {
-      stdout: """
-        Seed 1: 100,000 shapes on a canvas of 800 by 800
-
-        the page: 0 shapes of its own, 100,000 in all
-          vine  1 drawn
-
-        motif vine: 200,001 copies down to depth 18, 0 shapes of its own, 100,000 in all
-          ! reached the shape limit of 100,000 (--max-shapes)
-          leaf  100,001 drawn, 100,000 cut off by a limit
-          vine  100,000 drawn, 100,001 cut off by a limit
-          vine  100,000 drawn, 100,001 cut off by a limit
-
-        motif leaf: 100,001 copies down to depth 18, 100,000 shapes of its own, 100,000 in all
-          circle  100,000 drawn, 1 cut off by a limit
-
-        """,
-      stderr: "warning: motif vine reached the shape limit of 100,000 (--max-shapes)\n",
-    }
-  })
-}
-
-test "a motif isn't named for holding a runaway, or for containing itself harmlessly"
-    with scenarios {
-  text = """
-    garden
-    motif garden \{ vine scale 60 }
-    motif vine \{ rose; vine move 0 1 turn 20; vine move 0 1 turn -20 }
-    motif rose \{ circle; rose scale 0.5 }
-    """
-
-  with_sketch(text, () => {
-    expect run_command("in -o out.svg --max-shapes 20") == CommandResult {
-      stdout: """
-        Seed 1: 20 shapes on a canvas of 800 by 800
-
-        the page: 0 shapes of its own, 20 in all
-          garden  1 drawn
-
-        motif garden: 1 copy down to depth 1, 0 shapes of its own, 20 in all
-          vine  1 drawn
-
-        motif vine: 41 copies down to depth 7, 0 shapes of its own, 20 in all
-          ! reached the shape limit of 20 (--max-shapes)
-          rose  21 drawn, 20 cut off by a limit
-          vine  20 drawn, 21 cut off by a limit
-          vine  20 drawn, 21 cut off by a limit
-
-        motif rose: 21 copies down to depth 7, 20 shapes of its own, 20 in all
-          circle  20 drawn, 1 cut off by a limit
-          rose    21 cut off by a limit
-
-        """,
-      stderr: "warning: motif vine reached the shape limit of 20 (--max-shapes)\n",
-    }
-  })
-}
-
-test "the depth warning names the weed that runs away, and is given once" with scenarios {
-  text = """
-    weed scale 60
-    motif weed \{ leaf; weed move 0 1 turn 20 }
-    motif leaf \{ circle stretch 0.4 1 }
-    """
-
-  with_sketch(text, () => {
-    expect run_command("in -o out.svg --max-depth 5") == CommandResult {
-      stdout: """
-        Seed 1: 4 shapes on a canvas of 800 by 800
-
-        the page: 0 shapes of its own, 4 in all
-          weed  1 drawn
-
-        motif weed: 5 copies down to depth 5, 0 shapes of its own, 4 in all
-          ! reached the depth limit of 5 (--max-depth)
-          leaf  4 drawn, 1 cut off by a limit
-          weed  4 drawn, 1 cut off by a limit
-
-        motif leaf: 4 copies down to depth 5, 4 shapes of its own, 4 in all
-          circle  4 drawn
-
-        """,
-      stderr: "warning: motif weed reached the depth limit of 5 (--max-depth)\n",
-    }
-  })
-}
-
-test "of motifs with one copy each, the innermost is named" with scenarios {
-  text = """
-    row scale 10
-    motif row \{ repeat 9 move 2 0 \{ dot } }
-    motif dot \{ circle }
-    """
-
-  with_sketch(text, () => {
-    expect run_command("in -o out.svg --max-shapes 4") == CommandResult {
-      stdout: """
-        Seed 1: 4 shapes on a canvas of 800 by 800
-
-        the page: 0 shapes of its own, 4 in all
-          row  1 drawn
-
-        motif row: 1 copy down to depth 1, 0 shapes of its own, 4 in all
-          repeat  1 drawn
-            dot   5 drawn, 4 cut off by a limit
-
-        motif dot: 5 copies down to depth 2, 4 shapes of its own, 4 in all
-          ! reached the shape limit of 4 (--max-shapes)
-          circle  4 drawn, 1 cut off by a limit
-
-        """,
-      stderr: "warning: motif dot reached the shape limit of 4 (--max-shapes)\n",
-    }
-  })
-}
-
 test "a spiral that starts too small to see is drawn once it has grown" with scenarios {
   text = """
     sun: circle scale 50

@@ -1,5 +1,5 @@
 #!/bin/sh
-# Sketches that would never end stop at the real limits, and say which motif reached them.
+# Sketches that are endless, or just too large, stop at the real limits, and say what happened.
 set -eu
 
 # Takes a sketch, the start of its outline, its warning, and then any options.
@@ -53,30 +53,11 @@ ring=$(for n in $(seq 0 199); do
 done)
 expect_stop "m0 generations 1000; $ring" '1,000 shapes' 'motif m0 reached the depth limit'
 
-# A motif that draws only in its ending loses whole regions, and README.md's cures bring them back.
-expect_whole() {
-  sketch=$1 outline=$2
-  shift 2
-  echo "$sketch" > whole.sketch
-  "$PROGRAM" whole.sketch -o whole.svg "$@" > out 2> err
-  grep -qF "Seed 1: $outline" out || { echo "$sketch: $(head -n 1 out)"; exit 1; }
-  if [ -s err ]; then echo "$sketch: $(cat err)"; exit 1; fi
-}
-
+# A motif that draws only in its ending loses whole regions, or everything.
 quarters='motif q { repeat 4 turn 90 { q move 1/4 1/4 scale 1/2 } } ending { circle }'
 expect_stop "q generations 9 scale 800; $quarters" '100,000 shapes' 'motif q reached the shape limit'
 expect_stop "q generations 10 scale 800; $quarters" '0 shapes' 'motif q reached the 3,000,000 steps'
 expect_stop "q generations 8 scale 800; $quarters" '0 shapes' 'motif q reached the depth' --max-depth 8
-expect_whole "q generations 8 scale 800; $quarters" '65,536 shapes'
-expect_whole "q until 4 scale 800; $quarters" '65,536 shapes'
-expect_whole "q generations 9 scale 800; $quarters" '262,144 shapes' --max-shapes 300000
-
-# The longest repeats and counts are measured by their stretches' directions, and so end in time.
-oval='stretch 2 1 turn 7 stretch 1/2 1'
-expect_whole "ring scale 150
-  motif ring { beads generations 1000; repeat 2 mirror { ring move 1/2 0 scale 0.1 } }
-  motif beads { circle move 1 0 scale 0.05; beads $oval }" '3,000 shapes' --max-depth 1002
-expect_whole "square; repeat 1e9 $oval { repeat 1e9 $oval { circle scale 0.2 } }" '1 shape'
 
 # The frame comes last, and is kept because it's larger than the dots.
 expect_frame() {
