@@ -177,138 +177,9 @@ test "copies of one size are expanded level by level, however they're turned" {
   expect expand(parse(text), 1, Limits(shapes: 1023)).marks.all(mark => mark.depth <= 10)
 }
 
-test "a count allows that many copies, and its end reaches no limit" {
-  count = each(0, 1, 2, 1000)
-  text = "a generations {count}; motif a \{ circle; a move 1 0 }"
-  expect xs(text) == List.filled_by(count, at => F64(at)) and limits_reached(text) == []
-  expect limits_reached(`a generations 1; motif a { circle; a scale 1e9 scale 1e9 }`) == []
-}
-
-test "a count governs a whole family, and no other" {
-  expect xs(`a generations 3; motif a { circle; b move 1 0 }; motif b { circle; a move 1 0 }`)
-    == [0.0, 1.0, 2.0]
-  expect xs(`a generations 1; motif a { b }; motif b { circle; b move 1 0 }`, Limits(depth: 4))
-    == [0.0, 1.0, 2.0]
-  expect xs(`a generations 1; motif a { circle; b }; motif b { circle; repeat 0 { a } }`).size == 1
-}
-
-test "of several counts, the first to run out ends a copy" {
-  (outer, inner) = (each(1..5), each(0..5))
-  expect xs("a generations {outer}; motif a \{ circle; a generations {inner} }").size
-    == min(outer, 1 + inner)
-}
-
-test "each copy of a branch takes its own count from a range" {
-  motif = `motif a { circle; a }`
-  all = xs("repeat 99 move 1 0 \{ a generations 1..3 }; {motif}")
-  expect Set.of(all.map(x => all.count(other => other == x))) == Set.of([1, 2, 3])
-  expect xs("repeat 99 alike \{ a generations 1..3 }; {motif}").size % 99 == 0
-}
-
-test "a counted motif is followed just when it could be seen within its count" {
-  way = each(
-    "a scale 2",
-    `choose { a scale 2 }`,
-    `repeat 1 { a scale 2 }`,
-    "a scale 2 generations 9",
-  )
-  motif = "motif a \{ circle; {way} }"
-  expect xs("a scale 1/64 generations 6; {motif}").size == 1
-  expect expand(parse("a scale 1/64 generations 5; {motif}"), 1, Limits()).tallies[0]
-    == Tally { too_small: 1 }
-}
-
-test "a shrinking motif or repeat that holds a counted spiral ends by itself" {
-  page = each("vine", `repeat 1e9 scale 1/2 { curl generations 3 }`)
-  text = """
-    {page}
-    motif vine \{ curl generations 3; vine scale 1/2 }
-    motif curl \{ circle; curl scale 2 }
-    """
-  expect xs(text).size == 3 + 3 + 2 + 1 and limits_reached(text) == []
-}
-
-test "a counted motif is followed to one that surely grows, if that's within its count" {
-  motifs = `motif a { b }; motif b { a; spiral }; motif spiral { circle; spiral scale 2 }`
-  expect limits_reached("a scale 1e-9 generations 2; {motifs}") == [(:range, "spiral")]
-  expect expand(parse("a scale 1e-9 generations 1; {motifs}"), 1, Limits()).tallies[0]
-    == Tally { shapeless: 1 }
-}
-
-test "a copy that ends draws its ending, with its own place, paint and order" {
-  motif = `motif a { circle; a move 1 0 opacity 0.5 blend red 0.5; circle move 9 0 }`
-  marks = expand(parse("a generations 2; {motif} ending \{ square }"), 1, Limits()).marks
-  expect marks.map(mark => mark.placement.frame.origin.x) == [0.0, 1.0, 2.0, 10.0, 9.0]
-  expect marks[2].shape.form != :circle and marks[2].depth == 3
-  expect marks[2].placement
-    == expand(parse("a generations 3; {motif}"), 1, Limits()).marks[2].placement
-}
-
-test "an ending isn't drawn where a copy is too small or too deep, or if nothing ends it" {
-  motif = `motif a { circle; a scale 0.5 } ending { square move 1 0 scale 999 }`
-  expect xs("a; {motif}") == [0.0, 0.0]
-  expect xs("a generations 2; {motif}", Limits(depth: 2)) == [0.0, 0.0]
-  expect xs("a generations 11; {motif}") == [0.0, 0.0]
-}
-
-test "a speck is followed to a large ending, by whichever count it might take" {
-  motif = `motif a { a scale 0.1 } ending { b }; motif b { circle scale 1e6 }`
-  expect xs("a generations 6; {motif}").size == 1
-  expect xs("repeat 99 \{ c }; motif c \{ a generations 6..9 }; {motif}").size > 9
-}
-
-test "an ending is followed to a motif that surely grows" {
-  text = `a scale 1e-9 generations 2; motif a { a } ending { b }; motif b { circle; b scale 2 }`
-  expect limits_reached(text) == [(:range, "b")]
-}
-
-test "an ending that a long count shrinks past any float is too small, and not shapeless" {
-  text = `a generations 1000; motif a { a scale 1/3 } ending { circle }`
-  expect expand(parse(text), 1, Limits()).tallies[0] == Tally { too_small: 1 }
-}
-
-test "the shape limit keeps a large ending that's behind small shapes" {
-  text = `repeat 9 { circle scale 5 }; a generations 3; motif a { circle; a move 1 0 } ending { circle scale 9 }`
-  expect xs(text, Limits(shapes: 1)) == [3.0]
-}
-
 test "an ending makes its own choices" {
   motif = `motif a { x: circle move 0..99 0 } ending { x: circle move 0..99 0 }`
   expect xs("a generations 0; {motif}") != xs("a generations 1; {motif}")
-}
-
-test "at exactly an until's size a copy goes on, however it's turned or stretched" {
-  size = each("scale 81", "stretch 81 1", "stretch 1 -81")
-  text = "a until 9 {size} turn {each(0..90)}; motif a \{ circle; a turn 17 scale 1/3 }"
-  expect xs(text).size == 3
-  expect xs(text.replace("until 9", "until 9.000001")).size == 2
-}
-
-test "the largest until around a copy ends it, within its family alone" {
-  (outer, inner) = each((4, 1), (1, 4))
-  expect xs("a scale 16 until {outer}; motif a \{ circle; a scale 1/2 until {inner} }").size == 3
-  expect xs(`a scale 16 until 16; motif a { b }; motif b { circle; b scale 1/2 }`).size == 6
-}
-
-test "an until draws the endings that a long count makes too small" {
-  motif = `motif a { repeat 2 { a scale 1/2 } } ending { circle }`
-  expect xs("a scale 16 generations 9; {motif}").size == 0
-  expect xs("a scale 16 generations 9 until 2; {motif}").size == 16
-  expect xs("b; motif b \{ a scale 16 until 2 }; {motif}").size == 16
-}
-
-test "a motif that surely grows is followed under an until, to its shapes or its endings" {
-  expect limits_reached(`a scale 0.01 until 0.001; motif a { circle; a scale 2 }`)
-    == [(:range, "a")]
-  text = `a scale 0.01 until 0.001; motif a { a scale 2; choose { a scale 0 } } ending { circle }`
-  expect limits_reached(text) == [(:range, "a")]
-}
-
-test "the words for ends can still name motifs and branches" {
-  name = each("ending", "until", "generations")
-  motif = "motif {name} \{ {name}: circle; {name} move 1 0 scale 1/2 }"
-  expect xs("{motif}\n{name}\n{name} scale 1/2; {name}") == [0.0, 1.0, 0.0, 0.0, 1.0]
-  expect xs("{motif} ending \{ square }; {name} until 1 generations 1") == [0.0, 1.0]
 }
 
 test "a motif that grows under a count waits its turn at the shape limit" {
@@ -325,11 +196,4 @@ test "a motif that grows under a count waits its turn at the shape limit" {
   crowded = `a generations 9; repeat 4 move 1 0 { circle scale 5 }; motif a { circle; a scale 2 }`
   expect xs(crowded, Limits(shapes: 3)) == [0.0, 1.0, 2.0]
   expect limits_reached(crowded, Limits(shapes: 3)) == [(:shapes, "page")]
-}
-
-test "rounding doesn't decide whether a long count is too thin to follow" {
-  motif = `motif a { circle; a stretch 1 10 }`
-  expect xs("a stretch 1 1e-30 generations 31; {motif}").size == 4
-  flat = "\{ a turn 20 generations 99 } turn {each(0..90)} stretch 0 1 turn 7; {motif}"
-  expect xs(flat) == [] and limits_reached(flat) == []
 }

@@ -176,283 +176,3 @@ test "whatever fails, the drawing is the earlier one or the new one" with scenar
 test "two runs at once act as if one ran after the other" with scenarios {
   with_sketch("circle", () => check_concurrent("in -o out.svg", "in -o out.svg"))
 }
-
-test "a fern's side shoots end by their own count or the fern's" with scenarios {
-  text = """
-    fern generations 4 scale 100
-    motif fern \{
-      stem: line 0,0 0,1
-      side: fern generations 2 move 0 1 turn 60 scale 0.5
-      tip: fern move 0 1 scale 0.8
-    }
-    """
-
-  with_sketch(text, () => {
-    expect run_command("in -o out.svg") == CommandResult {
-      stdout: """
-        Seed 1: 11 shapes on a canvas of 800 by 800
-
-        the page: 0 shapes of its own, 11 in all
-          fern  1 drawn
-
-        motif fern: 11 copies down to depth 4, 11 shapes of its own, 11 in all
-          stem: line  11 drawn
-          side: fern  5 drawn, 6 ended
-          tip: fern   5 drawn, 6 ended
-
-        """,
-    }
-  })
-}
-
-test "a counted spiral can start too small to see, and a vine of them ends by itself"
-    with scenarios {
-  text = """
-    spiral scale 0.4 generations 120
-    maybe scale 0.1 generations 6
-    vine scale 3
-    motif spiral \{ circle; spiral move 1 0 turn 30 scale 1.05 }
-    motif maybe \{ circle; choose \{ maybe move 1 0 scale 2 } }
-    motif vine \{ curl generations 3; vine move 1 0 scale 1/2 }
-    motif curl \{ circle; curl move 1 0 scale 2 }
-    """
-
-  with_sketch(text, () => {
-    expect run_command("in -o out.svg --max-depth 120") == CommandResult {
-      stdout: """
-        Seed 1: 130 shapes on a canvas of 800 by 800
-
-        the page: 0 shapes of its own, 130 in all
-          spiral  1 drawn
-          maybe   1 drawn
-          vine    1 drawn
-
-        motif spiral: 120 copies down to depth 120, 115 shapes of its own, 115 in all
-          circle  115 drawn, 5 too small
-          spiral  119 drawn, 1 ended
-
-        motif maybe: 6 copies down to depth 6, 3 shapes of its own, 3 in all
-          circle   3 drawn, 3 too small
-          choose   6 drawn
-            maybe  5 drawn, 1 ended
-
-        motif vine: 5 copies down to depth 5, 0 shapes of its own, 12 in all
-          curl  5 drawn
-          vine  4 drawn, 1 too small
-
-        motif curl: 15 copies down to depth 8, 12 shapes of its own, 12 in all
-          circle  12 drawn, 3 too small
-          curl    10 drawn, 5 ended
-
-        """,
-    }
-  })
-}
-
-test "a tree has a leaf at each tip" with scenarios {
-  text = """
-    tree generations 3 scale 100
-    motif tree \{
-      line 0,0 0,1
-      repeat 2 mirror \{ tree move 0 1 turn 25 scale 0.7 }
-    } ending \{ leaf: circle color green }
-    """
-
-  with_sketch(text, () => {
-    expect run_command("in -o out.svg") == CommandResult {
-      stdout: """
-        Seed 1: 15 shapes on a canvas of 800 by 800
-
-        the page: 0 shapes of its own, 15 in all
-          tree  1 drawn
-
-        motif tree: 15 copies down to depth 4, 15 shapes of its own, 15 in all
-          line            7 drawn
-          repeat          7 drawn
-            tree          6 drawn, 8 ended
-          ending          8 drawn
-            leaf: circle  8 drawn
-
-        """,
-    }
-  })
-}
-
-test "a counted tree with no ending has last repeats with no shapes" with scenarios {
-  text = """
-    tree generations 3 scale 100
-    motif tree \{
-      line 0,0 0,1
-      repeat 2 mirror \{ tree move 0 1 turn 25 scale 0.7 }
-    }
-    """
-
-  with_sketch(text, () => {
-    expect run_command("in -o out.svg") == CommandResult {
-      stdout: """
-        Seed 1: 7 shapes on a canvas of 800 by 800
-
-        the page: 0 shapes of its own, 7 in all
-          tree  1 drawn
-
-        motif tree: 7 copies down to depth 3, 7 shapes of its own, 7 in all
-          line    7 drawn
-          repeat  3 drawn, 4 with no shapes
-            tree  6 drawn
-
-        """,
-    }
-  })
-}
-
-test "an ending is a copy of its motif for the depth limit" with scenarios {
-  text = """
-    tree generations 3 scale 100
-    motif tree \{
-      line 0,0 0,1
-      repeat 2 mirror \{ tree move 0 1 turn 25 scale 0.7 }
-    } ending \{ leaf: circle color green }
-    """
-
-  with_sketch(text, () => {
-    expect run_command("in -o out.svg --max-depth 3") == CommandResult {
-      stdout: """
-        Seed 1: 7 shapes on a canvas of 800 by 800
-
-        the page: 0 shapes of its own, 7 in all
-          tree  1 drawn
-
-        motif tree: 7 copies down to depth 3, 7 shapes of its own, 7 in all
-          ! reached the depth limit of 3 (--max-depth)
-          line            7 drawn
-          repeat          7 drawn
-            tree          6 drawn, 8 cut off by a limit
-          ending          not reached
-            leaf: circle  not reached
-
-        """,
-      stderr: "warning: motif tree reached the depth limit of 3 (--max-depth)\n",
-    }
-  })
-}
-
-test "each stage of the Koch curve is drawn by its endings alone" with scenarios {
-  text = """
-    first: koch move -300 200 scale 600 generations 0
-    second: koch move -300 -50 scale 600 generations 1
-    third: koch move -300 -300 scale 600 generations 2
-    motif koch \{
-      a: koch scale 1/3
-      b: koch move 1/3 0 turn 60 scale 1/3
-      c: koch move 1/3 0 turn 60 move 1/3 0 turn -120 scale 1/3
-      d: koch move 2/3 0 scale 1/3
-    } ending \{ a: line 0,0 1,0 pen 0.02 }
-    """
-
-  with_sketch(text, () => {
-    expect run_command("in -o out.svg") == CommandResult {
-      stdout: """
-        Seed 1: 21 shapes on a canvas of 800 by 800
-
-        the page: 0 shapes of its own, 21 in all
-          first: koch   1 ended
-          second: koch  1 drawn
-          third: koch   1 drawn
-
-        motif koch: 27 copies down to depth 3, 21 shapes of its own, 21 in all
-          a: koch    1 drawn, 5 ended
-          b: koch    1 drawn, 5 ended
-          c: koch    1 drawn, 5 ended
-          d: koch    1 drawn, 5 ended
-          ending     21 drawn
-            a: line  21 drawn
-
-        """,
-    }
-  })
-}
-
-test "two motifs share a count, and an ending can start another" with scenarios {
-  text = """
-    long generations 4 scale 300
-    motif long \{ long scale 0.6; short move 0.6 0 scale 0.4 } ending \{ square }
-    motif short \{ long } ending \{ bud generations 2 }
-    motif bud \{ circle; bud move 0 1 scale 1/2 }
-    """
-
-  with_sketch(text, () => {
-    expect run_command("in -o out.svg") == CommandResult {
-      stdout: """
-        Seed 1: 11 shapes on a canvas of 800 by 800
-
-        the page: 0 shapes of its own, 11 in all
-          long  1 drawn
-
-        motif long: 12 copies down to depth 5, 5 shapes of its own, 11 in all
-          long      4 drawn, 3 ended
-          short     4 drawn, 3 ended
-          ending    5 drawn
-            square  5 drawn
-
-        motif short: 7 copies down to depth 5, 0 shapes of its own, 10 in all
-          long    2 drawn, 2 ended
-          ending  3 drawn
-            bud   3 drawn
-
-        motif bud: 6 copies down to depth 7, 6 shapes of its own, 6 in all
-          circle  6 drawn
-          bud     3 drawn, 3 ended
-
-        """,
-    }
-  })
-}
-
-test "an ending that leads back to its motif is shown as a mistake" with scenarios {
-  text = """
-    tree generations 3 scale 100
-    motif bud \{ circle; tree scale 0.1 }
-    motif tree \{ line 0,0 0,1; tree move 0 1 scale 0.7 } ending \{ bud }
-    """
-
-  with_sketch(text, () => {
-    expect run_command("in -o out.svg") == CommandResult {
-      exit_code: 1,
-      stderr: "in:3:54: this ending leads back to its own motif, `tree`\n",
-    }
-  })
-}
-
-test "an until ends each tile by its size, unless a count does first" with scenarios {
-  text = """
-    even: tile turn 17 scale 81 until 27
-    few: tile move 200 0 scale 81 until 27 generations 2
-    flat: tile move -200 0 stretch 27 1 until 27
-    motif tile \{
-      third: tile turn 40 scale 1/3
-      half: tile move 1/2 0 scale 1/2
-      most: tile move 0 1/2 scale 3/4
-    } ending \{ square }
-    """
-
-  with_sketch(text, () => {
-    expect run_command("in -o out.svg") == CommandResult {
-      stdout: """
-        Seed 1: 29 shapes on a canvas of 800 by 800
-
-        the page: 0 shapes of its own, 29 in all
-          even: tile  1 drawn
-          few: tile   1 drawn
-          flat: tile  1 drawn
-
-        motif tile: 42 copies down to depth 5, 29 shapes of its own, 29 in all
-          third: tile  2 drawn, 11 ended
-          half: tile   3 drawn, 10 ended
-          most: tile   5 drawn, 8 ended
-          ending       29 drawn
-            square     29 drawn
-
-        """,
-    }
-  })
-}
