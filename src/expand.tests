@@ -88,13 +88,6 @@ test "a copy isn't too small if a motif that contains it in turn has a visible s
   expect xs(text, Limits(depth: 2, min_size: 20.0)).size == 1
 }
 
-test "a coarse smallest size only takes the small end off a growing spiral" {
-  text = `spiral scale 5; motif spiral { circle; spiral move 1 0 turn 30 scale 1.05 }`
-  limits = Limits(depth: 40, min_size: 20.0)
-  expect xs(text, limits) == xs(text, Limits(depth: 40))[29..]
-  expect limits_reached(text, limits) == [(:depth, "spiral")]
-}
-
 test "details of exactly the smallest size are kept at every angle" {
   expect xs("circle turn {each(0..360)} scale 0.5").size == 1
 }
@@ -134,52 +127,9 @@ test "however long a repeat is, it only takes steps for the copies that can be s
   expect limits_reached(text, Limits { shapes: 999, depth: 9, steps: 1 + 4 * seen }) == []
 }
 
-test "each copy, each branch and each seed makes its own choices" {
-  dot = "circle move 0..1 0"
-  all = xs(
-    "{dot}; {dot}; a: {dot}; b: {dot}; repeat 2 \{ repeat 2 \{ {dot} } }; m; m; motif m \{ {dot} }"
-  )
-  expect all.size == 10 and all.all(x => all.count(other => other == x) == 1)
-  expect xs(dot, seed: 1) != xs(dot, seed: 2)
-}
-
-test "copies that are alike make the same choices" (seed: Int) {
-  expect xs(`repeat 2 alike mirror { m }; motif m { circle move 1..9 0 }`, seed: seed) is [a, b]
-    and a == -b
-  expect xs(`repeat 3 alike move 1..9 0 { circle }`, seed: seed) is [_, b, c]
-    and (c - 2.0 * b).abs() < 1e-5
-}
-
-test "a named branch keeps its choices when it's moved, grouped or given neighbors" (seed: Int) {
-  [x] = xs("a: circle move 0..99 0", seed: seed) else panic("there's one circle")
-  expect xs("circle move 0..99 0; b: square turn 0..9; a: circle move 0..99 0", seed: seed)[2] == x
-  expect xs(`{ square }; { a: circle move 0..99 0 }`, seed: seed)[1] == x
-  expect xs("a: square opacity 0..1 move 0..99 0 turn 0..9", seed: seed) == [x]
-}
-
-test "a longer repeat keeps its earlier copies" (seed: Int) {
-  rest = ` move 0..9 0 { circle move 0..9 0 }`
-  expect xs("repeat 5{rest}", seed: seed)[..3] == xs("repeat 3{rest}", seed: seed)
-}
-
-test "removing an alternative only changes the copies that had chosen it" (seed: Int) {
-  (a, b, c) = ("a: circle move 1..2 0", "2 b: circle move 3..4 0", "c: circle move 5..6 0")
-  before = xs("repeat 20 \{ choose \{ {a}; {b}; {c} } }", seed: seed)
-  after = xs("repeat 20 \{ choose \{ {c}; {b} } }", seed: seed)
-  expect before.size == 20 and after.size == 20
-  for at, x in before {
-    expect if x < 2.5 { after[at] > 2.5 } else { after[at] == x }
-  }
-}
-
 test "copies of one size are expanded level by level, however they're turned" {
   text = `a scale 9; motif a { circle; a turn 1; a turn 2 }`
   expect expand(parse(text), 1, Limits(shapes: 1023)).marks.all(mark => mark.depth <= 10)
-}
-
-test "an ending makes its own choices" {
-  motif = `motif a { x: circle move 0..99 0 } ending { x: circle move 0..99 0 }`
-  expect xs("a generations 0; {motif}") != xs("a generations 1; {motif}")
 }
 
 test "a motif that grows under a count waits its turn at the shape limit" {

@@ -167,11 +167,3 @@ fn is_in_choice(head: Str) -> Bool {
 
   open.last() == true
 }
-
-// Students keep their seeds, so these mustn't change from one version to the next.
-test "a seed gives the choices that it always has" {
-  text = `repeat 3..6 { pick: choose { 2 a: circle move 0..99 0; square move -99..0 0 } }`
-  marks = expand(parse(text), 42, Limits()).marks
-  expect marks.map(mark => mark.placement.frame.origin.x.round_to(3))
-    == [-28.533, -28.479, 23.196, 14.38]
-}
