@@ -1,10 +1,51 @@
-// A branch that only might draw large shapes mustn't take every step from a plain one beside it.
+// The largest work goes first, and a branch that only might draw large shapes mustn't take every
+// step from a plain one beside it.
 import random { Rng }
+import ./drawings { limits_reached, xs }
 import ./expand { expand }
 import ./limits { Limits }
 import ./parse { parse }
 import ./placement { Placement }
 import ./samples { one_of }
+
+test "copies of one size are expanded level by level, however they're turned" {
+  text = `a scale 9; motif a { circle; a turn 1; a turn 2 }`
+  expect expand(parse(text), 1, Limits(shapes: 1023)).marks.all(mark => mark.depth <= 10)
+}
+
+test "a repeat that would use up every step makes way for what's larger" {
+  dots = each(`repeat 1e9 { circle }`, `repeat 1e9 { repeat 1e9 { circle scale 1..2 } }`)
+  frame = each("square move 9 0 scale 50", "frame move 9 0", `repeat 1 { frame move 9 0 }`)
+  text = "{dots}; {frame}; motif frame \{ square scale 50 }"
+  expect xs(text, Limits { shapes: 3, depth: 9, steps: 5000 }) == [0.0, 0.0, 9.0]
+}
+
+test "a repeat of more motif copies than there are steps still draws the first of them" {
+  text = `repeat 1e9 move 1 0 { dot }; motif dot { circle }`
+  limits = Limits { shapes: 3, depth: 9, steps: 5000 }
+  expect xs(text, limits) == [0.0, 1.0, 2.0] and limits_reached(text, limits) == [(:shapes, "dot")]
+}
+
+test "a repeat that grows is followed to its largest copies" {
+  text = `repeat 3000 move 1 0 stretch 1 1.001 { circle }`
+  expect xs(text, Limits(shapes: 2)) == [2998.0, 2999.0]
+}
+
+test "a motif that grows under a count waits its turn at the shape limit" {
+  weeds = each("weed generations 99", `repeat 1e9 { weed generations 99 }`, "bed")
+  text = """
+    {weeds}
+    sun move 9 0
+    motif sun \{ circle scale 1e6 }
+    motif bed \{ bed; bed; weed generations 99 }
+    motif weed \{ circle; weed scale 1.2; weed scale 1.2 }
+    """
+  expect xs(text, Limits { shapes: 5000, depth: 99, steps: 3000 }).last() == 9.0
+
+  crowded = `a generations 9; repeat 4 move 1 0 { circle scale 5 }; motif a { circle; a scale 2 }`
+  expect xs(crowded, Limits(shapes: 3)) == [0.0, 1.0, 2.0]
+  expect limits_reached(crowded, Limits(shapes: 3)) == [(:shapes, "page")]
+}
 
 test "the sun is drawn beside a tree whose ranges could make a large circle anywhere" {
   sun = `sun move 250 250; motif sun { circle scale 60 color gold }`
