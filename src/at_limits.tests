@@ -11,7 +11,7 @@ const depth = 3
 type Turn = Int where 0 <= it <= 20
 
 // Sizes this close count as a tie.
-const nearly = 1.0 - 1e-6
+const tie = 1.0 - 1e-6
 
 test "the shape limit keeps the largest shapes, and names the most copied motif around the next" (
   layout: u64,
@@ -28,14 +28,14 @@ test "the shape limit keeps the largest shapes, and names the most copied motif 
 
   lost = all.filter(shape => not kept.has(shape))
   largest = lost.map(shape => shape.size).max() else 0.0
-  expect kept.all(shape => shape.size >= largest * nearly)
+  expect kept.all(shape => shape.size >= largest * tie)
 
   warnings = got.warnings.filter(warning => warning.contains("shape limit"))
   expect warnings.size == min(lost.size, 1)
   for warning in warnings {
     expect lost.any(shape => {
       named = title(most_copied(shape.motifs))
-      shape.size >= largest * nearly
+      shape.size >= largest * tie
         and warning == "{named} reached the shape limit of {limit.with_commas()} (--max-shapes)"
     })
   }
@@ -70,7 +70,7 @@ test "the steps run out just when they're too few, in the largest copy that's un
       named = title(most_copied(step.visit.path.motifs))
 
       // The reserve goes by modest sizes, which the model doesn't have.
-      (has_reserve or size * nearly <= step.owner_size <= size / nearly)
+      (has_reserve or size * tie <= step.owner_size <= size / tie)
         and warning.starts_with("{named} reached the {allowed.with_commas()} steps ")
     })
   }

@@ -278,14 +278,15 @@ fn element(figure: Figure, path: Path) -> Element {
 // visits.
 pub data Seen { position: Int, id: Int, motifs: List<Int>, size: F64, element: Element }
 
-const nearly = 1.0 - 1e-9
+// A size that's this share of the smallest still counts as reaching it.
+const rounding = 1.0 - 1e-9
 
 pub fn is_visible(size: F64, zoom: Oval, min_size: F64) -> Bool {
-  size * zoom.long >= min_size * nearly and size * zoom.short >= 0.001 * nearly
+  size * zoom.long >= min_size * rounding and size * zoom.short >= 0.001 * rounding
 }
 
 pub fn is_seen(figure: Figure, path: Path, min_size: F64) -> Bool {
-  drawn_size(figure, path) >= min_size * nearly
+  drawn_size(figure, path) >= min_size * rounding
     and is_visible(own_size(figure), path.oval(), min_size)
 }
 

@@ -7,9 +7,11 @@ pub data Kind { motif: Int = 0, left: Int? = none, has_until: Bool = false }
 // A copy's motif, and what its own branch says, with a count picked from its range.
 pub data Order { motif: Int, count: Int?, until: F64? }
 
-fn contains(sample: Sample, outer: Int, inner: Int) -> Bool {
+// The motifs at any depth inside this one, by way of the parts that it `follows`.
+pub fn motifs_inside(sample: Sample, outer: Int, follows: fn(Part) -> Bool) -> Set<Int> {
   var found = Set<Int>(), waiting = copy sample.motifs[outer]
   while waiting.pop() is some(part) {
+    if not follows(part) { continue }
     waiting.extend(part.inner)
     if part.thing is :call(motif) and not found.has(motif) {
       found.add(motif)
@@ -17,7 +19,11 @@ fn contains(sample: Sample, outer: Int, inner: Int) -> Bool {
     }
   }
 
-  found.has(inner)
+  found
+}
+
+fn contains(sample: Sample, outer: Int, inner: Int) -> Bool {
+  motifs_inside(sample, outer, _ => true).has(inner)
 }
 
 fn are_family(sample: Sample, a: Int, b: Int) -> Bool {

@@ -5,8 +5,7 @@ import ./samples { Part, Range, Sample }
 fn nearest_to_zero(range: Range) -> F64 { 0.0.clamp(range.low, range.high).abs() }
 
 fn is_ruled_out(part: Part) -> Bool {
-  part.weight == 0.0
-    or (part.thing is :repeat(run) and run.most == 0)
+  part.is_switched_off()
     or part.tweaks.any(tweak => tweak.verb is :scale | :stretch and tweak.ranges.has(zero))
 }
 

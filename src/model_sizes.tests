@@ -1,6 +1,6 @@
 // How large the shapes in a part of a sample could be, found by listing every one of them.
 import ./model { own_size }
-import ./model_ends { Kind, kinds_made, parts_of }
+import ./model_ends { Kind, kinds_made, motifs_inside, parts_of }
 import ./model_matrix { Matrix, fixed_matrix, scale }
 import ./samples { Part, Sample, Tweak }
 
@@ -18,7 +18,7 @@ pub fn most_enlarged(tweaks: [Tweak]) -> F64 {
 // The largest shape that the parts could draw, by every path that meets no kind of copy twice.
 // Under a count that's every path, since each generation is another kind.
 pub fn largest(sample: Sample, parts: [Part], holder: Kind, inside: List<Kind>) -> F64 {
-  sizes = parts.filter(part => part.weight != 0.0).map(part => {
+  sizes = parts.filter(part => not part.is_switched_off()).map(part => {
     size = match part.thing {
       :shape(figure) => own_size(figure)
       :call(_) => kinds_made(sample, part, holder)
@@ -56,7 +56,7 @@ pub fn ovals_of_parts(
 ) -> List<Matrix> {
   parts.flat_map(part => {
     var inner = ovals_of_parts(sample, part.inner, holder, of_copy)
-    if part.weight == 0.0 { return [] }
+    if part.is_switched_off() { return [] }
     match part.thing {
       :shape(figure) => inner = [scale(own_size(figure))]
       :call(_) => inner = kinds_made(sample, part, holder).flat_map(of_copy)
@@ -78,17 +78,7 @@ pub fn ovals_of_parts(
 
 // The motifs that could be drawn inside this one.
 fn drawn_inside(sample: Sample, motif: Int) -> Set<Int> {
-  var found = Set<Int>(), waiting = copy sample.motifs[motif]
-  while waiting.pop() is some(part) {
-    if part.weight == 0.0 or (part.thing is :repeat(run) and run.most == 0) { continue }
-    waiting.extend(part.inner)
-    if part.thing is :call(other) and not found.has(other) {
-      found.add(other)
-      waiting.extend(sample.motifs[other])
-    }
-  }
-
-  found
+  motifs_inside(sample, motif, part => not part.is_switched_off())
 }
 
 // What each way from a copy straight back to one of its own kind makes of a circle.
@@ -101,7 +91,7 @@ fn ways_back(sample: Sample, kind: Kind) -> List<Matrix> {
 // The parts on each of those ways, from the outermost to the innermost.
 fn paths_back(sample: Sample, parts: [Part], kind: Kind) -> List<List<Part>> {
   parts.flat_map(part => {
-    if part.weight == 0.0 or (part.thing is :repeat(run) and run.most == 0) { return [] }
+    if part.is_switched_off() { return [] }
     if kinds_made(sample, part, kind).has(kind) { return [[part]] }
     paths_back(sample, part.inner, kind).map(rest => [part] + rest)
   })
@@ -138,12 +128,14 @@ pub fn ovals_of_copy(sample: Sample, kind: Kind, around: List<Kind> = []) -> Lis
   [scale(if might_grow { largest(sample, parts, kind, around + [kind]) } else { longest(ovals) })]
 }
 
+// What is judged ahead by its ovals may fall this far short, since rounding adds up on the way.
+const hull_rounding = 1.0 - 1e-6
+
 // Whether any of the ovals is long enough to see in that frame, and the longest could be wide
 // enough.
 pub fn shows_any(ovals: [Matrix], frame: Matrix, min_size: F64) -> Bool {
-  nearly = 1.0 - 1e-6
-  ovals.any(oval => frame.times(oval).long() >= min_size * nearly)
-    and longest(ovals) * frame.short() >= 0.001 * nearly
+  ovals.any(oval => frame.times(oval).long() >= min_size * hull_rounding)
+    and longest(ovals) * frame.short() >= 0.001 * hull_rounding
 }
 
 // The same for that many copies of them, each a step on from the last.

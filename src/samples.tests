@@ -21,6 +21,11 @@ pub data Part {
   until: F64? = none,
 }
 
+// Whether it's written so that it's never drawn.
+pub fn Part.is_switched_off(self) -> Bool {
+  @weight == 0.0 or (@thing is :repeat(run) and run.most == 0)
+}
+
 // Motif 0 is the page, and the others are named m1, m2 and m3.
 pub data Sample { motifs: List<List<Part>>, endings: Map<Int, List<Part>> = Map() }
 
