@@ -1,5 +1,5 @@
 // Examples of which random choices differ, and which stay put.
-import server/scenarios { read_file, run_command }
+import server/scenarios { CommandResult, read_file, run_command }
 import ./drawings { xs }
 import ./expand { expand }
 import ./limits { Limits }
@@ -66,4 +66,61 @@ test "a seed gives the choices that it always has" {
   marks = expand(parse(text), 42, Limits()).marks
   expect marks.map(mark => mark.placement.frame.origin.x.round_to(3))
     == [-28.533, -28.479, 23.196, 14.38]
+}
+
+test "a border makes its choices by their weights" with scenarios {
+  text = """
+    canvas 600 400
+    middle: repeat 3..9 turn 40 \{ triangle move 0 40 scale 30 }
+    border: repeat 40 turn 9 \{ choose \{ 3 dot: circle move 0 150 scale 12; tick: square move 0 150 scale 8; 2 nothing; 0 triangle } }
+    """
+
+  with_sketch(text, () => {
+    expect run_command("in -o out.svg --seed 42") == CommandResult {
+      stdout: """
+        Seed 42: 32 shapes on a canvas of 600 by 400
+
+        the page: 32 shapes of its own, 32 in all
+          middle: repeat    1 drawn
+            triangle        7 drawn
+          border: repeat    1 drawn
+            choose          40 drawn
+              dot: circle   21 drawn
+              tick: square  4 drawn
+              nothing       15 drawn
+              triangle      not reached
+
+        """,
+    }
+  })
+}
+
+test "that border keeps its choices when its neighbor is rewritten and moved" with scenarios {
+  text = """
+    canvas 600 400
+    border: repeat 40 turn 9 \{ choose \{ 3 dot: circle move 0 150 scale 12; tick: square move 0 150 scale 8; 2 nothing; 0 triangle } }
+    middle: repeat 6 alike turn 60 \{ choose \{ circle; square; triangle } move 0 20..60 scale 30 }
+    """
+
+  with_sketch(text, () => {
+    expect run_command("in -o out.svg --seed 42") == CommandResult {
+      stdout: """
+        Seed 42: 31 shapes on a canvas of 600 by 400
+
+        the page: 31 shapes of its own, 31 in all
+          border: repeat    1 drawn
+            choose          40 drawn
+              dot: circle   21 drawn
+              tick: square  4 drawn
+              nothing       15 drawn
+              triangle      not reached
+          middle: repeat    1 drawn
+            choose          6 drawn
+              circle        not reached
+              square        not reached
+              triangle      6 drawn
+
+        """,
+    }
+  })
 }

@@ -50,6 +50,12 @@ test "an until draws the endings that a long count makes too small" {
   expect xs("b; motif b \{ a scale 16 until 2 }; {motif}").size == 16
 }
 
+test "an until has to suit its ending's size" {
+  motif = `motif a { a scale 0.7 } ending { circle scale 0.2 }`
+  expect xs("a scale 100 until 2; {motif}").size == 0
+  expect xs("a scale 100 until 10; {motif}").size == 1
+}
+
 test "a tree has a leaf at each tip" with scenarios {
   text = """
     tree generations 3 scale 100

@@ -43,6 +43,11 @@ test "a large copy's small shapes give way to a smaller copy's large ones" {
   expect expand(parse(text), 1, Limits(shapes: 2)).marks.all(mark => mark.shape.form != :circle)
 }
 
+test "shapes off the canvas count toward the shape limit" {
+  text = `repeat 2 { circle move 9000 0 scale 9 }; circle`
+  expect xs(text, Limits(shapes: 2)) == [9000.0, 9000.0]
+}
+
 test "work that draws nothing still stops" {
   limits = Limits { shapes: 10, depth: 100, steps: 5000 }
   expect limits_reached(`repeat 1e9 { repeat 1e9 {} }`, limits) == []
@@ -227,6 +232,54 @@ test "of motifs with one copy each, the innermost is named" with scenarios {
 
         """,
       stderr: "warning: motif dot reached the shape limit of 4 (--max-shapes)\n",
+    }
+  })
+}
+
+test "the shape limit allows a million steps, and 20 for each shape" with scenarios {
+  text = """
+    repeat 1e9 \{ choose \{ 1e9 nothing; 1e-9 circle } }
+    """
+
+  with_sketch(text, () => {
+    expect run_command("in -o out.svg --max-shapes 1") == CommandResult {
+      stdout: """
+        Seed 1: 0 shapes on a canvas of 800 by 800
+
+        the page: 0 shapes of its own, 0 in all
+          ! reached the 1,000,020 steps that the shape limit allows (--max-shapes)
+          repeat       1 cut short by a limit
+            choose     333,340 drawn
+              nothing  333,339 drawn, 1 cut off by a limit
+              circle   not reached
+
+        """,
+      stderr: "warning: the page reached the 1,000,020 steps that the shape limit allows (--max-shapes)\n",
+    }
+  })
+}
+
+test "the range warning names the motif that has grown too large" with scenarios {
+  text = """
+    burst scale 2
+    motif burst \{ circle pen 0.01; burst scale 1000 }
+    """
+
+  with_sketch(text, () => {
+    expect run_command("in -o out.svg") == CommandResult {
+      stdout: """
+        Seed 1: 5 shapes on a canvas of 800 by 800
+
+        the page: 0 shapes of its own, 5 in all
+          burst  1 drawn
+
+        motif burst: 5 copies down to depth 5, 5 shapes of its own, 5 in all
+          ! has parts that are too large or too far away to draw
+          circle  5 drawn
+          burst   4 drawn, 1 cut off by a limit
+
+        """,
+      stderr: "warning: motif burst has parts that are too large or too far away to draw\n",
     }
   })
 }

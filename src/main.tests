@@ -61,6 +61,20 @@ test "a mistake is shown with its place, and the earlier drawing is kept" with s
   })
 }
 
+test "a name that's used again inside unnamed braces is shown as a mistake" with scenarios {
+  text = """
+    leaf: circle scale 9
+    repeat 2 mirror \{ leaf: square }
+    """
+
+  with_sketch(text, () => {
+    expect run_command("in -o out.svg") == CommandResult {
+      exit_code: 1,
+      stderr: "in:2:19: there's already a branch named `leaf` in this motif or named branch\n",
+    }
+  })
+}
+
 test "a missing file or option exits with 2" with scenarios {
   with_sketch("circle", () => {
     expect run_command("x -o out.svg")

@@ -1,4 +1,6 @@
+import server/scenarios { CommandResult, run_command }
 import ./drawings { outline_of }
+import ./machine { with_sketch }
 
 test "an outline lists each motif, and what became of each branch" {
   text = """
@@ -83,4 +85,62 @@ test "a repeat that shrinks is drawn until it's too small" {
         circle  4 drawn
 
     """
+}
+
+test "a repeat is too small from the start, or drawn until it is" with scenarios {
+  text = """
+    ring scale 150
+    motif ring \{
+      repeat 36 turn 10 \{ circle move 1 0 scale 0.05 }
+      repeat 2 mirror \{ ring move 1/2 0 scale 0.4 }
+    }
+    tail: repeat 100 scale 1/2 \{ square scale 16 }
+    """
+
+  with_sketch(text, () => {
+    expect run_command("in -o out.svg") == CommandResult {
+      stdout: """
+        Seed 1: 258 shapes on a canvas of 800 by 800
+
+        the page: 6 shapes of its own, 258 in all
+          ring          1 drawn
+          tail: repeat  1 drawn until too small
+            square      6 drawn
+
+        motif ring: 7 copies down to depth 3, 252 shapes of its own, 252 in all
+          repeat    7 drawn
+            circle  252 drawn
+          repeat    3 drawn, 4 too small
+            ring    6 drawn
+
+        """,
+    }
+  })
+}
+
+test "a repeat of up to 8 motif copies counts each one that's too small" with scenarios {
+  text = """
+    circle scale 9
+    eight: repeat 8 turn 40 \{ speck }
+    nine: repeat 9 turn 40 \{ speck }
+    motif speck \{ circle stretch 4 1 stretch 1/4 1 scale 0.3 }
+    """
+
+  with_sketch(text, () => {
+    expect run_command("in -o out.svg") == CommandResult {
+      stdout: """
+        Seed 1: 1 shape on a canvas of 800 by 800
+
+        the page: 1 shape of its own, 1 in all
+          circle         1 drawn
+          eight: repeat  1 drawn
+            speck        8 too small
+          nine: repeat   1 too small
+            speck        not reached
+
+        motif speck: not drawn
+
+        """,
+    }
+  })
 }

@@ -21,6 +21,38 @@ test "a count governs a whole family, and no other" {
   expect xs(`a generations 1; motif a { circle; b }; motif b { circle; repeat 0 { a } }`).size == 1
 }
 
+test "a named branch that joins two families changes how far a count reaches" with scenarios {
+  text = """
+    a generations 2 scale 64
+    motif a \{ circle; b scale 1/2 }
+    motif b \{ square; b scale 1/2; back: repeat 0 \{ a } }
+    """
+
+  with_sketch(text, () => {
+    expect run_command("in -o out.svg") == CommandResult {
+      stdout: """
+        Seed 1: 2 shapes on a canvas of 800 by 800
+
+        the page: 0 shapes of its own, 2 in all
+          a  1 drawn
+
+        motif a: 1 copy down to depth 1, 1 shape of its own, 2 in all
+          circle  1 drawn
+          b       1 drawn
+
+        motif b: 1 copy down to depth 2, 1 shape of its own, 1 in all
+          square        1 drawn
+          b             1 ended
+          back: repeat  1 drawn
+            a           not reached
+
+        """,
+    }
+  })
+
+  expect xs(text.replace(`; back: repeat 0 { a }`, "")).size == 8
+}
+
 test "of several counts, the first to run out ends a copy" {
   (outer, inner) = (each(1..5), each(0..5))
   expect xs("a generations {outer}; motif a \{ circle; a generations {inner} }").size
