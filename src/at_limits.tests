@@ -1,9 +1,10 @@
 // Draws generated sketches with limits that are too low for them.
 import ./limits { Limits }
 import ./model { Seen, visible, visits }
+import ./model_order { in_order_of_work }
 import ./model_outline { Row, counted, most_copied, steps, title }
 import ./outputs { Output, identified, output }
-import ./samples { Part, Range, Tweak, any_sample }
+import ./samples { Part, Range, Sample, Tweak, any_sample, flattened }
 
 const depth = 3
 
@@ -41,38 +42,29 @@ test "the shape limit keeps the largest shapes, and names the most copied motif 
   }
 }
 
-// The parts in the order of their rows.
-fn flattened(parts: [Part]) -> List<Part> { parts.flat_map(part => [part] + flattened(part.inner)) }
-
 test "the steps run out just when they're too few, in the largest copy that's unfinished" (
   layout: u64,
   seed: Int,
   pick: u16,
 ) {
   sample = any_sample(layout, has_ends: each(false, true))
+  needed = in_order_of_work(sample, steps(sample, seed, depth, 0.5), Limits().steps).size
+  check_steps(sample, seed, allowed: each(Int(pick) % needed, needed - 1, needed))
+}
 
-  // Each copy of a repeat is a step too, which comes just before its first branch.
-  repeats = flattened((sample.motifs + sample.endings.values()).join([]))
-    .filter(part => part.thing is :repeat(_))
-  firsts = repeats.map(part => part.inner[0].id)
-  needed = steps(sample, seed, depth, 0.5)
-    .flat_map(step => List.filled(if firsts.has(step.visit.id) { 2 } else { 1 }, step))
-    .sorted_by(step => -step.owner_size)
+test "a family that can't grow waits by its stretches' directions, however large its shapes" {
+  (layout, allowed) = each((10_053, 592), (28_711, 83))
+  check_steps(any_sample(u64(layout)), seed: layout, allowed: allowed)
+}
 
-  allowed = each(Int(pick) % needed.size, needed.size - 1, needed.size)
-  has_reserve = each(false, true)
-  got = output(sample.text(), seed, Limits { shapes: 100_000, depth, steps: allowed, has_reserve })
+fn check_steps(sample: Sample, seed: Int, allowed: Int) {
+  needed = in_order_of_work(sample, steps(sample, seed, depth, 0.5), allowed)
+  got = output(sample.text(), seed, Limits { shapes: 100_000, depth, steps: allowed })
   warnings = got.warnings.filter(warning => warning.contains(" steps "))
   expect warnings.size == if allowed < needed.size { 1 } else { 0 }
   for warning in warnings {
-    size = needed[allowed].owner_size
-    expect needed.any(step => {
-      named = title(most_copied(step.visit.path.motifs))
-
-      // The reserve goes by modest sizes, which the model doesn't have.
-      (has_reserve or size * tie <= step.owner_size <= size / tie)
-        and warning.starts_with("{named} reached the {allowed.with_commas()} steps ")
-    })
+    named = title(most_copied(needed[allowed].visit.path.motifs))
+    expect warning.starts_with("{named} reached the {allowed.with_commas()} steps ")
   }
 }
 

@@ -20,13 +20,10 @@ pub data Limits {
   steps: Int,  // Each visit to a branch, and each copy of a repeat, is a step.
   min_size: MinSize = default_min_size,  // in pixels
   turn: Size = 1000,  // After this many steps in a row, a repeat makes way for anything larger.
-  has_reserve: Bool = true,
 } where steps >= 0
 
 // The last steps, which aren't spent on what only luck could make large.
-pub fn Limits.reserve(self) -> Int {
-  if @has_reserve { @steps / 2 } else { 0 }
-}
+pub fn Limits.reserve(self) -> Int { @steps / 2 }
 
 // A sketch can branch for years within the depth limit and draw nothing, so the shape limit brings
 // an allowance of steps. An ordinary sketch takes about five for each shape.

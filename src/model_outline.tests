@@ -69,6 +69,8 @@ fn is_worth_running(in_laps: Map<(Int, Kind), Prospect>, lap: Lap, min_size: F64
 // in a copy of `owner`, whose largest shape could be `owner_size` across.
 pub data Step { visit: Visit, owner: Int, owner_size: F64, outcome: Text }
 
+pub fn Step.depth(self) -> Int { @visit.path.motifs.size }
+
 pub fn steps(sample: Sample, seed: Int, depth: Int, min_size: F64) -> List<Step> {
   all = visits(sample, seed, depth)
   prospects = Map.of(

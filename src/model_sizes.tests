@@ -2,7 +2,7 @@
 import ./model { own_size }
 import ./model_ends { Kind, kinds_made, motifs_inside, parts_of }
 import ./model_matrix { Matrix, fixed_matrix, scale }
-import ./samples { Part, Sample, Tweak }
+import ./samples { Part, Sample, Tweak, changed }
 
 pub fn most_enlarged(tweaks: [Tweak]) -> F64 {
   var product = 1.0
@@ -83,7 +83,11 @@ fn drawn_inside(sample: Sample, motif: Int) -> Set<Int> {
 
 // What each way from a copy straight back to one of its own kind makes of a circle.
 fn ways_back(sample: Sample, kind: Kind) -> List<Matrix> {
-  ovals_of_parts(sample, parts_of(sample, kind), kind, inner => {
+  without_shapes = changed(parts_of(sample, kind), part => {
+    if part.thing is :shape(_) { Part { ..part, thing: :blank } } else { part }
+  })
+
+  ovals_of_parts(sample, without_shapes, kind, inner => {
     if inner == kind { [scale(1.0)] } else { [] }
   })
 }

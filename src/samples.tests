@@ -26,6 +26,16 @@ pub fn Part.is_switched_off(self) -> Bool {
   @weight == 0.0 or (@thing is :repeat(run) and run.most == 0)
 }
 
+// The parts in the order of their rows.
+pub fn flattened(parts: [Part]) -> List<Part> {
+  parts.flat_map(part => [part] + flattened(part.inner))
+}
+
+// Makes the change to every part, at any depth.
+pub fn changed(parts: [Part], change: fn(Part) -> Part) -> List<Part> {
+  parts.map(part => Part { ..change(part), inner: changed(part.inner, change) })
+}
+
 // Motif 0 is the page, and the others are named m1, m2 and m3.
 pub data Sample { motifs: List<List<Part>>, endings: Map<Int, List<Part>> = Map() }
 
