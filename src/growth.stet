@@ -8,16 +8,17 @@ import ./sketch { Adjustment, Branch, MotifId, Sketch }
 
 // A motif that's in every copy of another. Its `gain` is the logarithm of the least that it's
 // enlarged, since a product along a long way could overflow.
-data Link { motif: MotifId, gain: F64 }
+data SureCopy { motif: MotifId, gain: F64 }
 
-// Each link gives up this much gain, so that rounding can't make 0.1 × 0.1 × 100 come to over 1.
+// Each copy on a way gives up this much gain, so that rounding can't make 0.1 × 0.1 × 100 come to
+// over 1.
 const margin = 1e-12
 
 // Returns, for each motif, whether it has such a way back to itself. The search can be slow, so it
 // leaves out the motifs that lead to no shape.
 pub fn enlarging_motifs(sketch: Sketch, leads_to_shape: [Bool]) -> List<Bool> {
   enlarge_themselves(List.filled_by(sketch.motifs.size, id => {
-    if leads_to_shape[id] { links(sketch.motifs[id].branches, 0.0) } else { [] }
+    if leads_to_shape[id] { sure_copies(sketch.motifs[id].branches, 0.0) } else { [] }
   }))
 }
 
@@ -26,8 +27,8 @@ pub fn always_flatten(adjustments: [Adjustment]) -> Bool {
   adjustments.any(adjustment => smaller_factor(adjustment, Amount.largest_magnitude) == 0.0)
 }
 
-fn links(branches: [Branch], around: F64) -> List<Link> {
-  var found = List<Link>()
+fn sure_copies(branches: [Branch], around: F64) -> List<SureCopy> {
+  var found = List<SureCopy>()
   for branch in branches {
     var gain = around
     for adjustment in branch.adjustments {
@@ -36,9 +37,9 @@ fn links(branches: [Branch], around: F64) -> List<Link> {
 
     match branch.content {
       :motif(motif) => if branch.ends.count is none {
-        found.push(Link { motif, gain: gain - margin })
+        found.push(SureCopy { motif, gain: gain - margin })
       }
-      :group(inner) => found.append(links(inner, gain))
+      :group(inner) => found.append(sure_copies(inner, gain))
       :shape(_) | :choice(_) | :repeat(_) => {}
     }
   }
@@ -54,28 +55,28 @@ fn smaller_factor(adjustment: Adjustment, magnitude: fn(Amount) -> F64) -> F64 {
   }
 }
 
-// Returns, for each motif, whether its links lead back to it with a gain.
+// Returns, for each motif, whether its sure copies lead back to it with a gain.
 //
 // A family is a set of motifs that contain each other. If one loop in it gains, each member can go
 // round that often enough to come back larger. If none does, a best way meets no motif twice, so
 // the best gains stop rising before there has been a round for every member.
-fn enlarge_themselves(all_links: [List<Link>]) -> List<Bool> {
+fn enlarge_themselves(by_motif: [List<SureCopy>]) -> List<Bool> {
   families = Graph
-    .of(all_links, (edges, its_links) => {
-      for link in its_links {
-        if link.gain > -F64.infinity() { edges.add(link.motif) }
+    .of(by_motif, (edges, copies) => {
+      for inner in copies {
+        if inner.gain > -F64.infinity() { edges.add(inner.motif) }
       }
     })
     .strongly_connected_components()
 
-  var best = List.filled(all_links.size, 0.0)
+  var best = List.filled(by_motif.size, 0.0)
   is_rising = families.to_lists().map(family => {
     for _ in 0..family.size {
       var has_risen = false
       for motif in family {
-        for link in all_links[motif] {
-          gain = link.gain + best[link.motif]
-          if families.labels[link.motif] == families.labels[motif] and gain > best[motif] {
+        for inner in by_motif[motif] {
+          gain = inner.gain + best[inner.motif]
+          if families.labels[inner.motif] == families.labels[motif] and gain > best[motif] {
             best[motif] = gain
             has_risen = true
           }

@@ -163,8 +163,8 @@ fn Parser.branch(edit self) -> Branch {
   while not @tokens.is_at_line_end() {
     if @tokens.peek() == "pen" {
       @pen(edit content)
-    } else if @is_at_end() {
-      @end(content, edit ends)
+    } else if @is_at_count_or_until() {
+      @count_or_until(content, edit ends)
     } else {
       adjustments.push(@adjustment(edit tagger))
     }
@@ -221,7 +221,7 @@ fn Parser.repeat(edit self) -> Repeat {
   (low, high) = @tokens.whole_range("how many copies to draw")
   var is_alike = false, step = List<Adjustment>(), tagger = Tagger()
   while @tokens.peek() != `{` and not @tokens.is_at_line_end() {
-    if @is_at_end() { fail @misplaced_end() }
+    if @is_at_count_or_until() { fail @misplaced_count_or_until() }
     if @tokens.eat("alike") { is_alike = true } else { step.push(@adjustment(edit tagger)) }
   }
 

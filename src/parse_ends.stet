@@ -4,10 +4,10 @@ part of parse
 
 const most_generations = 1000
 
-fn Parser.is_at_end(self) -> Bool { @tokens.peek() is "generations" | "until" }
+fn Parser.is_at_count_or_until(self) -> Bool { @tokens.peek() is "generations" | "until" }
 
-fn Parser.end(edit self, content: Content, edit ends: Ends) {
-  if content is not :motif(_) { fail @misplaced_end() }
+fn Parser.count_or_until(edit self, content: Content, edit ends: Ends) {
+  if content is not :motif(_) { fail @misplaced_count_or_until() }
   word = @tokens.peek()
   is_repeated = if word == "until" { ends.until is not none } else { ends.count is not none }
   if is_repeated { fail @tokens.mistake("this branch already has `{word}`") }
@@ -15,7 +15,7 @@ fn Parser.end(edit self, content: Content, edit ends: Ends) {
   if word == "until" { ends.until = @until() } else { ends.count = @generations() }
 }
 
-fn Parser.misplaced_end(self) -> Mistake {
+fn Parser.misplaced_count_or_until(self) -> Mistake {
   @tokens.mistake("only a branch that draws a motif can have `{@tokens.peek()}`")
 }
 

@@ -123,13 +123,8 @@ pub fn Content.branches(self) -> [Branch] {
 pub fn mentioned(branches: [Branch]) -> List<(MotifId, Ends)> {
   var found = List<(MotifId, Ends)>()
   for branch in branches {
-    match branch.content {
-      :shape(_) => {}
-      :motif(motif) => found.push((motif, branch.ends))
-      :group(inner) => found.append(mentioned(inner))
-      :repeat(repeat) => found.append(mentioned(repeat.branches))
-      :choice(choice) => found.append(mentioned(choice.branches))
-    }
+    if branch.content is :motif(motif) { found.push((motif, branch.ends)) }
+    found.append(mentioned(branch.content.branches()))
   }
 
   found
@@ -155,13 +150,13 @@ fn Form.box(self) -> (Point, F64) {
   match self {
     :circle => (Point { x: 0.0, y: 0.0 }, 1.0)
     :polygon(points) | :line(points) => {
-      ((left, right), (bottom, top)) = (ends(points, p => p.x), ends(points, p => p.y))
+      ((left, right), (bottom, top)) = (extremes(points, p => p.x), extremes(points, p => p.y))
       (Point { x: (left + right) / 2.0, y: (bottom + top) / 2.0 }, max(right - left, top - bottom))
     }
   }
 }
 
-fn ends(points: [Point], coordinate: fn(Point) -> F64) -> (F64, F64) {
+fn extremes(points: [Point], coordinate: fn(Point) -> F64) -> (F64, F64) {
   var low = F64.infinity(), high = -F64.infinity()
   for point in points {
     low = min(low, coordinate(point))

@@ -157,9 +157,9 @@ test "a repeat is followed past a small copy to a long one" {
 
 // Shapes that are each a `step` on from the last, with adjustments `around` them all and `inside`
 // each. With no count, they go on until they're too small.
-data Series { around: Text, step: Text, inside: Text, count: Int? }
+data Trail { around: Text, step: Text, inside: Text, count: Int? }
 
-// No series without a count has a visible shape after this many.
+// No trail without a count has a visible shape after this many.
 const longest = 50
 
 // A stretch in some direction, and another that undoes it.
@@ -168,7 +168,7 @@ fn any_stretch(edit rng: Rng) -> (Text, Text) {
   ("turn {degrees} stretch {factor} 1", "stretch 1/{factor} 1 turn -{degrees}")
 }
 
-fn any_series(seed: u64, is_counted: Bool) -> Series {
+fn any_trail(seed: u64, is_counted: Bool) -> Trail {
   var rng = random.new(seed)
   ((there, back), (around, undone)) = (any_stretch(edit rng), any_stretch(edit rng))
   factor = rng.between(1, 9)
@@ -179,7 +179,7 @@ fn any_series(seed: u64, is_counted: Bool) -> Series {
   ][rng.below(3)]
 
   scale = if is_counted { [0.8, 1.0, 1.0, 1.05][rng.below(4)] } else { 0.3 + 0.4 * rng.float() }
-  Series {
+  Trail {
     around: "{around} scale {0.001 * 10_000.0.pow(rng.float())}",
     step: "move 1 0 {step} scale {scale}",
     inside: if rng.chance(0.5) { undone } else { any_stretch(edit rng).1 },
@@ -187,13 +187,13 @@ fn any_series(seed: u64, is_counted: Bool) -> Series {
   }
 }
 
-fn Series.as_repeat(self) -> Text {
-  "motif series \{ repeat {@count else 1_000_000_000} {@step} \{ circle {@inside} } {@around} }"
+fn Trail.as_repeat(self) -> Text {
+  "motif trail \{ repeat {@count else 1_000_000_000} {@step} \{ circle {@inside} } {@around} }"
 }
 
-fn Series.as_motif(self) -> Text {
+fn Trail.as_motif(self) -> Text {
   """
-    motif series \{ m {@count.map(count => "generations {count}") else ""} {@around} }
+    motif trail \{ m {@count.map(count => "generations {count}") else ""} {@around} }
     motif m \{ circle {@inside}; m {@step} }
     """
 }
@@ -203,13 +203,13 @@ fn is_long_enough(circle: Branch) -> Bool {
   Placement {}.adjusted(circle.adjustments, Dice(1)).frame.magnification() >= 0.5
 }
 
-// Draws ever smaller copies of the series. They have to match the same shapes written out one by
+// Draws ever smaller copies of the trail. They have to match the same shapes written out one by
 // one, where nothing is judged ahead, and they get only the steps that reach the last visible ones.
-fn check_exact(series: Series, definition: Str) {
+fn check_exact(trail: Trail, definition: Str) {
   var places = List<F64>(), steps = 1
   for level in 0..7 {
-    lines = List.filled_by(series.count else longest, at => {
-      "circle scale 1e-{level} {series.around} {"{series.step} ".repeat(at)} {series.inside}"
+    lines = List.filled_by(trail.count else longest, at => {
+      "circle scale 1e-{level} {trail.around} {"{trail.step} ".repeat(at)} {trail.inside}"
     })
 
     written_out = parse(lines.join("\n"))
@@ -220,7 +220,7 @@ fn check_exact(series: Series, definition: Str) {
     }
   }
 
-  text = "all; motif all \{ series; all scale 0.1 }; {definition}"
+  text = "all; motif all \{ trail; all scale 0.1 }; {definition}"
   drawing = expand(parse(text), 1, Limits { ..Limits(), steps })
   expect drawing.reached.is_empty() and drawing.marks.size == places.size
   for at, mark in drawing.marks {
@@ -229,16 +229,16 @@ fn check_exact(series: Series, definition: Str) {
 }
 
 test "a repeat draws each visible shape, and takes no steps past the last" (seed: u64) {
-  series = any_series(seed, is_counted: each(false, true))
-  check_exact(series, series.as_repeat())
+  trail = any_trail(seed, is_counted: each(false, true))
+  check_exact(trail, trail.as_repeat())
 }
 
 test "a counted motif draws each visible shape, and takes no steps past the last" (seed: u64) {
-  series = any_series(seed, is_counted: true)
-  check_exact(series, series.as_motif())
+  trail = any_trail(seed, is_counted: true)
+  check_exact(trail, trail.as_motif())
 }
 
 test "a shrinking motif draws each visible shape, and takes no steps past the last" (seed: u64) {
-  series = any_series(seed, is_counted: false)
-  check_exact(series, series.as_motif())
+  trail = any_trail(seed, is_counted: false)
+  check_exact(trail, trail.as_motif())
 }
