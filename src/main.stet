@@ -27,10 +27,10 @@ Options is cli.Cli {
   sketch as "SKETCH", out as "-o --out DRAWING", outline as "--outline FILE", seed as "-s --seed"
 }
 
-type NamedLikeSketch { option: Text, file: Path }
-type OverwritesSketch {}
-type OutlineOverwrites { file: Path, target: Target }
-type Target = sketch | drawing
+// An output that mustn't be saved where its option says.
+type Refusal { option: OutputOption, file: Path, reason: Reason }
+type OutputOption = out | outline
+type Reason = named_like_a_sketch | is_the_sketch | is_the_drawing
 
 // The only changes to any file are all-or-nothing saves.
 claim never uses files except [files.read, io.save_with, io.save]
@@ -77,15 +77,9 @@ fn run(options: Options) {
 
   (source, out) = (options.sketch.path(), options.out.path())
   outline_file = options.outline?.path()
-  refuse_sketch_name("--out", out)
-  if outline_file is some(file) { refuse_sketch_name("--outline", file) }
-
+  refuse_sketch_names(out, outline_file)
   sketch = parse.parse(io.read_text(source))
-  if io.is_same_file(source, out) { fail OverwritesSketch {} }
-  if outline_file is some(file) {
-    if io.is_same_file(source, file) { fail OutlineOverwrites { file, target: :sketch } }
-    if is_same_place(out, file) { fail OutlineOverwrites { file, target: :drawing } }
-  }
+  refuse_overwrites(source, out, outline_file)
 
   bounds = Limits(options.max_shapes, options.max_depth, options.min_size)
   drawing = expand.expand(sketch, options.seed, bounds)
@@ -104,11 +98,43 @@ fn run(options: Options) {
 
 fn is_sketch_name(name: [u8]) -> Bool { name.lower_ascii().ends_with(".sketch") }
 
-fn refuse_sketch_name(option: Str, file: Path) {
+fn refuse_sketch_names(out: Path, outline_file: Path?) {
+  refuse_sketch_name(:out, out)
+  if outline_file is some(file) { refuse_sketch_name(:outline, file) }
+}
+
+fn refuse_sketch_name(option: OutputOption, file: Path) {
   claim if succeeds { not is_sketch_name(file.bytes) }
 
   // `display` would hide the end of a path that isn't valid.
-  if is_sketch_name(file.encoded()) { fail NamedLikeSketch { option, file } }
+  if is_sketch_name(file.encoded()) { fail Refusal { option, file, reason: :named_like_a_sketch } }
+}
+
+fn refuse_overwrites(source: Path, out: Path, outline_file: Path?) {
+  refuse_the_sketch(:out, out, source)
+  if outline_file is some(file) {
+    refuse_the_sketch(:outline, file, source)
+    refuse_the_drawing(file, out)
+  }
+}
+
+fn refuse_the_sketch(option: OutputOption, file: Path, source: Path) {
+  if io.is_same_file(source, file) { fail Refusal { option, file, reason: :is_the_sketch } }
+}
+
+fn refuse_the_drawing(file: Path, out: Path) {
+  if is_same_place(out, file) {
+    fail Refusal { option: :outline, file, reason: :is_the_drawing }
+  }
+}
+
+fn Refusal.message(self) -> Text {
+  match @reason {
+    :named_like_a_sketch => "--{@option} {@file} ends in .sketch, which is only for sketches"
+    :is_the_sketch if @option == :out => "--out names the sketch itself"
+    :is_the_sketch => "--{@option} {@file} is the sketch itself"
+    :is_the_drawing => "--{@option} {@file} is the drawing itself"
+  }
 }
 
 // Unlike io.is_same_file, this also knows two names for a file that isn't there yet.
@@ -136,7 +162,7 @@ fn write_outline(text: Str, outline_file: Path?, out: Path) {
 
 fn save_outline(text: Str, file: Path, out: Path) {
   // A link, or a name on a disk that ignores case, may lead to the drawing now that it exists.
-  if is_same_place(out, file) { fail OutlineOverwrites { file, target: :drawing } }
+  refuse_the_drawing(file, out)
   io.save(file, text)
 }
 
@@ -152,10 +178,7 @@ fn main() -> u8 {
   run(options) catch failure {
     return match failure {
       Mistake(e) => report(1, "{options.sketch.text()}:{e.line}:{e.column}: {e.message}")
-      NamedLikeSketch(e) =>
-        report(2, "sketchbook: {e.option} {e.file} ends in .sketch, which is only for sketches")
-      OverwritesSketch(_) => report(2, "sketchbook: --out names the sketch itself")
-      OutlineOverwrites(e) => report(2, "sketchbook: --outline {e.file} is the {e.target} itself")
+      Refusal(e) => report(2, "sketchbook: {e.message()}")
       io.Error(e) => report(2, "sketchbook: {e}")
     }
   }
