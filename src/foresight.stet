@@ -3,8 +3,9 @@
 import ./geometry { Frame }
 import ./hull { Hull }
 import ./limits { Limits }
+import ./prospect { Prospect }
 import ./site { Site }
-import ./sizes { Prospect, Prospects, Series }
+import ./sizes { Prospects, Series }
 import ./sketch { Repeat, Sketch }
 
 pub type Foresight {

@@ -1,41 +1,21 @@
 // How large each motif's shapes can be, so that expansion knows when a copy is too small to see.
 //
 // A motif's scale doesn't tell: one student draws in units of 1, and another in hundreds.
-//
-// There are two measures. A size is rough: it takes each stretch at its larger factor. A hull
-// follows the directions too, and so can rule out more. But no measure covers a family that might
-// grow, and the rough one finds more of its shapes, so there the hull is as large as the size.
 import graph { Graph }
+import ./contents { Call, Contents }
 import ./geometry { Frame }
-import ./growth { always_flatten, enlarging_motifs }
+import ./growth { enlarging_motifs }
 import ./hull { Hull, boundless, empty }
-import ./limits { is_at_least }
-import ./sketch { Branch, Ends, MotifId, Repeat, Sketch }
+import ./prospect { Prospect, Zoom, closer }
+import ./sketch { MotifId, Repeat, Sketch }
 import ./term { Term }
 import ./warp { Sweep, Warp, endless, largest_copy, most_enlarged }
-
-// What some branches could come to, at any depth.
-pub data Prospect {
-  size: F64 = 0.0,  // of the largest shape, in their own units, or 0 if they have none
-  hull: Hull = empty,
-  can_draw: Bool = false,    // whether they have a shape that isn't always scaled to 0
-  has_growth: Bool = false,  // whether they could lead to a motif that surely grows
-}
-
-// What a branch's adjustments do to what's inside it, or what a repeat's do to its `copies`.
-data Zoom { factor: F64, warp: Warp, copies: Int? = none, is_flat: Bool = false }
-
-// A branch that draws a motif, and the zooms on the way to it, from the innermost to the outermost.
-data Call { motif: MotifId, ends: Ends, zooms: List<Zoom> = [] }
-
-// What some branches hold directly.
-data Contents { shapes: Prospect = Prospect {}, calls: List<Call> = [] }
 
 // A long count can shrink a size past the smallest float, and that mustn't pass for no shapes.
 const least_size = 1e-100
 
 // For an `until` whose size doesn't matter.
-const any_size = 1.0
+pub const any_size = 1.0
 
 // Unless it heeds counts, it takes each for an `until`. Then a size has the endings that a count
 // could bring, but not the growth that it allows. Unless it's hopeful, a repeat with a range in its
@@ -166,18 +146,6 @@ pub fn Series.size_in(self, frame: Frame, count: Int, reachable: Int) -> F64 {
   sizes = sweep.pieces(min(count, reachable), frame).map(((hull, at)) => hull.size_in(at))
   closer(rough, sizes.max() else rough)
 }
-
-// How large its largest shape could look.
-pub fn Prospect.size_in(self, frame: Frame) -> F64 {
-  closer(@size * frame.magnification(), @hull.size_in(frame))
-}
-
-// Keeps the rough size where the two only differ by rounding, or the hull's has overflowed.
-fn closer(rough: F64, by_hull: F64) -> F64 {
-  if by_hull.is_nan() or is_at_least(by_hull, rough) { rough } else { by_hull }
-}
-
-pub fn Prospect.is_always_followed(self, frame: Frame) -> Bool { @has_growth and not frame.is_flat }
 
 fn Prospects.of_contents(self, contents: Contents, holder: MotifId, term: Term) -> Prospect {
   var found = contents.shapes
@@ -318,82 +286,4 @@ fn spread(direct: [Prospect], links: [List<Link>], measure: fn(Prospect) -> F64)
   }
 
   sizes
-}
-
-fn Prospect.of_shape(size: F64) -> Prospect {
-  Prospect { size, hull: Hull.round(size), can_draw: size > 0.0 }
-}
-
-fn Prospect.add(edit self, other: Prospect, keeps_ovals: Bool = true) {
-  @size = @size.max_ignoring_nan(other.size)
-  @can_draw = @can_draw or other.can_draw
-  @has_growth = @has_growth or other.has_growth
-  if @hull.covers(other.hull) { return }
-  @hull = @hull.either(if keeps_ovals { other.hull } else { Hull.round(other.hull.radius) })
-}
-
-fn Prospect.zoomed(take self, zooms: [Zoom]) -> Prospect {
-  for zoom in zooms {
-    @size *= zoom.factor
-    @hull = if zoom.copies is some(count) {
-      zoom.warp.repeated(@hull, count)
-    } else {
-      zoom.warp.once(@hull)
-    }
-
-    if zoom.is_flat { (@can_draw, @has_growth) = (false, false) }
-  }
-
-  self
-}
-
-fn Contents.of(branches: [Branch], outlook: Outlook) -> Contents {
-  var all = Contents {}
-  for branch in branches {
-    var inside = Contents {}
-    match branch.content {
-      :shape(shape) => inside.shapes = Prospect.of_shape(shape.size())
-      :motif(motif) => {
-        is_heeded = outlook.heeds_counts or branch.ends.count is none
-        inside.calls.push(Call {
-          motif,
-          ends: if is_heeded { branch.ends } else { Ends { until: any_size } },
-        })
-      }
-      :group(inner) => inside = Contents.of(inner, outlook)
-      :choice(choice) => for at, odds in choice.odds {
-        if odds.weight > 0.0 {
-          inside.add(Contents.of(choice.branches[at..at + 1], outlook), [])
-        }
-      }
-      :repeat(repeat) => if repeat.count.high > 0 {
-        zoom = Zoom.of_repeat(repeat)
-        zooms: List<Zoom> = if outlook.is_hopeful or zoom.warp.is_fixed() { [zoom] } else { [] }
-        inside.add(Contents.of(repeat.branches, outlook), zooms)
-      }
-    }
-
-    all.add(inside, [Zoom.of_branch(branch)])
-  }
-
-  all
-}
-
-fn Contents.add(edit self, take inner: Contents, zooms: [Zoom]) {
-  @shapes.add(inner.shapes.zoomed(zooms))
-  for edit call in inner.calls { call.zooms.extend(zooms) }
-  @calls.append(inner.calls)
-}
-
-fn Zoom.of_branch(branch: Branch) -> Zoom {
-  Zoom {
-    factor: most_enlarged(branch.adjustments),
-    warp: Warp(branch.adjustments),
-    is_flat: always_flatten(branch.adjustments),
-  }
-}
-
-fn Zoom.of_repeat(repeat: Repeat) -> Zoom {
-  copies = repeat.count.high
-  Zoom { factor: largest_copy(most_enlarged(repeat.step), copies), warp: Warp(repeat.step), copies }
 }

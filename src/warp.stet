@@ -6,28 +6,28 @@ import ./placement { Placement }
 import ./sketch { Adjustment }
 
 pub type Warp {
-  frame: Frame?,  // none if a turn, scale or stretch has a range
-  factor: F64,    // the most that it lengthens anything
+  frame: Frame?,       // none if a turn, scale or stretch has a range
+  magnification: F64,  // the most that it lengthens anything
   pub readonly is_even: Bool,
 }
 
 pub fn Warp.new(adjustments: [Adjustment]) -> Warp {
-  factor = most_enlarged(adjustments)
-  if warps_by_chance(adjustments) { return Warp.by_chance(factor) }
-  Warp.fixed(Placement {}.adjusted(adjustments, Dice(0)).frame, factor)
+  most = most_enlarged(adjustments)
+  if warps_by_chance(adjustments) { return Warp.by_chance(most) }
+  Warp.fixed(Placement {}.adjusted(adjustments, Dice(0)).frame, most)
 }
 
 pub fn Warp.around(self, inner: Warp) -> Warp {
-  factor = @factor * inner.factor
-  (some(ours), some(theirs)) = (@frame, inner.frame) else return Warp.by_chance(factor)
-  Warp.fixed(ours.nested(theirs), factor)
+  most = @magnification * inner.magnification
+  (some(ours), some(theirs)) = (@frame, inner.frame) else return Warp.by_chance(most)
+  Warp.fixed(ours.nested(theirs), most)
 }
 
-fn Warp.by_chance(factor: F64) -> Warp { Warp { frame: none, factor, is_even: false } }
+fn Warp.by_chance(most: F64) -> Warp { Warp { frame: none, magnification: most, is_even: false } }
 
 // The rough factor keeps rounding from making a turn seem to enlarge.
 fn Warp.fixed(frame: Frame, rough: F64) -> Warp {
-  Warp { frame, factor: min(rough, frame.magnification()), is_even: frame.is_even() }
+  Warp { frame, magnification: min(rough, frame.magnification()), is_even: frame.is_even() }
 }
 
 pub fn Warp.is_fixed(self) -> Bool { @frame is not none }
@@ -75,7 +75,7 @@ fn Warp.frame_for(self, hull: Hull) -> Frame? {
 }
 
 pub fn Warp.once(self, hull: Hull) -> Hull {
-  if @frame_for(hull) is some(frame) { hull.through(frame) } else { hull.enlarged(@factor) }
+  if @frame_for(hull) is some(frame) { hull.through(frame) } else { hull.enlarged(@magnification) }
 }
 
 // Copies of a hull, each of which is a step on from the last. There can be a billion, so they're
@@ -110,7 +110,7 @@ pub fn Warp.sweep(self, first: Hull, count: Int) -> Sweep? {
 
 // A round hull for `count` copies, with this as their step.
 pub fn Warp.enlarged(self, first: Hull, count: Int) -> Hull {
-  first.enlarged(largest_copy(@factor, count))
+  first.enlarged(largest_copy(@magnification, count))
 }
 
 pub fn Warp.repeated(self, first: Hull, count: Int) -> Hull {
