@@ -1,8 +1,7 @@
 // How large the shapes of some branches can be, and what adjustments make of that.
 //
 // There are two measures. A size is rough: it takes each stretch at its larger factor. A hull
-// follows the directions too, and so can rule out more. But no measure covers a family that might
-// grow, and the rough one finds more of its shapes, so there the hull is as large as the size.
+// follows the directions too, and so can rule out more.
 import ./geometry { Frame }
 import ./growth { always_flatten }
 import ./hull { Hull, empty }

@@ -2,14 +2,15 @@
 //
 // A motif's scale doesn't tell: one student draws in units of 1, and another in hundreds.
 import graph { Graph }
+import ./cluster { Cluster, Link }
 import ./contents { Call, Contents }
 import ./geometry { Frame }
 import ./growth { enlarging_motifs }
 import ./hull { Hull, boundless, empty }
-import ./prospect { Prospect, Zoom, closer }
+import ./prospect { Prospect, closer }
 import ./sketch { MotifId, Repeat, Sketch }
 import ./term { Term }
-import ./warp { Sweep, Warp, endless, largest_copy, most_enlarged }
+import ./warp { Sweep, Warp, largest_copy, most_enlarged }
 
 // A long count can shrink a size past the smallest float, and that mustn't pass for no shapes.
 const least_size = 1e-100
@@ -60,22 +61,22 @@ pub fn Prospects.new(sketch: Sketch, outlook: Outlook = :exact) -> Prospects {
 
   // Each cluster is a set of motifs that can draw each other, and comes after all that it draws.
   // Unlike a family, it leaves out the branches that are switched off.
-  for cluster in holds.strongly_connected_components().to_lists() {
-    for motif in cluster {
+  for members in holds.strongly_connected_components().to_lists() {
+    for motif in members {
       prospects.endings[motif] = prospects.of_contents(endings[motif], motif, Term {})
     }
 
     // Going inward, a family can gain an `until` or a count, and never loses one.
-    most = widest[sketch.families[cluster[0]]]
+    most = widest[sketch.families[members[0]]]
     untils: List<F64?> = if most.until is none { [none] } else { [most.until, none] }
     for until in untils {
       for left in 1..=(most.left else 0) {
-        for motif in cluster {
-          prospects.settle_counted(motif, bodies[motif], Term { left, until }, cluster.size == 1)
+        for motif in members {
+          prospects.settle_counted(motif, bodies[motif], Term { left, until }, members.size == 1)
         }
       }
 
-      prospects.settle(cluster, bodies, enlarges, Term { until })
+      prospects.settle(members, bodies, enlarges, Term { until })
     }
   }
 
@@ -185,105 +186,23 @@ fn Prospects.settle_counted(edit self, motif: MotifId, body: Contents, term: Ter
   @bodies[motif][slot(term)] = found
 }
 
-// A call to the motif at some place in its own cluster, and what it makes of a shape of size 1.
-data Link { to: Int, zooms: List<Zoom>, unit: Prospect }
+// Works out the prospects of a cluster's members with no count, which are empty until then.
+fn Prospects.settle(edit self, members: [Int], bodies: [Contents], enlarges: [Bool], term: Term) {
+  places = Map.of_pairs(List.filled_by(members.size, at => (members[at], at)))
+  cluster = Cluster {
+    direct: members.map(motif => @of_contents(bodies[motif], motif, term)),
+    links: members.map(motif => links(bodies[motif], places, term)),
+    enlarges: members.map(motif => enlarges[motif]),
+  }
 
-// Works out the prospects of a cluster's motifs with no count, which are empty until then.
-fn Prospects.settle(edit self, cluster: [Int], bodies: [Contents], enlarges: [Bool], term: Term) {
-  places = Map.of_pairs(List.filled_by(cluster.size, at => (cluster[at], at)))
-  direct = cluster.map(motif => @of_contents(bodies[motif], motif, term))
-  links = cluster.map(motif => bodies[motif].calls.filter_map(call => {
+  for at, prospect in cluster.settled(@outlook) { @bodies[members[at]][slot(term)] = prospect }
+}
+
+// The calls that stay among the motifs at these `places`, and keep their term.
+fn links(body: Contents, places: Map<Int, Int>, term: Term) -> List<Link> {
+  body.calls.filter_map(call => {
     has_same_slot = call.ends.count is none and slot(term.with_until(call.ends.until)) == slot(term)
     if not has_same_slot { return none }
-    Link {
-      to: try places.get(call.motif),
-      zooms: call.zooms,
-      unit: Prospect.of_shape(1.0).zoomed(call.zooms),
-    }
-  }))
-
-  leads = Graph.of(links, (edges, its_links) => {
-    for link in its_links {
-      if link.unit.can_draw { edges.add(link.to) }
-    }
+    Link(try places.get(call.motif), call.zooms)
   })
-
-  can_draw = leads.ancestors(direct.map(each => each.can_draw))
-  has_growth = leads.ancestors(
-    List.filled_by(
-      cluster.size,
-      at => direct[at].has_growth or (enlarges[cluster[at]] and can_draw[at]),
-    )
-  )
-
-  var sizes = spread(direct, links, each => each.size)
-  hulls: List<Hull> = if links is [[]] {
-    [direct[0].hull]
-  } else if links is [[only]] and only.step() is some(step) and step.shrinks_to_nothing() {
-    // It's an endless repeat, and may stretch its shapes on the way down.
-    hull = step.repeated(direct[0].hull, endless)
-    sizes[0] = max(sizes[0], hull.radius)
-    [hull]
-  } else {
-    var radii = spread(direct, links, each => each.hull.radius)
-    if @outlook.is_hopeful and might_grow(radii, links) { radii = sizes }
-    radii.map(radius => Hull.round(radius))
-  }
-
-  for at, motif in cluster {
-    @bodies[motif][slot(term)] = Prospect {
-      size: sizes[at],
-      hull: hulls[at],
-      can_draw: can_draw[at],
-      has_growth: has_growth[at],
-    }
-  }
-}
-
-// Returns none if it's in a repeat, and so stands for several copies.
-fn Link.step(self) -> Warp? {
-  var step = Warp([])
-  for zoom in @zooms {
-    if zoom.copies is not none { return none }
-    step = zoom.warp.around(step)
-  }
-
-  step
-}
-
-// Whether any link leads past the radii that were spread along them.
-fn might_grow(radii: [F64], links: [List<Link>]) -> Bool {
-  for at, its_links in links {
-    most = radii[at] * (1.0 + 1e-12)
-    if its_links.any(link => link.unit.hull.radius * radii[link.to] > most) { return true }
-  }
-
-  false
-}
-
-// Passes the sizes of a cluster's motifs along the links between them.
-//
-// A loop of motifs that enlarges would make the size infinite. Leaving out just the paths that meet
-// a motif twice takes exponential time, so this follows every path that's no longer than one
-// through all of them. That misses no path without a loop.
-fn spread(direct: [Prospect], links: [List<Link>], measure: fn(Prospect) -> F64) -> List<F64> {
-  own = direct.map(measure)
-  var sizes = copy own
-  for _ in 1..own.size {
-    one_deeper = List.filled_by(own.size, at => {
-      var size = own[at]
-      for link in links[at] {
-        if link.to != at {
-          size = size.max_ignoring_nan(measure(link.unit) * sizes[link.to])
-        }
-      }
-
-      size
-    })
-
-    if one_deeper == sizes { break }
-    sizes = one_deeper
-  }
-
-  sizes
 }
