@@ -4,8 +4,9 @@ import ./geometry { Frame }
 import ./hull { Hull }
 import ./limits { Limits }
 import ./prospect { Prospect }
+import ./series { Series }
 import ./site { Site }
-import ./sizes { Prospects, Series }
+import ./sizes { Prospects }
 import ./sketch { Repeat, Sketch }
 
 pub type Foresight {
@@ -71,19 +72,17 @@ pub fn Foresight.of_repeat(
 // or none if they all do. While some are `known` to, that saves another search.
 pub fn Foresight.unseen(self, series: Series, left: Int, frame: Frame, known: Int) -> Int? {
   if series.first.is_always_followed(frame) { return 0 }
-  rest = series.roughly(left)
-  is_large_enough = @shows_size(rest.size, frame)
-  sweep = series.sweep
-    else return if is_large_enough and @shows_hull(rest.hull, frame) { 0 } else { none }
-  if not is_large_enough {
-    return if is_sliver(frame) and @is_restored(sweep.hull(left), frame) { 0 } else { none }
+  is_large_enough = @shows_size(series.rough_size(left), frame)
+  might_show = match series.measure {
+    :size_alone => is_large_enough
+    :round_hull => is_large_enough and @shows_hull(series.round_hull(left), frame)
+    :sweep(sweep) if not is_large_enough =>
+      is_sliver(frame) and @is_restored(sweep.hull(left), frame)
+    :sweep(_) if known > 0 => return known
+    :sweep(sweep) => return sweep.unseen(left, frame, (hull, at) => @shows_hull(hull, at))
   }
 
-  if known > 0 {
-    known
-  } else {
-    sweep.unseen(left, frame, (hull, at) => @shows_hull(hull, at))
-  }
+  if might_show { 0 } else { none }
 }
 
 // The size of the rest of a repeat, of which there are only steps to reach so many copies.
@@ -115,7 +114,7 @@ pub fn Foresight.modest_size(
 
   // A long repeat goes by its next copy, or it would never make way for the copies that it has
   // made. If its step is fixed, it still goes before work that's only visible by luck.
-  max(series.first.size_in(frame), if series.step.is_fixed() { @limits.min_size } else { 0.0 })
+  max(series.size_of_one_in(frame), if series.step.is_fixed() { @limits.min_size } else { 0.0 })
 }
 
 fn Foresight.shows_size(self, size: F64, frame: Frame) -> Bool {

@@ -20,7 +20,7 @@ const most_ovals = 64
 pub const empty = Hull { radius: 0.0 }
 
 // Rules nothing out. It stands for any hull whose numbers could overflow.
-pub const boundless = Hull { radius: F64.infinity() }
+const boundless = Hull { radius: F64.infinity() }
 const largest_radius = 1e100
 
 pub fn Hull.round(radius: F64) -> Hull {

@@ -4,13 +4,12 @@
 import graph { Graph }
 import ./cluster { Cluster, Link }
 import ./contents { Call, Contents }
-import ./geometry { Frame }
 import ./growth { enlarging_motifs }
-import ./hull { Hull, boundless, empty }
-import ./prospect { Prospect, closer }
+import ./hull { Hull, empty }
+import ./prospect { Prospect }
+import ./series { Series }
 import ./sketch { MotifId, Repeat, Sketch }
 import ./term { Term }
-import ./warp { Sweep, Warp, largest_copy, most_enlarged }
 
 // A long count can shrink a size past the smallest float, and that mustn't pass for no shapes.
 const least_size = 1e-100
@@ -106,46 +105,12 @@ pub fn Prospects.of_copy(self, motif: MotifId, term: Term) -> read Prospect {
   @bodies[motif][slot(if @outlook.heeds_counts { term } else { without_count(term) })]
 }
 
-// The copies of a repeat. The `first` is in its own units, and each step enlarges by the `factor`.
-pub type Series {
-  pub readonly first: Prospect,
-  pub readonly sweep: Sweep?,
-  factor: F64,
-  pub readonly step: Warp,
-}
-
 // The repeat is in a copy of `holder` that has this term.
 pub fn Prospects.of_repeat(self, repeat: Repeat, holder: MotifId, term: Term) -> Series {
   contents = Contents.of(repeat.branches, @outlook)
-  var first =
+  first =
     @of_contents(contents, holder, if @outlook.heeds_counts { term } else { without_count(term) })
-  step = Warp(repeat.step)
-  if step.is_even and is_short_fork(repeat) { first.hull = boundless }
-  sweep = step.sweep(first.hull, repeat.count.high)
-  Series { first, sweep, factor: most_enlarged(repeat.step), step }
-}
-
-// A few motif copies take only a few steps to judge one by one. So their repeat goes by its rough
-// size alone, and the outline counts each copy that's too small.
-fn is_short_fork(repeat: Repeat) -> Bool {
-  repeat.count.high <= 8 and repeat.branches.all(branch => branch.content is :motif(_))
-}
-
-// The prospect of that many copies, as far as it's known without the sweep.
-pub fn Series.roughly(self, count: Int) -> Prospect {
-  Prospect {
-    ..@first,
-    size: @first.size * largest_copy(@factor, count),
-    hull: @step.enlarged(@first.hull, count),
-  }
-}
-
-// The sweep's rounding grows with its length, so it's only asked about the `reachable` copies.
-pub fn Series.size_in(self, frame: Frame, count: Int, reachable: Int) -> F64 {
-  rough = @roughly(count).size_in(frame)
-  sweep = @sweep else return rough
-  sizes = sweep.pieces(min(count, reachable), frame).map(((hull, at)) => hull.size_in(at))
-  closer(rough, sizes.max() else rough)
+  Series(repeat, first)
 }
 
 fn Prospects.of_contents(self, contents: Contents, holder: MotifId, term: Term) -> Prospect {
