@@ -1,8 +1,8 @@
 // Settles the prospects of motifs that can draw each other, with no count to end them.
 import graph { Graph }
 import ./hull { Hull }
+import ./outlook { Outlook }
 import ./prospect { Prospect, Zoom }
-import ./sizes { Outlook }
 import ./warp { Warp, endless }
 
 // Each list has an item for every member.
@@ -64,7 +64,7 @@ fn Cluster.measure_alone(self) -> (List<F64>, List<Hull>)? {
 fn Cluster.measure_together(self, outlook: Outlook) -> (List<F64>, List<Hull>) {
   sizes = @spread(each => each.size)
   var radii = @spread(each => each.hull.radius)
-  if outlook.is_hopeful and @might_grow(radii) { radii = sizes }
+  if outlook != :reserve and @might_grow(radii) { radii = sizes }
   (sizes, radii.map(radius => Hull.round(radius)))
 }
 

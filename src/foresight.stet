@@ -3,6 +3,7 @@
 import ./geometry { Frame }
 import ./hull { Hull }
 import ./limits { Limits }
+import ./outlook { Outlook }
 import ./prospect { Prospect }
 import ./series { Series }
 import ./site { Site }
@@ -14,7 +15,7 @@ pub type Foresight {
   exact: Prospects,
   uncounted: Prospects?,                                 // if the sketch has any counts
   modest: Prospects? = none,                             // once the steps are down to their reserve
-  repeats: Map<(Size, Size), Frozen<Forecast>> = Map(),  // by branch and `sizes.slot`
+  repeats: Map<(Size, Size), Frozen<Forecast>> = Map(),  // by branch and `Horizon.slot`
 }
 
 // A repeat, by each of the prospects.
@@ -30,7 +31,7 @@ const allowance = 1.0 + 1e-6
 pub fn Foresight.new(sketch: Sketch, limits: Limits) -> Foresight {
   Foresight {
     limits,
-    exact: Prospects(sketch),
+    exact: Prospects(sketch, :upper_bound),
     uncounted: if sketch.has_counts() { Prospects(sketch, :uncounted) } else { none },
   }
 }
@@ -61,11 +62,14 @@ pub fn Foresight.of_repeat(
   repeat: Repeat,
   site: Site,
 ) -> Frozen<Forecast> {
-  @repeats.get_or_insert_by((branch_id, sizes.slot(site.term)), () => Frozen.of(Forecast {
-    exact: @exact.of_repeat(repeat, site.motif, site.term),
-    uncounted: @uncounted?.of_repeat(repeat, site.motif, site.term),
-    modest: @modest?.of_repeat(repeat, site.motif, site.term),
-  }))
+  @repeats.get_or_insert_by(
+    (branch_id, Outlook.upper_bound.horizon(site.term).slot()),
+    () => Frozen.of(Forecast {
+      exact: @exact.of_repeat(repeat, site.motif, site.term),
+      uncounted: @uncounted?.of_repeat(repeat, site.motif, site.term),
+      modest: @modest?.of_repeat(repeat, site.motif, site.term),
+    }),
+  )
 }
 
 // Of a repeat with some copies `left`, returns how many surely come before any that could be seen,
@@ -95,7 +99,7 @@ pub fn Foresight.is_modest(self) -> Bool { @modest is not none }
 
 // Few drawings need the modest sizes, so they aren't worked out until this is called.
 pub fn Foresight.turn_modest(edit self, sketch: Sketch) {
-  @modest = Prospects(sketch, :modest)
+  @modest = Prospects(sketch, :reserve)
   @repeats.clear()
 }
 

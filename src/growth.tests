@@ -9,7 +9,7 @@ import ./term { Term }
 
 // Whether a copy of `a` is followed, however small it starts.
 fn is_followed(motifs: Str) -> Bool {
-  Prospects(parse("a; {motifs}")).of_copy(1, Term {}).has_growth
+  Prospects(parse("a; {motifs}"), :upper_bound).of_copy(1, Term {}).has_growth
 }
 
 fn grows_by(way: Str) -> Bool { is_followed("motif a \{ circle; {way} }") }

@@ -2,7 +2,9 @@ import random
 import ./parse { parse }
 
 // The sizes of the page, and then of each motif in the order that they're first mentioned.
-fn sizes(text: Str) -> List<F64> { Prospects(parse(text)).bodies.map(each => each[0].size) }
+fn sizes(text: Str) -> List<F64> {
+  Prospects(parse(text), :upper_bound).bodies.map(each => each[0].size)
+}
 
 test "a size is found through any number of motifs" {
   expect sizes(`a scale 2; motif a { circle; b stretch 1 -3 }; motif b { line 0 0 4 1 pen 1 }`)
