@@ -10,6 +10,7 @@
 import ./blame
 import ./chance { Dice }
 import ./foresight { Foresight }
+import ./job { Job }
 import ./keeper { Entry, Keeper, Rank, rank }
 import ./layers { Node, Span }
 import ./limits { Limit, Limits, Reached }
@@ -62,9 +63,6 @@ spec fn Tally.is_uncut(self) -> Bool { @cut_short == 0 and @cut_off == 0 }
 // One copy of a motif, and its node in the tree of what has been made.
 pub data Instance { motif: MotifId, depth: Size, node: Size }
 
-// A motif copy that's still to be expanded, or else the `rest` of a repeat.
-data Job { branch_id: Size, site: Site, rest: Frozen<Repeat>? = none }
-
 // A job, ranked by the largest shape that it could draw. Its `priority` is the same, until it goes
 // by its modest size. The box keeps the heap quick to reorder.
 data Waiting { rank: Rank, priority: Rank, node: Size, job: Box<Job> }
@@ -99,7 +97,7 @@ type Expansion {
   claim @is_at_a_limit() or every tally in @tallies { tally.is_uncut() }
   claim every entry in @shapes.kept() { entry.item.mark.depth <= @limits.depth }
   claim every entry in @shapes.kept() { entry.item.mark.comes_from(@sketch, @start) }
-  claim every next in @waiting.items() { next.job.fits(@sketch, @start, @limits) }
+  claim every next in @waiting.items() { fits(next.job.value, @sketch, @start, @limits) }
 
 // The shape limit is reported last, once it's known which lost shape is the largest.
 spec fn Expansion.is_at_a_limit(self) -> Bool {
@@ -110,10 +108,11 @@ spec fn is_within(site: Site, sketch: Sketch, start: Dice, limits: Limits) -> Bo
   identical(site.way.sketch, sketch) and site.way.start == start and site.depth <= limits.depth
 }
 
-spec fn Job.fits(self, sketch: Sketch, start: Dice, limits: Limits) -> Bool {
-  is_within(@site, sketch, start, limits)
-    and @site.is_drawable()
-    and if @rest is some(repeat) { @site.is_in(repeat) } else { @site.is_at_top() }
+spec fn fits(job: Job, sketch: Sketch, start: Dice, limits: Limits) -> Bool {
+  is_within(job.site, sketch, start, limits) and job.site.is_drawable() and match job.work {
+    :motif_copy => job.site.is_at_top()
+    :rest_of(repeat) => job.site.is_in(repeat)
+  }
 }
 
 spec fn Expansion.has(self, site: Site) -> Bool { is_within(site, @sketch, @start, @limits) }
@@ -198,16 +197,7 @@ fn Expansion.run(edit self, sketch: Sketch) {
 
     @steps_in_turn = 0
     job = next.job.value
-    if @shapes.has_lost(next.rank) {
-      @give_up(job)
-    } else if job.rest is some(repeat) {
-      @repeat(sketch, job.branch_id, repeat, job.site)
-    } else {
-      edit tally = @tallies[job.branch_id]
-      if job.site.term.has_ended() { tally.ended += 1 } else { tally.drawn += 1 }
-      @open(sketch, job.site)
-    }
-
+    if @shapes.has_lost(next.rank) { @give_up(job) } else { @carry_out(sketch, job) }
     if @steps_left < @limits.reserve() and not @foresight.is_modest() { @turn_modest(sketch) }
   }
 
@@ -231,19 +221,37 @@ fn Expansion.turn_modest(edit self, sketch: Sketch) {
 }
 
 fn Expansion.wait(edit self, take next: Waiting) {
-  proved require next.job.fits(@sketch, @start, @limits)
+  proved require fits(next.job.value, @sketch, @start, @limits)
 
-  if @foresight.modest_size(next.job.branch_id, next.job.rest, next.job.site) is some(size) {
+  if @foresight.modest_size(next.job.value) is some(size) {
     next.priority = min(next.rank, rank(size))
   }
 
   @waiting.push(next, goes_first)
 }
 
+fn Expansion.carry_out(edit self, sketch: Sketch, job: Job) {
+  proved require identical(sketch, @sketch), fits(job, @sketch, @start, @limits)
+
+  claim @work_left() <= (old self).work_left()
+
+  match job.work {
+    :motif_copy => {
+      edit tally = @tallies[job.branch_id]
+      if job.site.term.has_ended() { tally.ended += 1 } else { tally.drawn += 1 }
+      @open(sketch, job.site)
+    }
+    :rest_of(repeat) => @repeat(sketch, job.branch_id, repeat, job.site)
+  }
+}
+
 fn Expansion.give_up(edit self, job: Job) {
   proved require @is_at_a_limit()
 
-  if job.rest is none { @cut_off(job.branch_id) } else { @cut_short(job.branch_id) }
+  match job.work {
+    :motif_copy => @cut_off(job.branch_id)
+    :rest_of(_) => @cut_short(job.branch_id)
+  }
 }
 
 fn Expansion.open(edit self, sketch: Sketch, site: Site) {
@@ -346,7 +354,7 @@ fn Expansion.repeat(
 
     if site.copy_number > first.copy_number and @steps_in_turn >= @limits.turn {
       size = forecast.size(left, @steps_left, site.frame())
-      return @add_job(Job { branch_id, site, rest: repeat }, size)
+      return @add_job(Job { branch_id, site, work: :rest_of(repeat) }, size)
     }
 
     if not @take_step(site.node) { return @cut_short(branch_id) }
@@ -392,16 +400,15 @@ fn Expansion.enqueue(edit self, branch_id: Size, site: Site) {
     return @cut_off(branch_id)
   }
 
-  @add_job(Job { branch_id, site }, @foresight.size_of_copy(site))
+  @add_job(Job { branch_id, site, work: :motif_copy }, @foresight.size_of_copy(site))
 }
 
 // The job gets a node of its own, which keeps its place in the source order.
 fn Expansion.add_job(edit self, take job: Job, size: F64) {
-  proved require job.fits(@sketch, @start, @limits)
+  proved require fits(job, @sketch, @start, @limits)
 
   node = @nodes.size
-  motif: MotifId? = if job.rest is none { job.site.motif } else { none }
-  @nodes.push(Node { parent: job.site.node, is_shape: false, motif })
+  @nodes.push(job.node())
   job.site.node = node
   @wait(Waiting { rank: rank(size), priority: rank(size), node, job: Box.of(job) })
 }

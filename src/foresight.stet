@@ -2,6 +2,7 @@
 // be seen, and the size that it waits its turn by.
 import ./geometry { Frame }
 import ./hull { Hull }
+import ./job { Job }
 import ./limits { Limits }
 import ./outlook { Outlook }
 import ./prospect { Prospect }
@@ -104,16 +105,12 @@ pub fn Foresight.turn_modest(edit self, sketch: Sketch) {
 }
 
 // How large a motif copy, or the `rest` of a repeat, is without counting on luck.
-pub fn Foresight.modest_size(
-  edit self,
-  branch_id: Size,
-  rest: Frozen<Repeat>?,
-  site: Site,
-) -> F64? {
+pub fn Foresight.modest_size(edit self, job: Job) -> F64? {
   if not @is_modest() { return none }
-  frame = site.frame()
-  repeat = rest else return (try @modest).of_copy(site.motif, site.term).size_in(frame)
-  forecast = @of_repeat(branch_id, repeat, site)
+  (site, frame) = (job.site, job.site.frame())
+  :rest_of(repeat) =
+    job.work else return (try @modest).of_copy(site.motif, site.term).size_in(frame)
+  forecast = @of_repeat(job.branch_id, repeat, site)
   series = try forecast.modest
 
   // A long repeat goes by its next copy, or it would never make way for the copies that it has
