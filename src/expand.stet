@@ -6,7 +6,7 @@
 // would starve all the others. The marks are put in source order afterward.
 //
 // A range in a repeat's step can make every copy of a motif seem the largest. So the last half of
-// the steps go by modest sizes, which don't count on that.
+// the steps are a reserve, in which the order of work doesn't rely on that.
 import ./blame
 import ./chance { Dice }
 import ./foresight { Foresight }
@@ -14,6 +14,7 @@ import ./job { Job }
 import ./keeper { Entry, Keeper, Rank, rank }
 import ./layers { Node, Span }
 import ./limits { Limit, Limits, Reached }
+import ./order { WorkOrder }
 import ./placement { Placement }
 import ./site { Site }
 import ./sketch { Branch, MotifId, Repeat, Shape, Sketch }
@@ -63,8 +64,8 @@ spec fn Tally.is_uncut(self) -> Bool { @cut_short == 0 and @cut_off == 0 }
 // One copy of a motif, and its node in the tree of what has been made.
 pub data Instance { motif: MotifId, depth: Size, node: Size }
 
-// A job, ranked by the largest shape that it could draw. Its `priority` is the same, until it goes
-// by its modest size. The box keeps the heap quick to reorder.
+// A job, ranked by the largest shape that it could draw. Its `priority` is the same, until the
+// reserve begins. The box keeps the heap quick to reorder.
 data Waiting { rank: Rank, priority: Rank, node: Size, job: Box<Job> }
 
 data Found { branch_id: Size, mark: Mark }
@@ -78,6 +79,7 @@ type Expansion {
   start: Dice,
   limits: Limits,
   foresight: Foresight,
+  order: WorkOrder,
   tallies: List<Tally>,
   steps_left: Int,
   steps_in_turn: Int = 0,  // since something was last taken from `waiting`
@@ -141,6 +143,7 @@ pub fn expand(sketch: Sketch, seed: Int, limits: Limits) -> Drawing {
     start: Dice(seed),
     limits,
     foresight: Foresight(sketch, limits),
+    order: WorkOrder(sketch, limits),
     tallies,
     steps_left: limits.steps,
     shapes,
@@ -198,7 +201,7 @@ fn Expansion.run(edit self, sketch: Sketch) {
     @steps_in_turn = 0
     job = next.job.value
     if @shapes.has_lost(next.rank) { @give_up(job) } else { @carry_out(sketch, job) }
-    if @steps_left < @limits.reserve() and not @foresight.is_modest() { @turn_modest(sketch) }
+    if @steps_left < @limits.reserve() and not @order.is_in_reserve() { @begin_reserve(sketch) }
   }
 
   for next in replace(edit @waiting, Heap()).into_list() { @give_up(next.job) }
@@ -207,26 +210,23 @@ fn Expansion.run(edit self, sketch: Sketch) {
 }
 
 fn Expansion.is_worth_going_on(self) -> Bool {
-  // In the modest order, any job might still have a larger shape than the first.
+  // In the reserve, any job might still have a larger shape than the first.
   not @is_out_of_steps
     and @waiting.peek() is some(next)
-    and (@foresight.is_modest() or not @shapes.has_lost(next.rank))
+    and (@order.is_in_reserve() or not @shapes.has_lost(next.rank))
 }
 
-fn Expansion.turn_modest(edit self, sketch: Sketch) {
+fn Expansion.begin_reserve(edit self, sketch: Sketch) {
   claim @work_left() == (old self).work_left()
 
-  @foresight.turn_modest(sketch)
+  @order.begin_reserve(sketch)
   for next in take replace(edit @waiting, Heap()).into_list() { @wait(next) }
 }
 
 fn Expansion.wait(edit self, take next: Waiting) {
   proved require fits(next.job.value, @sketch, @start, @limits)
 
-  if @foresight.modest_size(next.job.value) is some(size) {
-    next.priority = min(next.rank, rank(size))
-  }
-
+  next.priority = @order.priority_of(next.job.value, next.rank)
   @waiting.push(next, goes_first)
 }
 
@@ -332,7 +332,7 @@ fn Expansion.repeat(
   claim @work_left() <= (old self).work_left()
 
   count = repeat.count.pick(first.spot.own)
-  forecast = @foresight.of_repeat(branch_id, repeat, first)
+  series = @foresight.of_repeat(branch_id, repeat, first)
   var site = first, unseen = 0  // how many copies are still to come before any that could be seen
   while site.copy_number < count {
     invariant @has(site) and site.is_in(repeat) and site.spot.own == first.spot.own
@@ -346,15 +346,14 @@ fn Expansion.repeat(
     }
 
     left = count - site.copy_number
-    unseen = @foresight.unseen(forecast.exact, left, site.frame(), known: unseen - 1) else {
-      if site.copy_number == 0 { return @pass_over(branch_id, forecast.exact.first.size) }
+    unseen = @foresight.unseen(series, left, site.frame(), known: unseen - 1) else {
+      if site.copy_number == 0 { return @pass_over(branch_id, series.first.size) }
       @tallies[branch_id].shrank_away += 1
       return
     }
 
     if site.copy_number > first.copy_number and @steps_in_turn >= @limits.turn {
-      size = forecast.size(left, @steps_left, site.frame())
-      return @add_job(Job { branch_id, site, work: :rest_of(repeat) }, size)
+      return @add_job(Job { branch_id, site, work: :rest_of(repeat) })
     }
 
     if not @take_step(site.node) { return @cut_short(branch_id) }
@@ -400,17 +399,19 @@ fn Expansion.enqueue(edit self, branch_id: Size, site: Site) {
     return @cut_off(branch_id)
   }
 
-  @add_job(Job { branch_id, site, work: :motif_copy }, @foresight.size_of_copy(site))
+  @add_job(Job { branch_id, site, work: :motif_copy })
 }
 
 // The job gets a node of its own, which keeps its place in the source order.
-fn Expansion.add_job(edit self, take job: Job, size: F64) {
+fn Expansion.add_job(edit self, take job: Job) {
   proved require fits(job, @sketch, @start, @limits)
 
+  upper_bound = @foresight.size_of(job, @steps_left)
+  its_rank = @order.rank_of(job, upper_bound, @steps_left)
   node = @nodes.size
   @nodes.push(job.node())
   job.site.node = node
-  @wait(Waiting { rank: rank(size), priority: rank(size), node, job: Box.of(job) })
+  @wait(Waiting { rank: its_rank, priority: its_rank, node, job: Box.of(job) })
 }
 
 // Returns false if there are none left.

@@ -1,4 +1,4 @@
-// How large each motif's shapes can be, so that expansion knows when a copy is too small to see.
+// How large the shapes of each motif and repeat can be, by one outlook.
 //
 // A motif's scale doesn't tell: one student draws in units of 1, and another in hundreds.
 import graph { Graph }
@@ -6,9 +6,11 @@ import ./cluster { Cluster, Link }
 import ./contents { Call, Contents }
 import ./growth { enlarging_motifs }
 import ./hull { Hull, empty }
+import ./job { Job }
 import ./outlook { Horizon, Outlook }
 import ./prospect { Prospect }
 import ./series { Series }
+import ./site { Site }
 import ./sketch { MotifId, Repeat, Sketch }
 import ./term { Term }
 
@@ -19,7 +21,8 @@ pub type Prospects {
   outlook: Outlook,
   families: List<Int>,
   endings: List<Prospect>,
-  bodies: List<List<Prospect>>,  // for each motif, by `Horizon.slot`
+  bodies: List<List<Prospect>>,                        // for each motif, by `Horizon.slot`
+  repeats: Map<(Size, Size), Frozen<Series>> = Map(),  // those met so far, by branch and slot
 }
 
 pub fn Prospects.new(sketch: Sketch, outlook: Outlook) -> Prospects {
@@ -88,11 +91,32 @@ pub fn Prospects.of_copy(self, motif: MotifId, term: Term) -> read Prospect {
   @bodies[motif][@outlook.horizon(term).slot()]
 }
 
-// The repeat is in a copy of `holder` that has this term.
-pub fn Prospects.of_repeat(self, repeat: Repeat, holder: MotifId, term: Term) -> Series {
-  contents = Contents.of(repeat.branches, @outlook)
-  first = @of_contents(contents, holder, @outlook.horizon(term))
-  Series(repeat, first)
+// `site` is inside the repeat.
+pub fn Prospects.of_repeat(
+  edit self,
+  branch_id: Size,
+  repeat: Repeat,
+  site: Site,
+) -> Frozen<Series> {
+  horizon = @outlook.horizon(site.term)
+  key = (branch_id, horizon.slot())
+  if @repeats.get(key) is some(known) { return known }
+  first = @of_contents(Contents.of(repeat.branches, @outlook), site.motif, horizon)
+  series = Frozen.of(Series(repeat, first))
+  @repeats[key] = series
+  series
+}
+
+// How large the job's largest shape could be, in pixels.
+pub fn Prospects.size_of(edit self, job: Job, steps_left: Int) -> F64 {
+  site = job.site
+  match job.work {
+    :motif_copy => @of_copy(site.motif, site.term).size_in(site.frame())
+    :rest_of(repeat) => {
+      left = repeat.count.pick(site.spot.own) - site.copy_number
+      @of_repeat(job.branch_id, repeat, site).size_in(site.frame(), left, reachable: steps_left)
+    }
+  }
 }
 
 fn Prospects.of_contents(self, contents: Contents, holder: MotifId, horizon: Horizon) -> Prospect {
