@@ -2,13 +2,13 @@
 // expanded. What could is then put in order by order.stet.
 import ./geometry { Frame }
 import ./hull { Hull }
+import ./job { Job }
 import ./limits { Limits }
 import ./prospect { Prospect }
 import ./series { Series }
 import ./site { Site }
 import ./sizes { Prospects }
 import ./sketch { Repeat, Sketch }
-import ./job
 
 pub type Foresight { limits: Limits, upper_bound: Prospects, has_counts: Bool }
 
@@ -27,7 +27,7 @@ pub fn Foresight.new(sketch: Sketch, limits: Limits) -> Foresight {
   }
 }
 
-pub fn Foresight.size_of(edit self, job: job.Job, steps_left: Int) -> F64 {
+pub fn Foresight.size_of(edit self, job: Job, steps_left: Int) -> F64 {
   @upper_bound.size_of(job, steps_left)
 }
 

@@ -7,7 +7,7 @@ import ./geometry { Point }
 import ./ink { Ink }
 import ./sketch {
   Adjustment, Branch, Canvas, Choice, Content, Ending, Ends, Form, Motif, MotifId, Pixels, Repeat,
-  Shape, Sketch, find_families, mentioned, page,
+  Shape, Sketch, find_families, max_nesting, mentioned, page,
 }
 import ./tokens { Mistake, Tokens }
 
@@ -39,7 +39,7 @@ type Parser {
 pub fn parse(text: Str) -> Sketch {
   var parser = Parser { tokens: Tokens(text) }
   parser.sketch() catch TooDeep(_) {
-    fail parser.tokens.mistake("branches can't nest more than 100 deep")
+    fail parser.tokens.mistake("branches can't nest more than {max_nesting} deep")
   }
 }
 
@@ -145,7 +145,7 @@ fn Parser.eat_setting(edit self, name: Str) -> Bool {
 fn Parser.pixels(edit self) -> Pixels { @tokens.whole_number("a size in pixels", at_least: 1) }
 
 fn Parser.branch(edit self) -> Branch {
-  max_depth 100  // Everything that walks a sketch recurses as deep as its branches nest.
+  max_depth max_nesting
 
   // A named branch is known by its name alone, and whatever is in it leaves the tags of the unnamed
   // branches around it as they'd be without it.

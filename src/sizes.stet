@@ -5,7 +5,7 @@ import graph { Graph }
 import ./cluster { Cluster, Link }
 import ./contents { Call, Contents }
 import ./growth { enlarging_motifs }
-import ./hull { Hull, empty }
+import ./hull { Hull }
 import ./job { Job }
 import ./outlook { Horizon, Outlook }
 import ./prospect { Prospect }

@@ -119,12 +119,17 @@ pub fn Content.branches(self) -> [Branch] {
   }
 }
 
+// The parser refuses branches that nest any deeper, since every walk of a sketch recurses that far.
+pub const max_nesting: Size = 100
+
 // Each motif that's written among the branches, even if it could never be drawn.
-pub fn mentioned(branches: [Branch]) -> List<(MotifId, Ends)> {
+pub fn mentioned(branches: [Branch], levels: Size = max_nesting) -> List<(MotifId, Ends)> {
+  decreases levels  // The prover can't tell that `Content.branches` returns a part of the tree.
+
   var found = List<(MotifId, Ends)>()
   for branch in branches {
     if branch.content is :motif(motif) { found.push((motif, branch.ends)) }
-    found.append(mentioned(branch.content.branches()))
+    found.append(mentioned(branch.content.branches(), levels - 1))
   }
 
   found
