@@ -129,7 +129,8 @@ pub fn mentioned(branches: [Branch], levels: Size = max_nesting) -> List<(MotifI
   var found = List<(MotifId, Ends)>()
   for branch in branches {
     if branch.content is :motif(motif) { found.push((motif, branch.ends)) }
-    found.append(mentioned(branch.content.branches(), levels - 1))
+    inner = branch.content.branches()
+    if not inner.is_empty() { found.append(mentioned(inner, levels - 1)) }
   }
 
   found
