@@ -26,6 +26,34 @@ test "a sketch becomes an SVG file and an outline" with scenarios {
   })
 }
 
+test "README.md's first drawing runs as shown" with scenarios {
+  text = """
+    ring: repeat 6 turn 60 \{ petal move 0 150 scale 100 }
+
+    motif petal \{
+      blade: circle stretch 1 2 color teal
+      heart: circle scale 0.2..0.6 color gold
+    }
+    """
+
+  with_sketch(text, () => {
+    expect run_command("in --out flower.svg") == CommandResult {
+      stdout: """
+        Seed 1: 12 shapes on a canvas of 800 by 800
+
+        the page: 0 shapes of its own, 12 in all
+          ring: repeat  1 drawn
+            petal       6 drawn
+
+        motif petal: 6 copies down to depth 1, 12 shapes of its own, 12 in all
+          blade: circle  6 drawn
+          heart: circle  6 drawn
+
+        """,
+    }
+  })
+}
+
 test "an empty drawing comes with a warning" with scenarios {
   with_sketch(
     each("", "circle scale 5", `motif a { circle scale 50 }`, `a; motif a { a; a }`),
